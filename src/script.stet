@@ -1,0 +1,125 @@
+// Reads a script, which lists transactions and their steps:
+//
+//     transaction gate-change arrives 3 deadline 10
+//       set gate/UA17 B22 cost 2
+
+// A time or a length of time on the made-up clock, which starts at 0.
+pub type Ticks = Int where it >= 0
+pub type Cost = Int where it >= 1
+
+pub type Action =
+  | read(key: Text)
+  | set(key: Text, value: Text)
+  | add(key: Text, amount: Int)
+  | delete(key: Text)
+  | work
+
+pub data Step { action: Action, cost: Cost }
+
+// `cost` is the total of the steps' costs.
+pub type Transaction {
+  pub readonly name: Text,
+  pub readonly arrival: Ticks,
+  pub readonly deadline: Ticks,
+  pub readonly steps: List<Step>,
+  pub readonly cost: Ticks,
+}
+  claim @arrival <= @deadline
+  claim @cost == @steps.sum(step => step.cost)
+
+pub table Problem | message: Str {
+  not_text        | "the line isn't UTF-8, or has a control character"
+  bad_header      | "expected `transaction NAME arrives TIME deadline TIME`"
+  bad_time        | "a time has to be a whole number from 0 to 2^63 - 1"
+  early_deadline  | "the deadline is before the arrival"
+  duplicate_name  | "an earlier transaction has this name"
+  no_steps        | "this transaction has no steps"
+  stray_step      | "a step has to come after a `transaction` line"
+  bad_step        | "expected `read KEY`, `set KEY VALUE`, `add KEY AMOUNT`, `delete KEY` or `work`"
+  bad_cost        | "a step has to end with `cost TICKS`, a whole number from 1 to 2^63 - 1"
+  bad_amount      | "an amount has to be a whole number that fits in 64 bits"
+  total_too_large | "this transaction's costs add up to more than 2^63 - 1"
+}
+
+pub data Mistake { line_number: Int, problem: Problem }
+
+// Returns the transactions in the order that they're written. Each has at least one step.
+pub fn parse(source: [u8]) -> List<Transaction> {
+  var transactions = List<Transaction>(), names = Set<Text>()
+  var line_number = 0, header_line_number = 0
+  for bytes in (source.strip_prefix(byte_order_mark) else source).split('\n') {
+    line_number += 1
+    line = printable(bytes.trim()) else fail Mistake { line_number, problem: :not_text }
+    if line.is_empty() or line.starts_with("#") { continue }
+
+    if line.words().first() == "transaction" {
+      check_last_has_steps(transactions, header_line_number)
+      header_line_number = line_number
+      transaction = parse_header(line) catch problem { fail Mistake { line_number, problem } }
+      if not names.add(transaction.name) { fail Mistake { line_number, problem: :duplicate_name } }
+      transactions.push(transaction)
+    } else {
+      edit current = transactions.last() else fail Mistake { line_number, problem: :stray_step }
+      current.add_step(parse_step(line)) catch problem { fail Mistake { line_number, problem } }
+    }
+  }
+
+  check_last_has_steps(transactions, header_line_number)
+  transactions
+}
+
+const byte_order_mark: [u8] = [0xEF, 0xBB, 0xBF]
+
+// Names, keys and values are printed as they are, so they mustn't be able to drive a terminal.
+fn printable(bytes: [u8]) -> Str? {
+  line = try bytes.utf8()
+  for char in line.chars {
+    if char != '\t' and char.is_unsafe_to_print() { return none }
+  }
+
+  line
+}
+
+fn check_last_has_steps(transactions: [Transaction], line_number: Int) {
+  if transactions.last() is some(last) and last.steps.is_empty() {
+    fail Mistake { line_number, problem: :no_steps }
+  }
+}
+
+fn parse_header(line: Str) -> Transaction {
+  words = line.words().list()
+  [_, name, "arrives", from, "deadline", to] = words else fail Problem.bad_header
+  (arrival, deadline) = (parse_time(from), parse_time(to))
+  if deadline < arrival { fail Problem.early_deadline }
+  Transaction { name, arrival, deadline, steps: [], cost: 0 }
+}
+
+fn parse_time(word: Str) -> Ticks {
+  number = word.to_int() else fail Problem.bad_time
+  Ticks.of(number) else fail Problem.bad_time
+}
+
+fn Transaction.add_step(edit self, take step: Step) {
+  @cost = @cost.checked_add(step.cost) else fail Problem.total_too_large
+  @steps.push(step)
+}
+
+fn parse_step(line: Str) -> Step {
+  words = line.words().list()
+  [.., "cost", ticks] = words else fail Problem.bad_cost
+  number = ticks.to_int() else fail Problem.bad_cost
+  cost = Cost.of(number) else fail Problem.bad_cost
+  Step { action: parse_action(line.trim_suffix(ticks).trim_end().trim_suffix("cost").trim()), cost }
+}
+
+fn parse_action(text: Str) -> Action {
+  // The third part is all the rest, so a value keeps its spaces.
+  match text.words_n(3) {
+    ["read", key] => :read(key)
+    ["set", key, value] => :set(key, value)
+    ["add", key, amount] => :add(key, amount.to_int() else fail Problem.bad_amount)
+    ["delete", key] => :delete(key)
+    ["work"] => :work
+    else => fail Problem.bad_step
+  }
+}

@@ -1,0 +1,66 @@
+import tasks
+
+const sample = """
+  # Every kind of step.
+  transaction rebook arrives 3 deadline 20
+    read gate/UA17 cost 1
+    set note  low  cost 2 fare\tcost 2
+
+    add seats -4 cost 3
+    delete standby cost 4
+    work cost 5
+  transaction idle arrives 0 deadline 0
+  work cost 1
+  """
+
+test "reads each transaction and its steps" {
+  [rebook, idle] = parse(sample) else panic("expected two transactions")
+  expect (rebook.name, rebook.arrival, rebook.deadline, rebook.cost) == ("rebook", 3, 20, 15)
+  expect rebook.steps == [
+    Step { action: :read("gate/UA17"), cost: 1 },
+    Step { action: :set("note", "low  cost 2 fare"), cost: 2 },
+    Step { action: :add("seats", -4), cost: 3 },
+    Step { action: :delete("standby"), cost: 4 },
+    Step { action: :work, cost: 5 },
+  ]
+  expect (idle.name, idle.deadline, idle.cost) == ("idle", 0, 1)
+}
+
+test "a script may be empty, or come from Windows" {
+  expect parse("").is_empty()
+  expect parse(concat([byte_order_mark, sample.replace("\n", "\r\n")])) == parse(sample)
+}
+
+fn mistake_in(source: [u8]) -> (Int, Problem)? {
+  _ = parse(source) catch mistake { return (mistake.line_number, mistake.problem) }
+  none
+}
+
+const header = "transaction a arrives 0 deadline 9\n"
+
+test mistake_in {
+  "transaction a arrives 0"                    => (1, :bad_header)
+  "transaction a arrives -1 deadline 9"        => (1, :bad_time)
+  "transaction a arrives 0 deadline 9223372036854775808" => (1, :bad_time)
+  "transaction a arrives 5 deadline 4"         => (1, :early_deadline)
+  "{header}work cost 1\n{header}work cost 1"   => (3, :duplicate_name)
+  "\n{header}"                                 => (2, :no_steps)
+  "{header}transaction b arrives 0 deadline 9" => (1, :no_steps)
+  "work cost 1"                                => (1, :stray_step)
+  "{header}set gate cost 1"                    => (2, :bad_step)
+  "{header}read a b cost 1"                    => (2, :bad_step)
+  "{header}cost 1"                             => (2, :bad_step)
+  "{header}work"                               => (2, :bad_cost)
+  "{header}work cost 0"                        => (2, :bad_cost)
+  "{header}add seats two cost 1"               => (2, :bad_amount)
+  "{header}work cost 9223372036854775807\nwork cost 1" => (3, :total_too_large)
+  "{header}set a \u{1b}[2J cost 1"             => (2, :not_text)
+  [0xFF]                                       => (1, :not_text)
+}
+
+test "a damaged script is read or refused, and nothing worse" (position: u16, new_byte: u8?) {
+  var source = copy sample.bytes
+  index = Int(position) % source.size
+  if new_byte is some(byte) { source[index] = byte } else { source.truncate(index) }
+  _ = tasks.isolated(limits: tasks.Limits { cpu: :total(1s) }, () => mistake_in(source))
+}
