@@ -1,0 +1,25 @@
+const committed: Records = Map.of_pairs([("gate", "B22"), ("seats", "10")])
+
+fn draft_of(take actions: List<Action>) -> Draft {
+  var draft = Draft {}
+  for action in actions { draft.perform(action, committed) }
+  draft
+}
+
+test "a transaction reads its own changes" {
+  draft =
+    draft_of([:read("gate"), :set("gate", "C1"), :read("gate"), :delete("gate"), :read("gate")])
+  expect draft.readings.map(reading => reading.value else "missing") == ["B22", "C1", "missing"]
+  expect draft.changes.size == 1 and draft.changes.get("gate") is some(none)
+}
+
+test "an add builds on the latest value, and counts a missing one as 0" {
+  draft = draft_of([:add("seats", -3), :work, :add("seats", -8), :add("bags", 2)])
+  expect draft.changes == Map.of_pairs([("seats", some("-1")), ("bags", some("2"))])
+  expect draft_of([:delete("seats"), :add("seats", 1)]).changes.get("seats") == some(some("1"))
+}
+
+test "an add fails on text, and on a sum that doesn't fit" {
+  expect draft_of([:add("gate", 1)]) fails :not_a_number("gate")
+  expect draft_of([:add("seats", Int.max_value())]) fails :out_of_range("seats")
+}
