@@ -1,0 +1,52 @@
+// A transaction on its way through the engine: how far it has got, and how much time it has left.
+import ./draft { Draft }
+import ./script { Step, Ticks, Transaction }
+import ./store { Records }
+
+// A job's place when all are sorted by urgency, so the lower of two ids is the more urgent.
+pub type Id = Size
+
+// `remaining` is the work that's left, and `step_remaining` is the part of it in the current step.
+pub type Job {
+  pub readonly plan: Transaction,
+  pub readonly draft: Draft = Draft {},
+  pub readonly step_index: Size = 0,
+  pub readonly step_remaining: Ticks,
+  pub readonly remaining: Ticks,
+}
+
+pub fn Job.new(take plan: Transaction) -> Job {
+  Job { step_remaining: plan.steps[0].cost, remaining: plan.cost, plan }
+}
+
+// The last time at which it could take up its remaining work and still commit on time.
+pub fn Job.latest_start(self) -> Int { @plan.deadline - @remaining }
+
+// How long it can go without the processor. Below 0, it can no longer meet its deadline.
+pub fn Job.spare(self, now: Ticks) -> Int { @plan.deadline - now - @remaining }
+
+pub fn Job.step(self) -> read Step { @plan.steps[@step_index] }
+
+// Gives the current step some of the ticks that it needs. It takes effect with its last tick.
+pub fn Job.work(edit self, ticks: Ticks, records: Records) {
+  require 1 <= ticks <= @step_remaining
+
+  @remaining -= ticks
+  @step_remaining -= ticks
+  if @step_remaining > 0 { return }
+
+  action = @plan.steps[@step_index].action
+  @step_index += 1
+  if @plan.steps.get(@step_index) is some(next) { @step_remaining = next.cost }
+  @draft.perform(action, records)
+}
+
+// Throws away its work, so that it begins again from its first step.
+pub fn Job.restart(edit self) {
+  @draft = Draft {}
+  @step_index = 0
+  @step_remaining = @plan.steps[0].cost
+  @remaining = @plan.cost
+}
+
+pub fn Job.take_draft(edit self) -> Draft { replace(edit @draft, Draft {}) }

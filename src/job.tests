@@ -1,0 +1,31 @@
+import ./script
+
+fn rebooking() -> Job {
+  source = "transaction rebook arrives 2 deadline 10\nset gate B22 cost 3\nread gate cost 2"
+  Job(script.parse(source)[0])
+}
+
+test "spare time is what's left before the deadline after the remaining work" {
+  var job = rebooking()
+  expect (job.latest_start(), job.spare(2), job.spare(5), job.spare(6)) == (5, 3, 0, -1)
+  job.work(2, Map())
+  expect (job.latest_start(), job.spare(4)) == (7, 3)
+}
+
+test "a step takes effect with its last tick" {
+  var job = rebooking()
+  job.work(2, Map())
+  expect job.draft.changes.is_empty() and job.step().action is :set(_, _)
+  job.work(1, Map())
+  expect job.draft.changes.has("gate") and job.step().action is :read(_)
+  job.work(2, Map())
+  expect job.remaining == 0 and job.take_draft().readings.size == 1
+}
+
+test "a restart leaves nothing of the work so far" {
+  var job = rebooking()
+  job.work(3, Map())
+  job.work(1, Map())
+  job.restart()
+  expect job == rebooking()
+}
