@@ -38,3 +38,57 @@ test "a lock isn't taken before its step" {
   expect t.ask(1, 0) is none and t.ask(0, 0) is none
   expect t.ask(1, 1) == Obstacle { holder: 0, key: "b" }
 }
+
+test "a free lock is refused if taking it would end in a deadlock" {
+  var t = Table { plans: ["B A", "A B"] }
+  expect t.ask(1, 0) is none
+  expect t.ask(0, 0) == Obstacle { holder: 1, key: "a", is_early: true }
+  expect t.ask(1, 1) is none
+  t.locks.release_all(1)
+  expect t.ask(0, 0) is none and t.ask(0, 1) is none
+}
+
+test "a circle of three is seen too" {
+  var t = Table { plans: ["C A", "A B", "B C"] }
+  expect t.ask(2, 0) is none and t.ask(1, 0) is none
+  expect t.ask(0, 0) == Obstacle { holder: 1, key: "a", is_early: true }
+}
+
+test "readers who cross aren't a deadlock" {
+  var t = Table { plans: ["b A", "A b"] }
+  expect t.ask(1, 0) is none and t.ask(0, 0) is none
+}
+
+type Use = read_a | read_b | read_c | write_a | write_b | write_c
+type Player = Int where 0 <= it < 4
+type Move = step(Player) | abort(Player)
+
+fn Use.word(self) -> Str { ["a", "b", "c", "A", "B", "C"][Int(self)] }
+
+test "after any moves, everyone can still finish" (uses: [[Use; 3]; 4], moves: List<Move>) {
+  var t = Table { plans: uses.map(plan => plan.map(use => use.word()).join(" ")) }
+  var done: [Size; 4] = [0; 4]
+  for move in moves {
+    match move {
+      :step(id) => if done[id] < 3 and t.ask(id, done[id]) is none { done[id] += 1 }
+      :abort(id) => {
+        t.locks.release_all(id)
+        done[id] = 0
+      }
+    }
+  }
+
+  // Unless they're stuck, each round takes at least one of the 12 steps or 4 commits.
+  for _ in 0..16 {
+    for id in 0..4 {
+      if done[id] == 3 {
+        t.locks.release_all(id)
+      } else if t.ask(id, done[id]) is none {
+        done[id] += 1
+      }
+    }
+  }
+
+  expect done == [3; 4] and t.locks.members.is_empty()
+  expect t.locks.by_key.all((_, lock) => lock.holders.is_empty() and lock.expected.is_empty())
+}
