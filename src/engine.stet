@@ -1,0 +1,149 @@
+// Runs a script's transactions on one processor, earliest deadline first.
+//
+// Each turn starts from the most urgent live transaction. If a lock is in its way, it either aborts
+// the holder or passes the turn on to it, and so on down the chain of holders. That's how urgency
+// is lent, and since nothing is stored, there's nothing to take back when a wait ends.
+import ./conflict
+import ./draft { BadSum, Draft }
+import ./job { Id }
+import ./locks { Locks, Obstacle }
+import ./roster { Roster }
+import ./script { Ticks, Transaction }
+import ./store { Records }
+
+// A lock conflict, with the two numbers that settled it.
+pub data Conflict { waiter: Id, obstacle: Obstacle, waiter_spare: Int, holder_remaining: Ticks }
+
+// A time on the processor. `waits` leads from `lender`, whose urgency it runs with, to the runner.
+// If it's empty, they're the same.
+pub data Turn { ticks: Ticks, lender: Id, waits: List<Conflict> }
+
+pub type Happening =
+  | arrived
+  | ran(Turn)
+  | aborted(Conflict)  // It begins again from its first step.
+  | committed(Draft)
+  | missed  // It can no longer meet its deadline, so it's dropped.
+  | failed(BadSum)
+
+// What happened to the job `id`. For a turn, `at` is its start.
+pub data Event { at: Ticks, id: Id, what: Happening }
+
+// `to_come` has the jobs that haven't arrived, with the next one last.
+pub type Engine {
+  pub readonly roster: Roster,
+  pub readonly now: Ticks = 0,
+  to_come: List<Id>,
+  locks: Locks = Locks(),
+}
+
+// `review_at` is the first time at which one of the turn's waits could become an abort.
+type Choice = abort(Conflict) | run(runner: Id, waits: List<Conflict>, review_at: Int?)
+
+pub fn Engine.new(take plans: List<Transaction>) -> Engine {
+  roster = Roster(plans)
+  var to_come = List<Id>()
+  for id, _ in roster.jobs { to_come.push(id) }
+  to_come.sort_by(id => roster.jobs[id].plan.arrival)
+  to_come.reverse()
+  Engine { roster, to_come }
+}
+
+pub fn Engine.is_done(self) -> Bool { @to_come.is_empty() and @roster.most_urgent() is none }
+
+// Moves on to the next thing that happens, and returns it. `records` has to include every commit
+// that an earlier call returned.
+pub fn Engine.advance(edit self, records: Records) -> List<Event> {
+  if @next_arrival() is some(time) and (time <= @now or @roster.most_urgent() is none) {
+    return [@admit_next()]
+  }
+
+  if @roster.hopeless(@now) is some(id) {
+    _ = @retire(id)
+    return [Event { at: @now, id, what: :missed }]
+  }
+
+  lender = @roster.most_urgent() else return []
+  match take choose(@roster, edit @locks, lender, @now) {
+    :abort(conflict) => [@abort(conflict)]
+    :run(runner, waits, review_at) => {
+      @run(runner, Turn { ticks: @turn_length(runner, review_at), lender, waits }, records)
+    }
+  }
+}
+
+// Follows the waits from `lender` until a job gets the lock for its step, or a holder has to go.
+fn choose(roster: Roster, edit locks: Locks, lender: Id, now: Ticks) -> Choice {
+  var runner = lender, waits = List<Conflict>()
+  var review_at: Int? = none, last_review_at: Int? = none
+  loop {
+    job = roster.jobs[runner]
+    obstacle = locks.acquire(runner, job.plan.steps, job.step_index) else break
+    if waits.size == roster.jobs.size { panic("the lock table never lets waits form a circle") }
+
+    holder = roster.jobs[obstacle.holder]
+    met = Conflict {
+      waiter: runner,
+      obstacle,
+      waiter_spare: job.spare(now),
+      holder_remaining: holder.remaining,
+    }
+
+    :lend_urgency(time) = conflict.settle(job, holder, now) else return :abort(met)
+
+    // The last wait needs no review, since its holder's work shrinks as fast as the spare time.
+    review_at = earlier(review_at, last_review_at)
+    last_review_at = time
+    runner = obstacle.holder
+    waits.push(met)
+  }
+
+  :run(runner, waits, review_at)
+}
+
+// A turn lasts until its step ends, or until anything happens that could change the choice.
+fn Engine.turn_length(self, runner: Id, review_at: Int?) -> Ticks {
+  step_remaining = @roster.jobs[runner].step_remaining
+  interruption = earlier(earlier(review_at, @next_arrival()), @roster.next_expiry(runner))
+  if interruption is some(time) { min(step_remaining, time - @now) } else { step_remaining }
+}
+
+fn Engine.run(edit self, id: Id, take turn: Turn, records: Records) -> List<Event> {
+  ticks = turn.ticks
+  ran = Event { at: @now, id, what: :ran(turn) }
+  @now += ticks
+  @roster.work(id, ticks, records) catch reason {
+    _ = @retire(id)
+    return [ran, Event { at: @now, id, what: :failed(reason) }]
+  }
+
+  if @roster.jobs[id].remaining > 0 { return [ran] }
+  draft = @retire(id)
+  [ran, Event { at: @now, id, what: :committed(draft) }]
+}
+
+fn Engine.abort(edit self, take conflict: Conflict) -> Event {
+  id = conflict.obstacle.holder
+  @locks.release_all(id)
+  @roster.restart(id)
+  Event { at: @now, id, what: :aborted(conflict) }
+}
+
+// The clock skips ahead if the processor is idle until then.
+fn Engine.admit_next(edit self) -> Event {
+  id = @to_come.pop() else panic("there's a next arrival")
+  @now = max(@now, @roster.jobs[id].plan.arrival)
+  @roster.admit(id)
+  Event { at: @now, id, what: :arrived }
+}
+
+fn Engine.retire(edit self, id: Id) -> Draft {
+  @locks.release_all(id)
+  @roster.retire(id)
+}
+
+fn Engine.next_arrival(self) -> Int? { @roster.jobs[try @to_come.last()].plan.arrival }
+
+fn earlier(a: Int?, b: Int?) -> Int? {
+  if a is some(time) { min(time, b else time) } else { b }
+}

@@ -1,0 +1,101 @@
+import ./script
+
+// Runs transactions that are written as "NAME ARRIVAL DEADLINE: STEP, STEP", where a step is
+// "ACTION COST". Returns what happened, apart from arrivals. "b/a 3" is 3 ticks of b with a's
+// urgency.
+fn story(take transactions: List<Text>) -> Text {
+  var source = ""
+  for transaction in transactions {
+    (header, some(steps)) = transaction.cut(':') else panic("expected a colon")
+    [name, arrival, deadline] = header.words().list() else panic("expected three words")
+    source.add("transaction {name} arrives {arrival} deadline {deadline}\n")
+    for step in steps.split(',') {
+      (action, some(cost)) = step.cut_last(' ') else panic("expected a cost")
+      source.add("{action} cost {cost}\n")
+    }
+  }
+
+  var engine = Engine(script.parse(source)), told = List<Text>()
+  names = engine.roster.jobs.map(job => copy job.plan.name)
+  while not engine.is_done() {
+    for event in engine.advance(Map()) {
+      name = names[event.id]
+      match event.what {
+        :arrived => {}
+        :ran(turn) if turn.waits.is_empty() => told.push("{name} {turn.ticks}")
+        :ran(turn) => told.push("{name}/{names[turn.lender]} {turn.ticks}")
+        :aborted(conflict) => told.push("{names[conflict.waiter]} aborts {name}@{event.at}")
+        :committed(_) => told.push("{name} commits@{event.at}")
+        :missed => told.push("{name} misses@{event.at}")
+        :failed(_) => told.push("{name} fails@{event.at}")
+      }
+    }
+  }
+
+  told.join(", ")
+}
+
+test "an earlier deadline takes the processor in the middle of a step, and an equal one doesn't" {
+  expect story(["bulk 0 50: work 10", "gate 4 20: work 2", "late 99 200: work 1"])
+    == "bulk 4, gate 2, gate commits@6, bulk 6, bulk commits@12, late 1, late commits@100"
+  expect story(["b 1 9: work 1", "a 0 9: work 2"]) == "a 1, a 1, a commits@2, b 1, b commits@3"
+}
+
+test "a commit may come at the deadline, and a job is dropped as soon as it can't" {
+  expect story(["a 0 5: work 5"]) == "a 5, a commits@5"
+  expect story(["a 0 5: work 6"]) == "a misses@0"
+  expect story(["a 0 8: work 8", "b 0 9: work 7"]) == "a 3, b misses@3, a 5, a commits@8"
+}
+
+test "a holder whose work just fits the spare time runs ahead of work in between" {
+  expect story(["bulk 0 99: set g 1 6", "gate 1 8: set g 2 2", "crew 1 50: work 9"])
+    == "bulk 1, bulk/gate 5, bulk commits@6, gate 2, gate commits@8, crew 9, crew commits@17"
+}
+
+test "a holder with one tick too many is aborted, and begins again" {
+  expect story(["bulk 0 99: set g 1 7", "gate 1 8: set g 2 2"])
+    == "bulk 1, gate aborts bulk@1, gate 2, gate commits@3, bulk 7, bulk commits@10"
+}
+
+test "a wait is reviewed after more urgent work has used up the spare time" {
+  expect story(["bulk 0 99: set g 1 6", "gate 1 8: set g 2 2", "fire 2 3: work 1"])
+    == "bulk 1, bulk/gate 1, fire 1, fire commits@3, gate aborts bulk@3, gate 2, gate commits@5, "
+      + "bulk 6, bulk commits@11"
+}
+
+test "urgency passes down a chain of waiters" {
+  expect story(["c 0 99: set y 1 4", "b 1 80: set x 1 1, set y 1 1", "a 3 20: read x 1"])
+    == "c 1, b 1, c/b 1, c/a 2, c commits@5, b/a 1, b commits@6, a 1, a commits@7"
+}
+
+test "a holder that's stuck in a chain is aborted while the waiter can still finish" {
+  expect story(["c 0 99: set y 1 40", "b 1 80: set x 1 1, set y 1 2", "a 3 10: read x 1"])
+    == "c 1, b 1, c/b 1, c/a 5, a aborts b@8, a 1, a commits@9, b 1, c/b 33, c commits@43, b 2, "
+      + "b commits@45"
+}
+
+test "a holder isn't aborted for a waiter with a later deadline, even on borrowed urgency" {
+  expect story(["b 0 50: set x 1 1, set y 1 16", "c 1 40: set y 1 36", "a 2 39: read x 1"])
+    == "b 1, c 1, c/a 21, a aborts b@23, a 1, a commits@24, c 10, b misses@34, c 4, c commits@38"
+}
+
+test "locks taken in opposite orders lose no work" {
+  expect story(["b 0 99: set x 1 2, set y 1 2", "a 1 20: set y 2 1, set x 2 1"])
+    == "b 1, b/a 1, b/a 2, b commits@4, a 1, a 1, a commits@6"
+}
+
+test "a job that fails or is dropped lets go of its locks" {
+  expect story(["a 0 9: set x no 1, add x 1 1, work 1", "b 0 20: read x 1"])
+    == "a 1, a 1, a fails@2, b 1, b commits@3"
+  expect story(["a 0 9: set x 1 9", "b 1 8: work 2, read x 1"])
+    == "a 1, b 1, a misses@2, b 1, b 1, b commits@4"
+}
+
+test "the clock moves by whole turns, up to its very end" {
+  end = Int.max_value()
+  expect story([
+    "b 0 {end}: set x 1 {end - 3}",
+    "a 1 {end - 1}: read x 2",
+    "c {end} {end}: work {end}",
+  ]) == "b 1, b/a {end - 4}, b commits@{end - 3}, a 2, a commits@{end - 1}, c misses@{end}"
+}
