@@ -3,7 +3,7 @@ import bytes { Bytes }
 import io
 import server/wal
 
-const log_name = "commits"
+const log_name = "database"
 const records_per_checkpoint_entry = 1000
 
 pub type Records = Map<Text, Text>
@@ -23,7 +23,7 @@ Entry is Bytes { is_saved = true }
 // A database that's open for writing. Other commands wait until it's dropped.
 pub unique type Store { pub readonly contents: Contents, log: wal.BlockingLog, lock: io.Lock }
 
-// Creates the database if it's missing.
+// Creates the database if it's missing, and says so on standard error.
 pub fn open(folder: Path) -> Store {
   io.make_folders(folder)
   lock = io.lock("{folder}/")

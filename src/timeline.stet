@@ -1,0 +1,93 @@
+// Puts the engine's events into words, as they happen.
+import ./draft { BadSum, Draft }
+import ./engine { Conflict, Event, Turn }
+import ./job { Id, Job }
+import ./locks { Obstacle }
+
+// Remembers the last turn, so that a turn which only carries on from it adds no lines.
+pub type Timeline {
+  time_width: Int,
+  runner_and_lender: (Id, Id)? = none,
+  waits: List<(Id, Obstacle)> = [],
+}
+
+pub fn Timeline.new(jobs: [Job]) -> Timeline {
+  last_deadline = jobs.map(job => Int(job.plan.deadline)).max() else 0
+  Timeline { time_width: "{last_deadline}".size }
+}
+
+// Returns whole lines, or nothing.
+pub fn Timeline.describe(edit self, event: Event, jobs: [Job]) -> Text {
+  plan = jobs[event.id].plan
+  start = "{"{event.at}".pad_start(@time_width)}  "
+  match event.what {
+    :arrived =>
+      "{start}{plan.name} arrives with {ticks(plan.cost)} of work, due at {plan.deadline}\n"
+    :ran(turn) => @describe_turn(start, event.id, turn, jobs)
+    :aborted(conflict) => {
+      waiter = jobs[conflict.waiter].plan.name
+      "{start}{waiter} aborts {plan.name} over {conflict.obstacle.key}: {grounds(conflict, jobs)}\n"
+    }
+    :committed(draft) => "{start}{plan.name} commits\n{readings(draft, " ".repeat(start.size + 2))}"
+    :missed => "{start}{plan.name} is dropped: it can't commit by {plan.deadline}\n"
+    :failed(reason) => "{start}{plan.name} fails: {explain(reason)}\n"
+  }
+}
+
+fn Timeline.describe_turn(edit self, start: Str, id: Id, turn: Turn, jobs: [Job]) -> Text {
+  waits = turn.waits.map(conflict => (conflict.waiter, copy conflict.obstacle))
+  if waits == @waits and @runner_and_lender == (id, turn.lender) { return "" }
+
+  told = Set.of(@waits)
+  var lines = ""
+  for index, conflict in turn.waits {
+    if told.has(waits[index]) { continue }
+    waiter = jobs[conflict.waiter].plan.name
+    lines.add("{start}{waiter} waits for {conflict.obstacle.key}: {grounds(conflict, jobs)}\n")
+  }
+
+  lines.add("{start}{jobs[id].plan.name} runs")
+  if turn.lender != id {
+    lines.add(" with the urgency of {jobs[turn.lender].plan.name}")
+  }
+
+  lines.add("\n")
+  @runner_and_lender = (id, turn.lender)
+  @waits = waits
+  lines
+}
+
+// The facts that settled a conflict.
+fn grounds(conflict: Conflict, jobs: [Job]) -> Text {
+  waiter = jobs[conflict.waiter].plan
+  holder = jobs[conflict.obstacle.holder].plan
+  comparison = if waiter.deadline < holder.deadline {
+    "{waiter.name} has {conflict.waiter_spare} to spare"
+  } else {
+    "is at least as urgent"
+  }
+
+  why_now = if conflict.obstacle.is_early { " (met early, to avoid a deadlock)" } else { "" }
+  "{holder.name} has {ticks(conflict.holder_remaining)} left and {comparison}{why_now}"
+}
+
+fn readings(draft: Draft, indent: Str) -> Text {
+  var lines = ""
+  for reading in draft.readings { lines.add("{indent}{record(reading.key, reading.value)}\n") }
+  lines
+}
+
+pub fn record(key: Str, value: Str?) -> Text {
+  if value is some(text) { "{key} = {text}" } else { "{key} is missing" }
+}
+
+fn explain(reason: BadSum) -> Text {
+  match reason {
+    :not_a_number(key) => "{key} doesn't hold a 64-bit whole number"
+    :out_of_range(key) => "the sum for {key} doesn't fit in 64 bits"
+  }
+}
+
+pub fn ticks(count: Int) -> Text {
+  if count == 1 { "1 tick" } else { "{count} ticks" }
+}
