@@ -1,21 +1,8 @@
-import ./script
+import ./shorthand
 
-// Runs transactions that are written as "NAME ARRIVAL DEADLINE: STEP, STEP", where a step is
-// "ACTION COST". Returns what happened, apart from arrivals. "b/a 3" is 3 ticks of b with a's
-// urgency.
+// Returns what happened, apart from arrivals. "b/a 3" is 3 ticks of b with a's urgency.
 fn story(take transactions: List<Text>) -> Text {
-  var source = ""
-  for transaction in transactions {
-    (header, some(steps)) = transaction.cut(':') else panic("expected a colon")
-    [name, arrival, deadline] = header.words().list() else panic("expected three words")
-    source.add("transaction {name} arrives {arrival} deadline {deadline}\n")
-    for step in steps.split(',') {
-      (action, some(cost)) = step.cut_last(' ') else panic("expected a cost")
-      source.add("{action} cost {cost}\n")
-    }
-  }
-
-  var engine = Engine(script.parse(source)), told = List<Text>()
+  var engine = Engine(shorthand.parse(transactions)), told = List<Text>()
   names = engine.roster.jobs.map(job => copy job.plan.name)
   while not engine.is_done() {
     for event in engine.advance(Map()) {

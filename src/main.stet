@@ -3,6 +3,7 @@ import cli
 import io
 import system
 import ./engine { Engine }
+import ./report { Report }
 import ./script { Transaction }
 import ./store { Store }
 import ./timeline { Timeline }
@@ -36,9 +37,11 @@ fn read_script(file: cli.FileOrDash) -> List<Transaction> {
 
 fn run(folder: Path, take plans: List<Transaction>) {
   var database = store.open(folder) catch e { fail database_failure("{e}") }
-  var engine = Engine(plans), timeline = Timeline(engine.roster.jobs), unprinted = ""
+  var engine = Engine(plans), timeline = Timeline(engine.roster.jobs), report = Report()
+  var unprinted = ""
   while not engine.is_done() {
     for event in engine.advance(database.contents.records) {
+      report.note(event)
       unprinted.add(timeline.describe(event, engine.roster.jobs))
       :committed(draft) = event.what else continue
 
@@ -48,7 +51,7 @@ fn run(folder: Path, take plans: List<Transaction>) {
     }
   }
 
-  print(unprinted)
+  print("{unprinted}\n{report.describe(engine.roster.jobs)}")
 }
 
 fn save(edit database: Store, name: Str, changes: store.Changes) {

@@ -37,6 +37,8 @@ test "a run prints what happens, and later commands see its commits" with scenar
             seats = 5
             bags is missing
 
+      3 committed, 0 missed, 0 failed
+
       """
     notice = "journal: database wasn't in db, so a new empty one was created there\n"
     expect run_command("run db gates") == CommandResult { stdout: timeline, stderr: notice }
@@ -61,6 +63,7 @@ test "a transaction that fails or misses its deadline changes nothing" with scen
     expect result.exit_code == 0
     expect result.stdout.contains("2  text fails: a doesn't hold a 64-bit whole number\n")
     expect result.stdout.contains("2  slow is dropped: it can't commit by 6\n")
+    expect result.stdout.contains("\n0 committed, 1 missed, 1 failed\n\nslow missed its deadline")
     expect run_command("status db") == CommandResult { stdout: "records: 0\ncommits: 0\n" }
   })
 }

@@ -46,19 +46,19 @@ fn Timeline.describe_turn(edit self, start: Str, id: Id, turn: Turn, jobs: [Job]
     lines.add("{start}{waiter} waits for {conflict.obstacle.key}: {grounds(conflict, jobs)}\n")
   }
 
-  lines.add("{start}{jobs[id].plan.name} runs")
-  if turn.lender != id {
-    lines.add(" with the urgency of {jobs[turn.lender].plan.name}")
-  }
-
-  lines.add("\n")
+  lines.add("{start}{jobs[id].plan.name} runs{urgency(id, turn.lender, jobs)}\n")
   @runner_and_lender = (id, turn.lender)
   @waits = waits
   lines
 }
 
+// Words to follow "runs", or none if the urgency is its own.
+pub fn urgency(runner: Id, lender: Id, jobs: [Job]) -> Text {
+  if runner == lender { "" } else { " with the urgency of {jobs[lender].plan.name}" }
+}
+
 // The facts that settled a conflict.
-fn grounds(conflict: Conflict, jobs: [Job]) -> Text {
+pub fn grounds(conflict: Conflict, jobs: [Job]) -> Text {
   waiter = jobs[conflict.waiter].plan
   holder = jobs[conflict.obstacle.holder].plan
   comparison = if waiter.deadline < holder.deadline {

@@ -1,0 +1,66 @@
+import ./engine { Engine }
+import ./shorthand
+
+fn report_on(take transactions: List<Text>) -> Text {
+  var engine = Engine(shorthand.parse(transactions)), report = Report()
+  while not engine.is_done() {
+    for event in engine.advance(Map()) { report.note(event) }
+  }
+
+  report.describe(engine.roster.jobs)
+}
+
+test "work that could never fit is its own cause" {
+  expect report_on(["big 2 6: work 7"]) == """
+    0 committed, 1 missed, 0 failed
+
+    big missed its deadline of 6. It arrived at 2 with 7 ticks of work, 3 too many to ever fit.
+
+    """
+}
+
+test "an abort is traced to its waiter, and the time after it to who ran" {
+  expect report_on(["bulk 0 14: set g 1 10", "gate 3 8: set g 2 4"]) == """
+    1 committed, 1 missed, 0 failed
+
+    bulk missed its deadline of 14. It arrived at 0 with 4 ticks to spare, and lost 5:
+      3 ticks of work undone
+        at 3, gate aborted it over g: bulk has 7 ticks left and gate has 1 to spare
+      2 ticks behind more urgent work
+        from 3 to 5, gate ran
+
+    """
+}
+
+test "a wait is traced through a chain to who ran" {
+  chain: List<Text> = [
+    "c 0 99: set y 1 9",
+    "b 1 80: set x 1 1, set y 1 1",
+    "a 3 10: read x 2",
+    "fire 6 9: work 3",
+  ]
+  expect report_on(chain) == """
+    3 committed, 1 missed, 0 failed
+
+    a missed its deadline of 10. It arrived at 3 with 5 ticks to spare, and lost 6:
+      3 ticks waiting for x, held by b
+        from 3 to 6, c ran with the urgency of a
+      3 ticks behind more urgent work
+        from 6 to 9, fire ran
+
+    """
+}
+
+test "a long loss names its first stints and points to the rest" {
+  urgent = List.filled_by(8, n => "u{n} 0 8: work 1")
+  expect report_on(urgent + ["last 0 9: work 2"]).ends_with("""
+      8 ticks behind more urgent work
+        from 0 to 1, u0 ran
+        from 1 to 2, u1 ran
+        from 2 to 3, u2 ran
+        from 3 to 4, u3 ran
+        from 4 to 5, u4 ran
+        from 5 to 8, 3 more ran, as the timeline shows
+
+    """)
+}
