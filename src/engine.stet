@@ -38,7 +38,10 @@ pub type Engine {
 }
 
 // `review_at` is the first time at which one of the turn's waits could become an abort.
-type Choice = abort(Conflict) | run(runner: Id, waits: List<Conflict>, review_at: Int?)
+type Choice =
+  | abort(Conflict)
+  | run(runner: Id, waits: List<Conflict>, review_at: Int?)
+  | look_again  // A holder took another lock, which may be in the way of those waiting on it.
 
 pub fn Engine.new(take plans: List<Transaction>) -> Engine {
   roster = Roster(plans)
@@ -51,7 +54,7 @@ pub fn Engine.new(take plans: List<Transaction>) -> Engine {
 
 pub fn Engine.is_done(self) -> Bool { @to_come.is_empty() and @roster.most_urgent() is none }
 
-// Moves on to the next thing that happens, and returns it. `records` has to include every commit
+// Moves on a little, and returns what happened, if anything. `records` has to include every commit
 // that an earlier call returned.
 pub fn Engine.advance(edit self, records: Records) -> List<Event> {
   if @next_arrival() is some(time) and (time <= @now or @roster.most_urgent() is none) {
@@ -66,6 +69,7 @@ pub fn Engine.advance(edit self, records: Records) -> List<Event> {
   lender = @roster.most_urgent() else return []
   match take choose(@roster, edit @locks, lender, @now) {
     :abort(conflict) => [@abort(conflict)]
+    :look_again => []
     :run(runner, waits, review_at) => {
       @run(runner, Turn { ticks: @turn_length(runner, review_at), lender, waits }, records)
     }
@@ -78,7 +82,12 @@ fn choose(roster: Roster, edit locks: Locks, lender: Id, now: Ticks) -> Choice {
   var review_at: Int? = none, last_review_at: Int? = none
   loop {
     job = roster.jobs[runner]
-    obstacle = locks.acquire(runner, job.plan.steps, job.step_index) else break
+    obstacle = match take locks.acquire(runner, job.plan.steps, job.step_index) {
+      :blocked(met) => met
+      :granted if not waits.is_empty() => return :look_again
+      :granted | :clear => break
+    }
+
     if waits.size == roster.jobs.size { panic("the lock table never lets waits form a circle") }
 
     holder = roster.jobs[obstacle.holder]

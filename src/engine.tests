@@ -1,3 +1,4 @@
+import ./model
 import ./shorthand
 
 // Returns what happened, apart from arrivals. "b/a 3" is 3 ticks of b with a's urgency.
@@ -66,6 +67,11 @@ test "a holder isn't aborted for a waiter with a later deadline, even on borrowe
     == "b 1, c 1, c/a 21, a aborts b@23, a 1, a commits@24, c 10, b misses@34, c 4, c commits@38"
 }
 
+test "a holder in a chain that takes a lock which an earlier waiter wants meets it at once" {
+  expect story(["b 0 99: read x 1, set y 1 1", "c 1 80: set y 1 2, read x 30", "a 2 20: set x 1 1"])
+    == "b 1, c 1, c/a 1, a aborts c@3, b/a 1, b commits@4, a 1, a commits@5, c 2, c 30, c commits@37"
+}
+
 test "locks taken in opposite orders lose no work" {
   expect story(["b 0 99: set x 1 2, set y 1 2", "a 1 20: set y 2 1, set x 2 1"])
     == "b 1, b/a 1, b/a 2, b commits@4, a 1, a 1, a commits@6"
@@ -85,4 +91,71 @@ test "the clock moves by whole turns, up to its very end" {
     "a 1 {end - 1}: read x 2",
     "c {end} {end}: work {end}",
   ]) == "b 1, b/a {end - 4}, b commits@{end - 3}, a 2, a commits@{end - 1}, c misses@{end}"
+}
+
+// Returns the events in order, along with the same in the model's terms.
+fn play(take plans: List<Transaction>) -> (List<Event>, model.Outcome) {
+  var engine = Engine(plans), events = List<Event>(), facts = List<Text>(), data = Records()
+  names = engine.roster.jobs.map(job => copy job.plan.name)
+  while not engine.is_done() {
+    for event in engine.advance(data) {
+      name = names[event.id]
+      match event.what {
+        :arrived => {}
+        :ran(turn) => for now in event.at..event.at + turn.ticks {
+          facts.push("{now} {name} runs for {names[turn.lender]}")
+          for wait in turn.waits {
+            facts.push("{now} {names[wait.waiter]} waits on {names[wait.obstacle.holder]}")
+          }
+        }
+        :aborted(conflict) => facts.push("{event.at} {names[conflict.waiter]} aborts {name}")
+        :committed(draft) => {
+          facts.push("{event.at} {name} commits")
+          for seen in draft.readings {
+            facts.push("{name} reads {seen.key} {seen.value else "nothing"}")
+          }
+
+          for key, change in draft.changes {
+            if change is some(value) { data[key] = value } else { _ = data.swap_remove(key) }
+          }
+        }
+        :missed => facts.push("{event.at} {name} misses")
+        :failed(_) => facts.push("{event.at} {name} fails")
+      }
+
+      events.push(event)
+    }
+  }
+
+  (events, model.Outcome { facts, data })
+}
+
+fn expect_model_agrees(plans: List<Transaction>) -> List<Event> {
+  (events, actual) = play(copy plans)
+  expected = model.run(plans)
+  expect actual.facts.sorted() == expected.facts.sorted()
+  expect actual.data == expected.data
+  events
+}
+
+test "every tick, abort, reading and record matches the model" (seed: u64) {
+  _ = expect_model_agrees(shorthand.crowded(seed))
+}
+
+test "the scripts that are compared with the model reach the hard cases" {
+  set_time_limit(120s)
+  var waits = List<Conflict>(), aborts = List<Conflict>(), longest_chain = 0
+  for seed in 0..600 {
+    for event in expect_model_agrees(shorthand.crowded(u64(seed))) {
+      if event.what is :aborted(conflict) { aborts.push(conflict) }
+      :ran(turn) = event.what else continue
+      waits.extend(turn.waits)
+      longest_chain = max(longest_chain, turn.waits.size)
+    }
+  }
+
+  expect longest_chain >= 3
+  expect waits.any(wait => wait.obstacle.is_early) and aborts.any(abort => abort.obstacle.is_early)
+  expect waits.any(wait => wait.holder_remaining == wait.waiter_spare)
+  expect aborts.any(abort => abort.holder_remaining == abort.waiter_spare + 1)
 }

@@ -13,6 +13,9 @@ pub type Mode = reading | writing
 // is for a later step, and taking the one for this step first would lead to a deadlock.
 pub data Obstacle { holder: Id, key: Text, is_early: Bool = false }
 
+// `clear` means that the step needs no lock that the transaction doesn't have already.
+pub type Answer = clear | granted | blocked(Obstacle)
+
 // A key's lock. `mode` means nothing while there are no holders. `expected` has the members that
 // need it and don't have it yet.
 type Lock { mode: Mode = :reading, holders: Set<Id> = Set(), expected: Map<Id, Mode> = Map() }
@@ -28,16 +31,19 @@ pub fn Locks.new() -> Locks { Locks {} }
 
 // Gives a transaction the lock for one of its steps, or else says what's in the way. Of several
 // holders, that's the most urgent.
-pub fn Locks.acquire(edit self, id: Id, steps: [Step], step_index: Size) -> Obstacle? {
-  (key, _) = try need_of(steps[step_index].action)
+pub fn Locks.acquire(edit self, id: Id, steps: [Step], step_index: Size) -> Answer {
+  (key, _) = need_of(steps[step_index].action) else return :clear
   if not @members.has(id) { @enlist(id, steps) }
-  if @lock(key).holders.has(id) { return none }
+  if @lock(key).holders.has(id) { return :clear }
 
   mode = @member(id).needs.get(key) else panic("a member's needs cover all of its steps")
-  if @lock(key).holders_against(mode).min() is some(holder) { return Obstacle { holder, key } }
-  if @deadlock_obstacle(id, key, mode) is some(obstacle) { return obstacle }
+  if @lock(key).holders_against(mode).min() is some(holder) {
+    return :blocked(Obstacle { holder, key })
+  }
+
+  if @deadlock_obstacle(id, key, mode) is some(obstacle) { return :blocked(obstacle) }
   @grant(id, key, mode)
-  none
+  :granted
 }
 
 pub fn Locks.release_all(edit self, id: Id) {

@@ -7,7 +7,7 @@ fn Table.ask(edit self, id: Id, step_index: Size) -> Obstacle? {
     Step { action: if word == key { :read(key) } else { :delete(key) }, cost: 1 }
   })
 
-  @locks.acquire(id, steps, step_index)
+  if @locks.acquire(id, steps, step_index) is :blocked(obstacle) { obstacle } else { none }
 }
 
 test "a writer keeps everyone else out until it lets go" {

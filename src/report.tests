@@ -64,3 +64,44 @@ test "a long loss names its first stints and points to the rest" {
 
     """)
 }
+
+test "a miss's causes add up to just more than its spare time" (seed: u64) {
+  var engine = Engine(shorthand.crowded(seed)), report = Report()
+  var runners = Map<Int, (Id, Id)>()
+  while not engine.is_done() {
+    for event in engine.advance(Map()) {
+      report.note(event)
+      :ran(turn) = event.what else continue
+      for now in event.at..event.at + turn.ticks { runners[now] = (event.id, turn.lender) }
+    }
+  }
+
+  jobs = engine.roster.jobs
+  expect report.accounts.is_empty() and report.commit_count + report.misses.size == jobs.size
+  expect report.describe(jobs).count(" missed its deadline") == report.misses.size
+  for miss in report.misses {
+    plan = jobs[miss.id].plan
+    spare = plan.deadline - plan.arrival - plan.cost
+    last = miss.account.losses.last() else {
+      expect spare < 0
+      continue
+    }
+
+    // It's dropped at the first tick that it can't afford, unless an abort cost it several at once.
+    lost = miss.account.losses.sum(loss => loss.ticks)
+    expect if last.cause is :undone(_) {
+      lost - last.ticks <= spare < lost
+    } else {
+      lost == spare + 1
+    }
+
+    for loss in miss.account.losses {
+      if loss.cause is :undone(_) { continue }
+      for now in loss.until - loss.ticks..loss.until {
+        (runner, lender) = runners.get(now) else panic("the processor was idle")
+        expect runner != miss.id and lender <= miss.id
+        expect loss.cause is :waited(_) or lender != miss.id
+      }
+    }
+  }
+}

@@ -1,0 +1,174 @@
+// A slow scheduler that works everything out again at each tick. It shares no logic with the
+// engine.
+import ./script { Action, Transaction }
+
+type Entry { plan: Transaction, is_over: Bool = false, done: Int = 0, held: List<Text> = [] }
+
+type Model {
+  entries: List<Entry>,
+  data: Map<Text, Text> = Map(),
+  now: Int = 0,
+  facts: List<Text> = [],
+}
+
+// `facts` has a line for each tick, wait, abort, reading and ending, in no particular order.
+pub data Outcome { facts: List<Text>, data: Map<Text, Text> }
+
+pub fn run(plans: [Transaction]) -> Outcome {
+  var model = Model { entries: plans.map(plan => Entry { plan }) }
+  while model.entries.any(entry => not entry.is_over) { model.tick() }
+  Outcome { facts: model.facts, data: model.data }
+}
+
+fn Model.tick(edit self) {
+  loop {
+    for i in @live() {
+      if @spare(i) < 0 { @end(i, "misses") }
+    }
+
+    if not @abort_or_lock() { break }
+  }
+
+  // Each job takes the urgency of whoever waits on it, until that has spread down every chain.
+  var lender = List.filled_by(@entries.size, i => i)
+  waits = @live().filter_map(i => (i, try @blocker(i)))
+  for _ in waits {
+    for (waiter, holder) in waits {
+      if @rank(lender[waiter]) < @rank(lender[holder]) { lender[holder] = lender[waiter] }
+    }
+  }
+
+  ready = @live().filter(i => @blocker(i) is none)
+  runner = ready.min_by(i => @rank(lender[i])) else {
+    expect @live().is_empty()  // Otherwise there's a deadlock.
+    @now += 1
+    return
+  }
+
+  @facts.push("{@now} {@name(runner)} runs for {@name(lender[runner])}")
+  for (waiter, holder) in waits {
+    if lender[waiter] == lender[runner] {
+      @facts.push("{@now} {@name(waiter)} waits on {@name(holder)}")
+    }
+  }
+
+  @entries[runner].done += 1
+  @now += 1
+  if @remaining(runner) == 0 { @commit(runner) }
+}
+
+// Follows the most urgent job's waits, and returns true if that led to an abort or to a new lock.
+fn Model.abort_or_lock(edit self) -> Bool {
+  var waiter: Int = @live().min_by(i => @rank(i)) else return false
+  while @blocker(waiter) is some(holder) {
+    is_more_urgent = @entries[waiter].plan.deadline < @entries[holder].plan.deadline
+    if is_more_urgent and @remaining(holder) > @spare(waiter) {
+      @facts.push("{@now} {@name(waiter)} aborts {@name(holder)}")
+      @entries[holder] = Entry { plan: @entries[holder].plan }
+      return true
+    }
+
+    waiter = holder
+  }
+
+  key = @key_now(waiter) else return false
+  if @entries[waiter].held.has(key) { return false }
+  @entries[waiter].held.push(key)
+  true
+}
+
+fn Model.blocker(self, i: Int) -> Int? {
+  key = try @key_now(i)
+  if @entries[i].held.has(key) { return none }
+  holders = @live().filter(other => @entries[other].held.has(key) and @clash(i, other, key))
+  if not holders.is_empty() { return holders.min_by(other => @rank(other)) }
+
+  // Try taking the lock, and see who'd then be in a circle with it.
+  var after = copy self
+  after.entries[i].held.push(key)
+  @live()
+    .filter(other => after.is_behind(i, other) and after.reaches(other, i))
+    .min_by(other => @rank(other))
+}
+
+fn Model.is_behind(self, i: Int, holder: Int) -> Bool {
+  @entries[holder].held.any(key => @clash(i, holder, key))
+}
+
+fn Model.reaches(self, from: Int, to: Int) -> Bool {
+  var reached: List<Int> = [from]
+  for _ in @entries {
+    for next in @live() {
+      if reached.any(i => @is_behind(i, next)) { reached.push_unique(next) }
+    }
+  }
+
+  reached.has(to)
+}
+
+// Both use the key at some point, and at least one of them writes it.
+fn Model.clash(self, a: Int, b: Int, key: Str) -> Bool {
+  a_steps = @entries[a].plan.steps.filter(step => key_of(step.action) == key)
+  b_steps = @entries[b].plan.steps.filter(step => key_of(step.action) == key)
+  if a == b or a_steps.is_empty() or b_steps.is_empty() { return false }
+  (a_steps + b_steps).any(step => step.action is not :read(_))
+}
+
+// The whole transaction happens at its commit, which is what its locks should make it look like.
+fn Model.commit(edit self, i: Int) {
+  name = @name(i)
+  for step in @entries[i].plan.steps {
+    match step.action {
+      :read(key) => @facts.push("{name} reads {key} {@data.get(key) else "nothing"}")
+      :set(key, value) => @data[key] = value
+      :add(key, amount) => {
+        number = (@data.get(key) else "0").to_int() else panic("the model only has numbers")
+        @data[key] = "{number + amount}"
+      }
+      :delete(key) => _ = @data.swap_remove(key)
+      :work => {}
+    }
+  }
+
+  @end(i, "commits")
+}
+
+fn Model.end(edit self, i: Int, how: Str) {
+  @facts.push("{@now} {@name(i)} {how}")
+  @entries[i].is_over = true
+}
+
+fn Model.live(self) -> List<Int> {
+  List
+    .filled_by(@entries.size, i => Int(i))
+    .filter(i => @entries[i].plan.arrival <= @now and not @entries[i].is_over)
+}
+
+fn Model.key_now(self, i: Int) -> Text? {
+  var total = 0
+  for step in @entries[i].plan.steps {
+    total += step.cost
+    if total > @entries[i].done { return key_of(step.action) }
+  }
+
+  none
+}
+
+fn key_of(action: Action) -> Text? {
+  match action {
+    :read(key) | :set(key, _) | :add(key, _) | :delete(key) => key
+    :work => none
+  }
+}
+
+fn Model.name(self, i: Int) -> Text { @entries[i].plan.name }
+
+fn Model.rank(self, i: Int) -> (Int, Int, Int) {
+  (@entries[i].plan.deadline, @entries[i].plan.arrival, i)
+}
+
+fn Model.remaining(self, i: Int) -> Int {
+  @entries[i].plan.steps.sum(step => step.cost) - @entries[i].done
+}
+
+fn Model.spare(self, i: Int) -> Int { @entries[i].plan.deadline - @now - @remaining(i) }
