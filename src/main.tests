@@ -1,5 +1,7 @@
 // These tests run the real main on a simulated machine.
-import server/scenarios { CommandResult, run_command, start_command }
+import server/scenarios {
+  CommandResult, check_all_or_nothing, check_concurrent, power_loss, run_command, start_command,
+}
 
 const gates = """
   transaction bulk arrives 0 deadline 99
@@ -90,4 +92,55 @@ test "a run stops when nobody reads what it commits" with scenarios {
     expect process.wait_for_exit(1m) == 3
     expect run_command("status db").stdout.contains("commits: 1\n")
   })
+}
+
+// Each of these transactions, t1 and so on, moves one seat.
+fn transfers(count: Int) -> Text {
+  List
+    .filled_by(count, n => {
+      "transaction t{n + 1} arrives 0 deadline 99\nadd free -1 cost 1\nadd sold 1 cost 1\n"
+    })
+    .join("")
+}
+
+test "whatever fails, the reported commits are saved, and at most one more" with scenarios {
+  with_tool(() => {
+    earlier = each(0, 1)
+    if earlier > 0 {
+      expect run_command("run db -", input: transfers(earlier)).exit_code == 0
+    }
+
+    result = simulate(() => run_command("run db -", input: transfers(3)))
+    reported = earlier + result.stdout.count(" commits\n")
+    expect result.exit_code != 0 or reported == earlier + 3
+
+    // The next run has to build on whatever was left, and last through a power cut.
+    expect run_command("run db -", input: transfers(1)).exit_code == 0
+    power_loss()
+    sold = run_command("show db sold").stdout.trim().trim_prefix("sold = ").to_int() else 0
+    expect reported + 1 <= sold <= reported + 2
+    expect not result.stderr.contains("wasn't saved") or sold == reported + 1
+    expect run_command("show db").stdout == "free = {-sold}\nsold = {sold}\n"
+    expect run_command("status db").stdout.contains("commits: {sold}\n")
+  })
+}
+
+test "whatever fails, a transaction is saved whole or not at all" with scenarios {
+  with_tool(() => {
+    expect run_command("run db gates").exit_code == 0
+    swap = "transaction swap arrives 0 deadline 9\nset gate/UA9 A1 cost 1\ndelete gate/UA17 cost 1"
+    check_all_or_nothing("run db -", input: swap, reads: ["show db"])
+  })
+}
+
+test "two commands at once act as if one ran after the other" with scenarios {
+  with_tool(() => {
+    expect run_command("run db gates").exit_code == 0
+    first = each("run db gates", "show db")
+    check_concurrent(first, each("run db gates", "show db"), reads: ["show db", "status db"])
+  })
+}
+
+test "two runs can both be the first" with scenarios {
+  with_tool(() => check_concurrent("run db gates", "run db gates", reads: ["show db", "status db"]))
 }
