@@ -1,6 +1,6 @@
 // A transaction on its way through the engine: how far it has got, and how much time it has left.
 import ./draft { Draft }
-import ./script { Step, Ticks, Transaction }
+import ./script { Ticks, Transaction }
 import ./store { Records }
 
 // A job's place when all are sorted by urgency, so the lower of two ids is the more urgent.
@@ -14,6 +14,13 @@ pub type Job {
   pub readonly step_remaining: Ticks,
   pub readonly remaining: Ticks,
 }
+  // The remaining work is what the rest of the script's steps cost.
+  claim @step_index <= @plan.steps.size
+  claim @remaining == @plan.steps[@step_index..].sum(step => step.cost) - @step_progress()
+
+spec fn Job.step_progress(self) -> Int {
+  if @plan.steps.get(@step_index) is some(step) { step.cost - @step_remaining } else { 0 }
+}
 
 pub fn Job.new(take plan: Transaction) -> Job {
   Job { step_remaining: plan.steps[0].cost, remaining: plan.cost, plan }
@@ -25,11 +32,10 @@ pub fn Job.latest_start(self) -> Int { @plan.deadline - @remaining }
 // How long it can go without the processor. Below 0, it can no longer meet its deadline.
 pub fn Job.spare(self, now: Ticks) -> Int { @plan.deadline - now - @remaining }
 
-pub fn Job.step(self) -> read Step { @plan.steps[@step_index] }
-
 // Gives the current step some of the ticks that it needs. It takes effect with its last tick.
 pub fn Job.work(edit self, ticks: Ticks, records: Records) {
-  require 1 <= ticks <= @step_remaining
+  require 1 <= ticks <= @step_remaining and @step_index < @plan.steps.size
+  claim @remaining == old @remaining - ticks
 
   @remaining -= ticks
   @step_remaining -= ticks

@@ -15,9 +15,9 @@ test "spare time is what's left before the deadline after the remaining work" {
 test "a step takes effect with its last tick" {
   var job = rebooking()
   job.work(2, Map())
-  expect job.draft.changes.is_empty() and job.step().action is :set(_, _)
+  expect job.draft.changes.is_empty() and job.step_index == 0
   job.work(1, Map())
-  expect job.draft.changes.has("gate") and job.step().action is :read(_)
+  expect job.draft.changes.has("gate") and job.step_index == 1
   job.work(2, Map())
   expect job.remaining == 0 and job.take_draft().readings.size == 1
 }

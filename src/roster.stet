@@ -12,6 +12,18 @@ pub type Roster {
   live: SortedMap<Int, ()>,
   by_latest_start: SortedMap<(Int, Int), ()>,
 }
+  claim every a in 0..@jobs.size {
+    every b in a..@jobs.size { @jobs[a].plan.deadline <= @jobs[b].plan.deadline }
+  }
+  claim @live.is_valid() and @by_latest_start.is_valid()
+  claim every id: Int {
+    if @live.has(id) {
+      0 <= id < @jobs.size and @by_latest_start.has((@jobs[id].latest_start(), id))
+    }
+  }
+  claim every key: (Int, Int) {
+    if @by_latest_start.has(key) { @live.has(key.1) and @jobs[key.1].latest_start() == key.0 }
+  }
 
 // The earlier deadline is the more urgent. A tie goes to the earlier arrival, and then to the
 // transaction that's written first.
@@ -25,10 +37,38 @@ pub fn Roster.new(take plans: List<Transaction>) -> Roster {
 
 pub fn Roster.is_live(self, id: Int) -> Bool { @live.has(id) }
 
-pub fn Roster.most_urgent(self) -> Id? { (try @live.first()).key }
+// No live job has an earlier deadline than this one.
+pub spec fn Roster.is_most_urgent(self, id: Int) -> Bool {
+  @is_live(id) and every other in 0..@jobs.size {
+    if @is_live(other) { @jobs[id].plan.deadline <= @jobs[other].plan.deadline }
+  }
+}
+
+// Every live job could still meet its deadline, if it had the processor from now on.
+pub spec fn Roster.all_have_time(self, now: Int) -> Bool {
+  every id in 0..@jobs.size {
+    if @is_live(id) { now + @jobs[id].remaining <= @jobs[id].plan.deadline }
+  }
+}
+
+pub fn Roster.most_urgent(self) -> Id? {
+  claim if result is some(id) {
+    @is_most_urgent(id)
+  } else {
+    every id: Int { not @is_live(id) }
+  }
+
+  (try @live.first()).key
+}
 
 // Returns a live job that can no longer meet its deadline, if there is one.
 pub fn Roster.hopeless(self, now: Ticks) -> Id? {
+  claim if result is some(id) {
+    @is_live(id) and now + @jobs[id].remaining > @jobs[id].plan.deadline
+  } else {
+    @all_have_time(now)
+  }
+
   (latest_start, id) = (try @by_latest_start.first()).key
   if latest_start < now { id } else { none }
 }
