@@ -57,6 +57,46 @@ pub fn Engine.is_done(self) -> Bool { @to_come.is_empty() and @roster.most_urgen
 // Moves on a little, and returns what happened, if anything. `records` has to include every commit
 // that an earlier call returned.
 pub fn Engine.advance(edit self, records: Records) -> List<Event> {
+  // No transaction commits after its deadline, or with work left to do.
+  claim every event in result {
+    if event.what is :committed(_) {
+      event.at == @now <= (old @roster).jobs[event.id].plan.deadline
+        and @roster.jobs[event.id].remaining == 0
+    }
+  }
+
+  // A holder is aborted only for a more urgent waiter whose spare time its work exceeds.
+  claim every event in result {
+    if event.what is :aborted(conflict) {
+      may_abort(old @roster, conflict.waiter, event.id, old @now)
+    }
+  }
+
+  // Nobody loses work in any other way.
+  claim every id in 0..(old @roster).jobs.size {
+    if @roster.jobs[id].remaining > (old @roster).jobs[id].remaining {
+      result.size == 1 and result[0].id == id and result[0].what is :aborted(_)
+    }
+  }
+
+  // Each turn goes to the most urgent live transaction, or down a chain of waits that starts there.
+  claim every event in result {
+    if event.what is :ran(turn) {
+      (old @roster).is_most_urgent(turn.lender) and is_chain(turn.waits, turn.lender, event.id)
+    }
+  }
+
+  // A transaction is only dropped if it couldn't commit on time even with the processor to itself.
+  claim every event in result {
+    if event.what is :missed {
+      @now + (old @roster).jobs[event.id].remaining > (old @roster).jobs[event.id].plan.deadline
+    }
+  }
+
+  // The deadlines never move, and the clock never goes back.
+  claim @roster.jobs.size == (old @roster).jobs.size and @now >= old @now
+  claim every id, job in @roster.jobs { job.plan == (old @roster).jobs[id].plan }
+
   if @next_arrival() is some(time) and (time <= @now or @roster.most_urgent() is none) {
     return [@admit_next()]
   }
@@ -76,11 +116,32 @@ pub fn Engine.advance(edit self, records: Records) -> List<Event> {
   }
 }
 
+spec fn may_abort(roster: Roster, waiter: Int, holder: Int, now: Int) -> Bool {
+  0 <= waiter < roster.jobs.size
+    and 0 <= holder < roster.jobs.size
+    and roster.jobs[waiter].plan.deadline < roster.jobs[holder].plan.deadline
+    and roster.jobs[holder].remaining
+      > roster.jobs[waiter].plan.deadline - now - roster.jobs[waiter].remaining
+}
+
+// `first` waits on a holder, who waits on the next, and so on to `last`.
+spec fn is_chain(waits: [Conflict], first: Int, last: Int) -> Bool {
+  if waits.size == 0 { return first == last }
+  waits[0].waiter == first
+    and waits[waits.size - 1].obstacle.holder == last
+    and every i in 1..waits.size { waits[i].waiter == waits[i - 1].obstacle.holder }
+}
+
 // Follows the waits from `lender` until a job gets the lock for its step, or a holder has to go.
 fn choose(roster: Roster, edit locks: Locks, lender: Id, now: Ticks) -> Choice {
+  claim if result is :abort(met) { may_abort(roster, met.waiter, met.obstacle.holder, now) }
+  claim if result is :run(runner, waits, _) { is_chain(waits, lender, runner) }
+
   var runner = lender, waits = List<Conflict>()
   var review_at: Int? = none, last_review_at: Int? = none
   loop {
+    invariant is_chain(waits, lender, runner)
+
     job = roster.jobs[runner]
     obstacle = match take locks.acquire(runner, job.plan.steps, job.step_index) {
       :blocked(met) => met

@@ -42,6 +42,9 @@ pub fn load(folder: Path) -> Contents {
 
 // Returns once the changes are on disk.
 pub fn Store.commit(edit self, name: Str, take changes: Changes) {
+  claim if succeeds { wal.BlockingLog.append returned _ }
+  claim if fails { identical(@contents, old @contents) }
+
   commit_count = (@contents.position?.commit_count else 0) + 1
   entry = Entry { position: Position { commit_count, last_name: name }, changes }
   @log.append(bytes.encode(entry))
