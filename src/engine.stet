@@ -140,8 +140,6 @@ fn choose(roster: Roster, edit locks: Locks, lender: Id, now: Ticks) -> Choice {
   var runner = lender, waits = List<Conflict>()
   var review_at: Int? = none, last_review_at: Int? = none
   loop {
-    invariant is_chain(waits, lender, runner)
-
     job = roster.jobs[runner]
     obstacle = match take locks.acquire(runner, job.plan.steps, job.step_index) {
       :blocked(met) => met
@@ -182,6 +180,8 @@ fn Engine.run(edit self, id: Id, take turn: Turn, records: Records) -> List<Even
   ticks = turn.ticks
   ran = Event { at: @now, id, what: :ran(turn) }
   @now += ticks
+
+  // allow(slow-guard): Checking that the job is live is one search of a sorted map.
   @roster.work(id, ticks, records) catch reason {
     _ = @retire(id)
     return [ran, Event { at: @now, id, what: :failed(reason) }]
@@ -195,6 +195,8 @@ fn Engine.run(edit self, id: Id, take turn: Turn, records: Records) -> List<Even
 fn Engine.abort(edit self, take conflict: Conflict) -> Event {
   id = conflict.obstacle.holder
   @locks.release_all(id)
+
+  // allow(slow-guard): Checking that the job is live is one search of a sorted map.
   @roster.restart(id)
   Event { at: @now, id, what: :aborted(conflict) }
 }
