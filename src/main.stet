@@ -78,7 +78,8 @@ fn status(folder: Path) {
 }
 
 fn load(folder: Path) -> store.Contents {
-  store.load(folder) catch e { fail database_failure("{e}") }
+  contents = store.load(folder) catch e { fail database_failure("{e}") }
+  contents else fail database_failure("there's no database in {folder}")
 }
 
 fn database_failure(take message: Text) -> Failure { Failure { trouble: :database, message } }

@@ -81,7 +81,14 @@ test "a script with a mistake runs nothing" with scenarios {
     expect run_command("run db nowhere")
       == CommandResult { exit_code: 2, stderr: "deadlines: \"nowhere\": no such file or folder\n" }
     expect run_command("show db")
-      == CommandResult { exit_code: 1, stderr: "deadlines: \"db/\": no such file or folder\n" }
+      == CommandResult { exit_code: 1, stderr: "deadlines: there's no database in db\n" }
+  })
+}
+
+test "a folder of other files isn't a database" with scenarios {
+  with_tool(() => {
+    expect run_command("status .")
+      == CommandResult { exit_code: 1, stderr: "deadlines: there's no database in .\n" }
   })
 }
 

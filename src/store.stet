@@ -1,5 +1,6 @@
 // The database: every record in memory, over a write-ahead log in a folder.
 import bytes { Bytes }
+import error
 import io
 import server/wal
 
@@ -32,11 +33,18 @@ pub fn open(folder: Path) -> Store {
   Store { contents, log, lock }
 }
 
-// Reads a database without changing its files.
-pub fn load(folder: Path) -> Contents {
-  _lock = io.lock("{folder}/", shared: true)
+// Reads a database without changing its files. Returns none if there isn't one.
+pub fn load(folder: Path) -> Contents? {
+  _lock = io.lock("{folder}/", shared: true) catch io.Error { reason: :missing, .. } { return none }
   var contents = Contents {}
-  wal.read(folder, log_name, saved => contents.replay(saved))
+  wal.read(
+    folder,
+    log_name,
+    saved => contents.replay(saved),
+  ) catch error.Error { cause: :missing, .. } {
+    return none
+  }
+
   contents
 }
 

@@ -1,4 +1,3 @@
-import error
 import sim
 import system { FakeDisk }
 
