@@ -151,3 +151,24 @@ test "two commands at once act as if one ran after the other" with scenarios {
 test "two runs can both be the first" with scenarios {
   with_tool(() => check_concurrent("run db gates", "run db gates", reads: ["show db", "status db"]))
 }
+
+// Times and costs at the ends of their range.
+table Extreme    | ticks: Int {
+  tiny           | 1
+  small          | 3
+  half           | 1 << 62
+  nearly_largest | 9_223_372_036_854_775_806
+  largest        | 9_223_372_036_854_775_807
+}
+
+test "no times or costs overflow" (plans: [(Extreme, Extreme, Extreme); 4]) with scenarios {
+  var source = ""
+  for n, (a, b, cost) in plans {
+    (arrival, deadline) = (min(a.ticks, b.ticks) - 1, max(a.ticks, b.ticks))
+    source.add(
+      "transaction t{n} arrives {arrival} deadline {deadline}\nadd x 1 cost {cost.ticks}\n"
+    )
+  }
+
+  with_tool(() => expect run_command("run db -", input: source).exit_code == 0)
+}

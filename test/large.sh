@@ -1,0 +1,33 @@
+#!/bin/sh
+# Runs large scripts through the built program, $PROGRAM. It starts in an empty folder.
+set -eu
+
+# Overload: 100,000 transactions arrive at once, and there's time for 1,000 of them.
+awk 'BEGIN {
+  for (i = 0; i < 100000; i++) print "transaction t" i " arrives 0 deadline 4000\nadd n 1 cost 4"
+}' > overload
+"$PROGRAM" run overloaded overload > out
+grep -qx '1000 committed, 99000 missed, 0 failed' out
+test "$(grep -c 'missed its deadline' out)" = 99000
+test "$("$PROGRAM" show overloaded)" = 'n = 1000'
+
+# A chain: each of 1,000 transactions waits on the one before it.
+awk 'BEGIN {
+  for (i = 0; i < 1000; i++) {
+    print "transaction t" i " arrives " 2 * i " deadline " 99999 - i
+    print "add k" i + 1 " 1 cost 1\nadd k" i " 1 cost " (i == 0 ? 5000 : 1)
+  }
+}' > chain
+"$PROGRAM" run chained chain > out
+grep -q 't0 runs with the urgency of t999$' out
+grep -qx '1000 committed, 0 missed, 0 failed' out
+
+# One transaction of 300,000 records, which is enough to cause a checkpoint.
+awk 'BEGIN {
+  print "transaction load arrives 0 deadline 300000"
+  for (i = 0; i < 300000; i++) print "set key" i " the value " i " cost 1"
+}' > bulk
+"$PROGRAM" run loaded bulk > out
+test "$("$PROGRAM" show loaded | wc -l)" -eq 300000
+test "$("$PROGRAM" show loaded key299999)" = 'key299999 = the value 299999'
+"$PROGRAM" status loaded | grep -qx 'records: 300000'
