@@ -1,6 +1,7 @@
 // These tests run the real main on a simulated machine.
 import server/scenarios {
-  CommandResult, check_all_or_nothing, check_concurrent, power_loss, run_command, start_command,
+  CommandResult, check_all_or_nothing, check_concurrent, main_host, power_loss, run_command,
+  start_command,
 }
 
 const gates = """
@@ -82,6 +83,20 @@ test "a script with a mistake runs nothing" with scenarios {
       == CommandResult { exit_code: 2, stderr: "deadlines: \"nowhere\": no such file or folder\n" }
     expect run_command("show db")
       == CommandResult { exit_code: 1, stderr: "deadlines: there's no database in db\n" }
+  })
+}
+
+test "a damaged database is neither read nor built on" with scenarios {
+  with_tool(() => {
+    expect run_command("run db gates").exit_code == 0
+    main_host().edit_disk(
+      (edit disk) => for _, edit contents in disk.files {
+        if contents.find_bytes("B 22") is some(at) { contents[at] = 'C' }
+      }
+    )
+
+    result = run_command(each("show db", "status db", "run db gates"))
+    expect result.exit_code == 1 and result.stdout == "" and result.stderr.contains("damaged")
   })
 }
 
