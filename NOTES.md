@@ -18,3 +18,30 @@
 4. A commit that was reported is never lost, and no transaction is ever saved in part.
 5. The data ends up as if the committed transactions had run one at a time, and the others never.
 6. Every missed deadline is explained: its causes add up to the time that it lost.
+
+## Other rules
+- There's one processor, and a more urgent arrival takes it even in the middle of a step.
+- Equal deadlines go by arrival, and then by the script's order. Neither may abort the other.
+- Within a tick, a commit comes first, then arrivals, then drops, and then lock conflicts.
+- Readers share a lock. A key that a transaction will write is locked for writing at its first use.
+  Locks are kept until the transaction ends or is aborted.
+- A writer meets several readers one at a time, the most urgent first.
+- A conflict is settled when the waiter's turn comes, and again for as long as it waits, so a wait
+  can turn into an abort once the spare time has shrunk.
+- An aborted transaction begins again from its first step, with the same deadline. Aborts and
+  commits take no time.
+- A transaction is dropped at the first tick at which it can't meet its deadline.
+- An `add` on a value that isn't a 64-bit whole number, or whose sum isn't, fails its transaction.
+  It changes nothing, isn't tried again, and doesn't count as a miss.
+- A transaction's readings are printed when it commits, and not otherwise.
+- For each loss, the report names the first five stretches on the processor, and points to the
+  timeline for the rest.
+- A script is refused if a name is repeated, a deadline is before its arrival, a transaction has no
+  steps, or a line has a control character other than a tab.
+- Each run's clock starts at 0, and the records carry over.
+- A run that's cut short isn't resumed. Its printed commits are saved, and perhaps one more, which
+  `status` shows. Running the script again runs all of it again.
+- A run stops if a commit can't be saved or its output can't be written.
+- A damaged database is refused. The exception is a last commit that looks torn by a crash, which is
+  dropped.
+- While a run has a database, other commands on it wait.
