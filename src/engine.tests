@@ -1,5 +1,5 @@
 import ./model
-import ./shorthand
+import ./shorthand { Sample }
 
 // Returns what happened, apart from arrivals. "b/a 3" is 3 ticks of b with a's urgency.
 fn story(take transactions: List<Text>) -> Text {
@@ -94,8 +94,9 @@ test "the clock moves by whole turns, up to its very end" {
 }
 
 // Returns the events in order, along with the same in the model's terms.
-fn play(take plans: List<Transaction>) -> (List<Event>, model.Outcome) {
-  var engine = Engine(plans), events = List<Event>(), facts = List<Text>(), data = Records()
+fn play(sample: Sample) -> (List<Event>, model.Outcome) {
+  var engine = Engine(sample.plans()), data = copy sample.records
+  var events = List<Event>(), facts = List<Text>()
   names = engine.roster.jobs.map(job => copy job.plan.name)
   while not engine.is_done() {
     for event in engine.advance(data) {
@@ -120,7 +121,8 @@ fn play(take plans: List<Transaction>) -> (List<Event>, model.Outcome) {
           }
         }
         :missed => facts.push("{event.at} {name} misses")
-        :failed(_) => facts.push("{event.at} {name} fails")
+        :failed(:not_a_number(key)) => facts.push("{event.at} {name} fails on text in {key}")
+        :failed(:out_of_range(key)) => facts.push("{event.at} {name} fails on the sum for {key}")
       }
 
       events.push(event)
@@ -130,9 +132,9 @@ fn play(take plans: List<Transaction>) -> (List<Event>, model.Outcome) {
   (events, model.Outcome { facts, data })
 }
 
-fn expect_model_agrees(plans: List<Transaction>) -> List<Event> {
-  (events, actual) = play(copy plans)
-  expected = model.run(plans)
+fn expect_model_agrees(sample: Sample) -> List<Event> {
+  (events, actual) = play(sample)
+  expected = model.run(sample.plans(), sample.records)
   expect actual.facts.sorted() == expected.facts.sorted()
   expect actual.data == expected.data
   events
@@ -144,17 +146,21 @@ test "every tick, abort, reading and record matches the model" (seed: u64) {
 
 test "the scripts that are compared with the model reach the hard cases" {
   set_time_limit(120s)
-  var waits = List<Conflict>(), aborts = List<Conflict>(), longest_chain = 0
+  var waits = List<Conflict>(), aborts = List<Conflict>(), long_chain_count = 0
+  var failures = List<BadSum>()
   for seed in 0..600 {
     for event in expect_model_agrees(shorthand.crowded(u64(seed))) {
       if event.what is :aborted(conflict) { aborts.push(conflict) }
+      if event.what is :failed(reason) { failures.push(reason) }
       :ran(turn) = event.what else continue
       waits.extend(turn.waits)
-      longest_chain = max(longest_chain, turn.waits.size)
+      if turn.waits.size >= 3 { long_chain_count += 1 }
     }
   }
 
-  expect longest_chain >= 3
+  expect long_chain_count >= 10
+  expect failures.any(why => why is :not_a_number(_))
+    and failures.any(why => why is :out_of_range(_))
   expect waits.any(wait => wait.obstacle.is_early) and aborts.any(abort => abort.obstacle.is_early)
   expect waits.any(wait => wait.holder_remaining == wait.waiter_spare)
   expect aborts.any(abort => abort.holder_remaining == abort.waiter_spare + 1)

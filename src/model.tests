@@ -4,18 +4,13 @@ import ./script { Action, Transaction }
 
 type Entry { plan: Transaction, is_over: Bool = false, done: Int = 0, held: List<Text> = [] }
 
-type Model {
-  entries: List<Entry>,
-  data: Map<Text, Text> = Map(),
-  now: Int = 0,
-  facts: List<Text> = [],
-}
+type Model { entries: List<Entry>, data: Map<Text, Text>, now: Int = 0, facts: List<Text> = [] }
 
 // `facts` has a line for each tick, wait, abort, reading and ending, in no particular order.
 pub data Outcome { facts: List<Text>, data: Map<Text, Text> }
 
-pub fn run(plans: [Transaction]) -> Outcome {
-  var model = Model { entries: plans.map(plan => Entry { plan }) }
+pub fn run(plans: [Transaction], take data: Map<Text, Text>) -> Outcome {
+  var model = Model { entries: plans.map(plan => Entry { plan }), data }
   while model.entries.any(entry => not entry.is_over) { model.tick() }
   Outcome { facts: model.facts, data: model.data }
 }
@@ -54,7 +49,7 @@ fn Model.tick(edit self) {
 
   @entries[runner].done += 1
   @now += 1
-  if @remaining(runner) == 0 { @commit(runner) }
+  @try_to_end(runner)
 }
 
 // Follows the most urgent job's waits, and returns true if that led to an abort or to a new lock.
@@ -114,22 +109,28 @@ fn Model.clash(self, a: Int, b: Int, key: Str) -> Bool {
   (a_steps + b_steps).any(step => step.action is not :read(_))
 }
 
-// The whole transaction happens at its commit, which is what its locks should make it look like.
-fn Model.commit(edit self, i: Int) {
-  name = @name(i)
+// Does all of the finished steps at once, on the records as they are now, which is what the locks
+// should make it look like. That only has an effect if one fails, or if there are no more.
+fn Model.try_to_end(edit self, i: Int) {
+  var data = copy @data, readings = List<Text>(), total = 0
   for step in @entries[i].plan.steps {
+    total += step.cost
+    if total > @entries[i].done { return }
     match step.action {
-      :read(key) => @facts.push("{name} reads {key} {@data.get(key) else "nothing"}")
-      :set(key, value) => @data[key] = value
+      :read(key) => readings.push("{@name(i)} reads {key} {data.get(key) else "nothing"}")
+      :set(key, value) => data[key] = value
       :add(key, amount) => {
-        number = (@data.get(key) else "0").to_int() else panic("the model only has numbers")
-        @data[key] = "{number + amount}"
+        number = (data.get(key) else "0").to_int() else return @end(i, "fails on text in {key}")
+        sum = Int.of(i128(number) + amount) else return @end(i, "fails on the sum for {key}")
+        data[key] = "{sum}"
       }
-      :delete(key) => _ = @data.swap_remove(key)
+      :delete(key) => _ = data.swap_remove(key)
       :work => {}
     }
   }
 
+  @data = data
+  @facts.append(readings)
   @end(i, "commits")
 }
 

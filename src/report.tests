@@ -66,7 +66,7 @@ test "a long loss names its first stints and points to the rest" {
 }
 
 test "a miss's causes add up to just more than its spare time" (seed: u64) {
-  var engine = Engine(shorthand.crowded(seed)), report = Report()
+  var engine = Engine(shorthand.crowded(seed).plans()), report = Report()
   var runners = Map<Int, (Id, Id)>()
   while not engine.is_done() {
     for event in engine.advance(Map()) {
@@ -77,7 +77,8 @@ test "a miss's causes add up to just more than its spare time" (seed: u64) {
   }
 
   jobs = engine.roster.jobs
-  expect report.accounts.is_empty() and report.commit_count + report.misses.size == jobs.size
+  expect report.accounts.is_empty()
+  expect report.commit_count + report.misses.size + report.failure_count == jobs.size
   expect report.describe(jobs).count(" missed its deadline") == report.misses.size
   for miss in report.misses {
     plan = jobs[miss.id].plan

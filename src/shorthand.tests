@@ -1,9 +1,11 @@
 import random
 import ./script { Transaction }
 
-// Reads transactions that are written as "NAME ARRIVAL DEADLINE: STEP, STEP", where a step is
+pub fn parse(transactions: [Text]) -> List<Transaction> { script.parse(to_script(transactions)) }
+
+// Spells out transactions that are written as "NAME ARRIVAL DEADLINE: STEP, STEP", where a step is
 // "ACTION COST".
-pub fn parse(transactions: [Text]) -> List<Transaction> {
+pub fn to_script(transactions: [Text]) -> Text {
   var source = ""
   for transaction in transactions {
     (header, some(steps)) = transaction.cut(':') else panic("expected a colon")
@@ -15,24 +17,33 @@ pub fn parse(transactions: [Text]) -> List<Transaction> {
     }
   }
 
-  script.parse(source)
+  source
 }
+
+// A script, and the records that it starts from.
+pub data Sample { source: Text, records: Map<Text, Text> }
+
+pub fn Sample.plans(self) -> List<Transaction> { script.parse(@source) }
 
 // A few transactions on a few keys. Later arrivals tend to be more urgent, so that they pile up on
 // each other's locks.
-pub fn crowded(seed: u64) -> List<Transaction> {
+pub fn crowded(seed: u64) -> Sample {
   var rng = random.new(seed), transactions = List<Text>()
   key_count = 2 + rng.below(4)
   horizon = 15 + rng.below(60)
+
+  // Long chains of waits are rare by chance. So in some scripts, each transaction starts on a key
+  // of its own, and goes on to the key of the one before it.
+  is_chained = rng.below(4) == 0
   for n in 0..2 + rng.below(6) {
     arrival = 2 * n + rng.below(3)
     deadline = max(arrival, horizon - 4 * n + rng.below(8))
-    steps = List.filled_by(1 + rng.below(4), _ => {
-      key = "k{rng.below(key_count)}"
+    steps = List.filled_by(1 + rng.below(4), at => {
+      key = "k{if is_chained and at < 2 { n + 1 - at } else { rng.below(key_count) }}"
       action = match rng.below(8) {
         0..=2 => "read {key}"
-        3..=4 => "add {key} {1 + n}"
-        5 => "set {key} {100 * n}"
+        3..=4 => "add {key} {if rng.below(4) == 0 { -1 - n } else { 1 + n }}"
+        5 => "set {key} {draw_value(edit rng)}"
         6 => "delete {key}"
         else => "work"
       }
@@ -44,5 +55,20 @@ pub fn crowded(seed: u64) -> List<Transaction> {
   }
 
   rng.shuffle(edit transactions)
-  parse(transactions)
+  var records = Map<Text, Text>()
+  for n in 0..key_count {
+    if rng.below(2) == 0 { records["k{n}"] = draw_value(edit rng) }
+  }
+
+  Sample { source: to_script(transactions), records }
+}
+
+// Most are plain numbers. An `add` always fails on text, and may near the ends of the range.
+fn draw_value(edit rng: random.Rng) -> Text {
+  match rng.below(12) {
+    0 => "not a number"
+    1 => "{Int.max_value() - rng.below(6)}"
+    2 => "{Int.min_value() + rng.below(6)}"
+    else => "{100 * rng.below(1000)}"
+  }
 }
