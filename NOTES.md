@@ -23,6 +23,7 @@
 - There's one processor, and a more urgent arrival takes it even in the middle of a step.
 - Equal deadlines go by arrival, and then by the script's order. Neither may abort the other.
 - Within a tick, a commit comes first, then arrivals, then drops, and then lock conflicts.
+  Arrivals go most urgent first, and drops go least spare time first.
 - Readers share a lock. A key that a transaction will write is locked for writing at its first use.
   Locks are kept until the transaction ends or is aborted.
 - A writer meets several readers one at a time, the most urgent first.

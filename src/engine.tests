@@ -93,51 +93,56 @@ test "the clock moves by whole turns, up to its very end" {
   ]) == "b 1, b/a {end - 4}, b commits@{end - 3}, a 2, a commits@{end - 1}, c misses@{end}"
 }
 
-// Returns the events in order, along with the same in the model's terms.
-fn play(sample: Sample) -> (List<Event>, model.Outcome) {
+// Runs the engine, and expects each of its events to be the model's next facts.
+fn expect_model_agrees(sample: Sample) -> List<Event> {
+  expected = model.run(sample.plans(), sample.records)
   var engine = Engine(sample.plans()), data = copy sample.records
-  var events = List<Event>(), facts = List<Text>()
-  names = engine.roster.jobs.map(job => copy job.plan.name)
+  var events = List<Event>(), next = 0
   while not engine.is_done() {
     for event in engine.advance(data) {
-      name = names[event.id]
-      match event.what {
-        :arrived => {}
-        :ran(turn) => for now in event.at..event.at + turn.ticks {
-          facts.push("{now} {name} runs for {names[turn.lender]}")
-          for wait in turn.waits {
-            facts.push("{now} {names[wait.waiter]} waits on {names[wait.obstacle.holder]}")
-          }
-        }
-        :aborted(conflict) => facts.push("{event.at} {names[conflict.waiter]} aborts {name}")
-        :committed(draft) => {
-          facts.push("{event.at} {name} commits")
-          for seen in draft.readings {
-            facts.push("{name} reads {seen.key} {seen.value else "nothing"}")
-          }
+      tick_count: Int = if event.what is :ran(turn) { turn.ticks } else { 1 }
+      for tick in 0..tick_count {
+        fact = expected.facts[next]
+        expect (fact.at, fact.plan) == (event.at + tick, engine.roster.jobs[event.id].plan)
+        expect is_same_deed(event.what, fact.deed, engine.roster.jobs)
+        next += 1
+      }
 
-          for key, change in draft.changes {
-            if change is some(value) { data[key] = value } else { _ = data.swap_remove(key) }
-          }
+      if event.what is :committed(draft) {
+        for key, change in draft.changes {
+          if change is some(value) { data[key] = value } else { _ = data.swap_remove(key) }
         }
-        :missed => facts.push("{event.at} {name} misses")
-        :failed(:not_a_number(key)) => facts.push("{event.at} {name} fails on text in {key}")
-        :failed(:out_of_range(key)) => facts.push("{event.at} {name} fails on the sum for {key}")
       }
 
       events.push(event)
     }
   }
 
-  (events, model.Outcome { facts, data })
+  expect next == expected.facts.size and data == expected.data
+  events
 }
 
-fn expect_model_agrees(sample: Sample) -> List<Event> {
-  (events, actual) = play(sample)
-  expected = model.run(sample.plans(), sample.records)
-  expect actual.facts.sorted() == expected.facts.sorted()
-  expect actual.data == expected.data
-  events
+fn is_same_deed(what: Happening, deed: model.Deed, jobs: [job.Job]) -> Bool {
+  match what {
+    :arrived => deed is :arrives
+    :ran(turn) => deed is :runs(lender, waits)
+      and lender == jobs[turn.lender].plan.name
+      and waits.size == turn.waits.size
+      and List.filled_by(waits.size, i => i).all(i => is_same_wait(turn.waits[i], waits[i], jobs))
+    :aborted(conflict) => deed is :is_aborted(wait) and is_same_wait(conflict, wait, jobs)
+    :committed(draft) =>
+      deed == :commits(draft.readings.map(seen => (copy seen.key, copy seen.value)))
+    :missed => deed is :misses
+    :failed(:not_a_number(key)) => deed == :fails_on_text(key)
+    :failed(:out_of_range(key)) => deed == :fails_on_sum(key)
+  }
+}
+
+fn is_same_wait(conflict: Conflict, wait: model.Wait, jobs: [job.Job]) -> Bool {
+  wait.waiter == jobs[conflict.waiter].plan
+    and wait.holder == jobs[conflict.obstacle.holder].plan
+    and wait.keys.has(conflict.obstacle.key)
+    and wait.is_early == conflict.obstacle.is_early
 }
 
 test "every tick, abort, reading and record matches the model" (seed: u64) {

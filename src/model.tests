@@ -4,10 +4,31 @@ import ./script { Action, Transaction }
 
 type Entry { plan: Transaction, is_over: Bool = false, done: Int = 0, held: List<Text> = [] }
 
-type Model { entries: List<Entry>, data: Map<Text, Text>, now: Int = 0, facts: List<Text> = [] }
+type Model { entries: List<Entry>, data: Map<Text, Text>, now: Int = 0, facts: List<Fact> = [] }
 
-// `facts` has a line for each tick, wait, abort, reading and ending, in no particular order.
-pub data Outcome { facts: List<Text>, data: Map<Text, Text> }
+// `keys` has the key of the waiter's step. If it meets the holder early, it has the key of each
+// lock of the holder's that would keep it out, and any one of them may be named.
+pub data Wait {
+  waiter: Transaction,
+  holder: Transaction,
+  keys: List<Text>,
+  is_early: Bool,
+  waiter_spare: Int,
+  holder_remaining: Int,
+}
+
+pub type Deed =
+  | arrives
+  | runs(lender: Text, waits: List<Wait>)  // For one tick.
+  | is_aborted(Wait)
+  | commits(readings: List<(Text, Text?)>)
+  | misses
+  | fails_on_text(key: Text)
+  | fails_on_sum(key: Text)
+
+pub data Fact { at: Int, plan: Transaction, deed: Deed }
+
+pub data Outcome { facts: List<Fact>, data: Map<Text, Text> }
 
 pub fn run(plans: [Transaction], take data: Map<Text, Text>) -> Outcome {
   var model = Model { entries: plans.map(plan => Entry { plan }), data }
@@ -16,9 +37,13 @@ pub fn run(plans: [Transaction], take data: Map<Text, Text>) -> Outcome {
 }
 
 fn Model.tick(edit self) {
+  for i in @live().sorted_by(i => @rank(i)) {
+    if @entries[i].plan.arrival == @now { @note(i, :arrives) }
+  }
+
   loop {
-    for i in @live() {
-      if @spare(i) < 0 { @end(i, "misses") }
+    for i in @live().sorted_by(i => (@spare(i), @rank(i))) {
+      if @spare(i) < 0 { @end(i, :misses) }
     }
 
     if not @abort_or_lock() { break }
@@ -40,13 +65,13 @@ fn Model.tick(edit self) {
     return
   }
 
-  @facts.push("{@now} {@name(runner)} runs for {@name(lender[runner])}")
-  for (waiter, holder) in waits {
-    if lender[waiter] == lender[runner] {
-      @facts.push("{@now} {@name(waiter)} waits on {@name(holder)}")
-    }
+  var chain = List<Wait>(), link = lender[runner]
+  while @blocker(link) is some(holder) {
+    chain.push(@wait(link, holder))
+    link = holder
   }
 
+  @note(runner, :runs(@entries[lender[runner]].plan.name, chain))
   @entries[runner].done += 1
   @now += 1
   @try_to_end(runner)
@@ -58,7 +83,7 @@ fn Model.abort_or_lock(edit self) -> Bool {
   while @blocker(waiter) is some(holder) {
     is_more_urgent = @entries[waiter].plan.deadline < @entries[holder].plan.deadline
     if is_more_urgent and @remaining(holder) > @spare(waiter) {
-      @facts.push("{@now} {@name(waiter)} aborts {@name(holder)}")
+      @note(holder, :is_aborted(@wait(waiter, holder)))
       @entries[holder] = Entry { plan: @entries[holder].plan }
       return true
     }
@@ -84,6 +109,20 @@ fn Model.blocker(self, i: Int) -> Int? {
   @live()
     .filter(other => after.is_behind(i, other) and after.reaches(other, i))
     .min_by(other => @rank(other))
+}
+
+fn Model.wait(self, i: Int, holder: Int) -> Wait {
+  key = @key_now(i) else panic("only a step with a key waits")
+  in_the_way = @entries[holder].held.filter(held => @clash(i, holder, held))
+  is_early = not in_the_way.has(key)
+  Wait {
+    waiter: @entries[i].plan,
+    holder: @entries[holder].plan,
+    keys: if is_early { in_the_way } else { [key] },
+    is_early,
+    waiter_spare: @spare(i),
+    holder_remaining: @remaining(holder),
+  }
 }
 
 fn Model.is_behind(self, i: Int, holder: Int) -> Bool {
@@ -112,16 +151,16 @@ fn Model.clash(self, a: Int, b: Int, key: Str) -> Bool {
 // Does all of the finished steps at once, on the records as they are now, which is what the locks
 // should make it look like. That only has an effect if one fails, or if there are no more.
 fn Model.try_to_end(edit self, i: Int) {
-  var data = copy @data, readings = List<Text>(), total = 0
+  var data = copy @data, readings = List<(Text, Text?)>(), total = 0
   for step in @entries[i].plan.steps {
     total += step.cost
     if total > @entries[i].done { return }
     match step.action {
-      :read(key) => readings.push("{@name(i)} reads {key} {data.get(key) else "nothing"}")
+      :read(key) => readings.push((key, data.get(key)))
       :set(key, value) => data[key] = value
       :add(key, amount) => {
-        number = (data.get(key) else "0").to_int() else return @end(i, "fails on text in {key}")
-        sum = Int.of(i128(number) + amount) else return @end(i, "fails on the sum for {key}")
+        number = (data.get(key) else "0").to_int() else return @end(i, :fails_on_text(key))
+        sum = Int.of(i128(number) + amount) else return @end(i, :fails_on_sum(key))
         data[key] = "{sum}"
       }
       :delete(key) => _ = data.swap_remove(key)
@@ -130,12 +169,15 @@ fn Model.try_to_end(edit self, i: Int) {
   }
 
   @data = data
-  @facts.append(readings)
-  @end(i, "commits")
+  @end(i, :commits(readings))
 }
 
-fn Model.end(edit self, i: Int, how: Str) {
-  @facts.push("{@now} {@name(i)} {how}")
+fn Model.note(edit self, i: Int, take deed: Deed) {
+  @facts.push(Fact { at: @now, plan: @entries[i].plan, deed })
+}
+
+fn Model.end(edit self, i: Int, take how: Deed) {
+  @note(i, how)
   @entries[i].is_over = true
 }
 
@@ -161,8 +203,6 @@ fn key_of(action: Action) -> Text? {
     :work => none
   }
 }
-
-fn Model.name(self, i: Int) -> Text { @entries[i].plan.name }
 
 fn Model.rank(self, i: Int) -> (Int, Int, Int) {
   (@entries[i].plan.deadline, @entries[i].plan.arrival, i)
