@@ -3,6 +3,9 @@ import server/scenarios {
   CommandResult, check_all_or_nothing, check_concurrent, main_host, power_loss, run_command,
   start_command,
 }
+import ./model
+import ./shorthand { Sample }
+import ./transcript
 
 const gates = """
   transaction bulk arrives 0 deadline 99
@@ -68,6 +71,57 @@ test "a transaction that fails or misses its deadline changes nothing" with scen
     expect result.stdout.contains("2  slow is dropped: it can't commit by 6\n")
     expect result.stdout.contains("\n0 committed, 1 missed, 1 failed\n\nslow missed its deadline")
     expect run_command("status db") == CommandResult { stdout: "records: 0\ncommits: 0\n" }
+  })
+}
+
+// Saves the sample's records and runs its script. Returns what the run printed.
+fn expect_model_agrees(folder: Str, sample: Sample) -> Text {
+  steps = sample.records.map((key, value) => "set {key} {value} 1") + ["work 1"]
+  setup = shorthand.to_script(["setup 0 99: {steps.join(", ")}"])
+  expect run_command("run {folder} -", input: setup).exit_code == 0
+
+  outcome = model.run(sample.plans(), sample.records)
+  result = run_command("run {folder} -", input: sample.source)
+  expect result.exit_code == 0 and result.stderr == ""
+
+  lines = result.stdout.lines()
+  expected = transcript.expected_output(outcome.facts)
+  expect lines.size == expected.size
+  for index, choices in expected { expect choices.has(lines[index]) }
+
+  records = outcome.data.map((key, value) => "{key} = {value}\n").sorted()
+  commit_count = 1 + outcome.facts.count(fact => fact.deed is :commits(_))
+  expect run_command("show {folder}").stdout == records.join("")
+  expect run_command("status {folder}").stdout.contains("commits: {commit_count}\n")
+  result.stdout
+}
+
+test "the timeline, the report and the saved records match the model" (seed: u64) with scenarios {
+  with_tool(() => _ = expect_model_agrees("db", shorthand.crowded(seed)))
+}
+
+test "the runs that are compared with the model print every kind of line" with scenarios {
+  set_time_limit(120s)
+  with_tool(() => {
+    var output = ""
+    for seed in 0..200 {
+      output.add(expect_model_agrees("db{seed}", shorthand.crowded(u64(seed))))
+    }
+
+    for words in [
+      "met early",
+      "is at least as urgent",
+      "doesn't hold a 64-bit",
+      "doesn't fit in 64 bits",
+      "too many to ever fit",
+      "behind more urgent work",
+      ", held by ",
+      "of work undone",
+      " ran with the urgency of ",
+      "more ran, as the timeline shows",
+    ] {
+      expect output.contains(words)
+    }
   })
 }
 
