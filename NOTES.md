@@ -43,6 +43,8 @@
 - A run that's cut short isn't resumed. Its printed commits are saved, and perhaps one more, which
   `status` shows. Running the script again runs all of it again.
 - A run stops if a commit can't be saved or its output can't be written.
-- A damaged database is refused. The exception is a last commit that looks torn by a crash, which is
-  dropped.
+- A damaged database is refused, even if its log has only lost its end. The exception is a loss at
+  the end that takes only commits made since the last finished run, which looks just like a crash.
+- A run that committed anything notes the number of commits as it finishes. If it can't, it says so
+  on standard error, and still exits with 0.
 - While a run has a database, other commands on it wait.

@@ -44,6 +44,16 @@ Times and costs are whole ticks, and a step costs at least 1. Names and keys are
 value may have spaces. `add` counts a missing key as 0, and `work` only takes time. Spare time is the
 deadline, less the time now, less the remaining work. [NOTES.md](NOTES.md) has the finer rules.
 
+## Damage
+
+A run that finishes notes the number of commits in the database's `commit-count` file. Every command
+refuses a log that's damaged, or that has fewer commits than that, and leaves it as it is. Restore
+the whole folder from a backup, or remove `commit-count` to carry on with what a short log still has.
+
+There's one limit. A run that's cut short notes nothing, so until a later run commits and finishes,
+its commits could be cut off the end of the log unnoticed. That can't be told from an earlier crash.
+It takes damage to the file, since a crash by itself never loses a printed commit.
+
 ## What's proved
 
 - No transaction commits after its deadline, or with work left to do.

@@ -39,6 +39,7 @@ fn run(folder: Path, take plans: List<Transaction>) {
   var database = store.open(folder) catch e { fail database_failure("{e}") }
   var engine = Engine(plans), timeline = Timeline(engine.roster.jobs), report = Report()
   var unprinted = ""
+  earlier_commit_count = database.contents.commit_count()
   while not engine.is_done() {
     for event in engine.advance(database.contents.records) {
       report.note(event)
@@ -48,6 +49,12 @@ fn run(folder: Path, take plans: List<Transaction>) {
       // A commit is printed once it's saved and before the next is, so a crash hides at most one.
       save(edit database, engine.roster.jobs[event.id].plan.name, draft.changes)
       print(replace(edit unprinted, ""))
+    }
+  }
+
+  if database.contents.commit_count() > earlier_commit_count {
+    database.note_commit_count(folder) catch e {
+      io.print_error("deadlines: the commits are saved, but their count wasn't noted: {e}")
     }
   }
 
@@ -73,7 +80,7 @@ fn show(folder: Path, keys: [Text]) {
 
 fn status(folder: Path) {
   contents = load(folder)
-  print("records: {contents.records.size}\ncommits: {contents.position?.commit_count else 0}\n")
+  print("records: {contents.records.size}\ncommits: {contents.commit_count()}\n")
   if contents.position is some(position) { print("last commit: {position.last_name}\n") }
 }
 

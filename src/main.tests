@@ -1,7 +1,7 @@
 // These tests run the real main on a simulated machine.
 import server/scenarios {
   CommandResult, check_all_or_nothing, check_concurrent, main_host, power_loss, run_command,
-  start_command,
+  read_file_bytes, remove_file, start_command, write_file,
 }
 import ./model
 import ./shorthand { Sample }
@@ -177,6 +177,65 @@ fn transfers(count: Int) -> Text {
       "transaction t{n + 1} arrives 0 deadline 99\nadd free -1 cost 1\nadd sold 1 cost 1\n"
     })
     .join("")
+}
+
+// Runs 20 transfers, and returns the log.
+fn log_of_transfers() -> List<u8> {
+  expect run_command("run db -", input: transfers(20)).exit_code == 0
+  read_file_bytes("db/database.0") else panic("the first log is database.0")
+}
+
+fn expect_refused(log: [u8]?, reason: Str) {
+  result = run_command(each("show db", "status db", "run db gates"))
+  expect result.exit_code == 1 and result.stdout == ""
+  expect result.stderr.ends_with("deadlines: the database is damaged: {reason}\n")
+  expect read_file_bytes("db/database.0") == log
+}
+
+test "a log that has lost its end is refused, and left as it is" with scenarios {
+  with_tool(() => {
+    log = log_of_transfers()
+    kept = each(1, 10, 19)
+    end = log.find_bytes("t{kept + 1}") else panic("a commit holds its name")
+    write_file("db/database.0", log[..end])
+    expect_refused(log[..end], "its log has only {kept} of 20 commits")
+
+    // The way to carry on with what's left.
+    remove_file("db/commit-count")
+    expect run_command("show db sold") == CommandResult { stdout: "sold = {kept}\n" }
+  })
+}
+
+test "a finished run's last commit isn't dropped when it looks torn" with scenarios {
+  with_tool(() => {
+    var log = log_of_transfers()
+    start = log.find_bytes("t20") else panic("a commit holds its name")
+    for edit byte in log[start..] { byte = 0 }
+    write_file("db/database.0", log)
+    expect_refused(log, "its log has only 19 of 20 commits")
+  })
+}
+
+test "a log that has gone isn't replaced by an empty one" with scenarios {
+  with_tool(() => {
+    _ = log_of_transfers()
+    remove_file("db/database.0")
+    expect_refused(none, "its log has only 0 of 20 commits")
+  })
+}
+
+test "a log from before the latest run is refused, and so is a damaged count" with scenarios {
+  with_tool(() => {
+    log = log_of_transfers()
+    expect run_command("run db -", input: transfers(1)).exit_code == 0
+    write_file("db/database.0", log)
+    if each(true, false) {
+      expect_refused(log, "its log has only 20 of 21 commits")
+    } else {
+      write_file("db/commit-count", "")
+      expect_refused(log, "commit-count doesn't hold a number")
+    }
+  })
 }
 
 test "whatever fails, the reported commits are saved, and at most one more" with scenarios {

@@ -1,10 +1,14 @@
 // The database: every record in memory, over a write-ahead log in a folder.
+//
+// A log that has lost its end looks like one that a crash cut short. So the number of commits is
+// noted in a file beside it after each run, and a log that has fewer is refused.
 import bytes { Bytes }
 import error
 import io
 import server/wal
 
 const log_name = "database"
+const count_name = "commit-count"
 const records_per_checkpoint_entry = 1000
 
 pub type Records = Map<Text, Text>
@@ -17,9 +21,24 @@ pub data Position { commit_count: Size, last_name: Text }
 
 pub type Contents { pub readonly records: Records = Map(), pub readonly position: Position? = none }
 
+pub fn Contents.commit_count(self) -> Size { @position?.commit_count else 0 }
+
 // One commit, or one piece of a checkpoint. The log keeps an entry whole or not at all.
 data Entry { position: Position, changes: Changes }
 Entry is Bytes { is_saved = true }
+
+// Damage that the log can't see for itself.
+pub type Damage = lost_commits(left: Int, noted: Int) | unreadable_count
+
+Damage is Shown {
+  fn text(self) -> LogLine {
+    match self {
+      :lost_commits(left, noted) =>
+        "the database is damaged: its log has only {left} of {noted} commits"
+      :unreadable_count => "the database is damaged: {count_name} doesn't hold a number"
+    }
+  }
+}
 
 // A database that's open for writing. Other commands wait until it's dropped.
 pub unique type Store { pub readonly contents: Contents, log: wal.BlockingLog, lock: io.Lock }
@@ -28,6 +47,9 @@ pub unique type Store { pub readonly contents: Contents, log: wal.BlockingLog, l
 pub fn open(folder: Path) -> Store {
   io.make_folders(folder)
   lock = io.lock("{folder}/")
+
+  // Opening a log tidies it, which mustn't happen to one that's going to be refused.
+  check_nothing_is_lost(folder, count_logged_commits(folder))
   var contents = Contents {}
   log = wal.open_blocking(folder, log_name, saved => contents.replay(saved))
   Store { contents, log, lock }
@@ -37,15 +59,38 @@ pub fn open(folder: Path) -> Store {
 pub fn load(folder: Path) -> Contents? {
   _lock = io.lock("{folder}/", shared: true) catch io.Error { reason: :missing, .. } { return none }
   var contents = Contents {}
-  wal.read(
-    folder,
-    log_name,
-    saved => contents.replay(saved),
-  ) catch error.Error { cause: :missing, .. } {
-    return none
-  }
+  has_log = read_log(folder, saved => contents.replay(saved))
+  check_nothing_is_lost(folder, contents.commit_count())
+  if has_log { contents } else { none }
+}
 
-  contents
+// Returns false if there's no log.
+fn read_log(folder: Path, replay: fn([u8]) -> Bool) -> Bool {
+  wal.read(folder, log_name, replay) catch error.Error { cause: :missing, .. } { return false }
+  true
+}
+
+// Only the last entry is decoded, so this is much quicker than `load`.
+fn count_logged_commits(folder: Path) -> Size {
+  var last = List<u8>()
+  _ = read_log(folder, saved => {
+    last = copy saved
+    true
+  })
+
+  bytes.try_decode<Entry>(last)?.position.commit_count else 0
+}
+
+fn check_nothing_is_lost(folder: Path, commit_count: Size) {
+  note = io.read("{folder}/{count_name}") catch io.Error { reason: :missing, .. } { return }
+  noted = note.trim().to_int() else fail Damage.unreadable_count
+  if commit_count < noted { fail Damage.lost_commits(commit_count, noted) }
+}
+
+// From now on, the database is refused if it has lost any of its commits so far. Only call this
+// after a commit, since what was replayed after a crash may not be synced until then.
+pub fn Store.note_commit_count(self, folder: Path) {
+  io.save("{folder}/{count_name}", "{@contents.commit_count()}\n")
 }
 
 // Returns once the changes are on disk.
@@ -53,7 +98,7 @@ pub fn Store.commit(edit self, name: Str, take changes: Changes) {
   claim if succeeds { wal.BlockingLog.append returned _ }
   claim if fails { identical(@contents, old @contents) }
 
-  commit_count = (@contents.position?.commit_count else 0) + 1
+  commit_count = @contents.commit_count() + 1
   entry = Entry { position: Position { commit_count, last_name: name }, changes }
   @log.append(bytes.encode(entry))
   @contents.apply(entry)

@@ -15,3 +15,13 @@ code=0
 "$PROGRAM" run db missing 2> err || code=$?
 test "$code" = 2
 grep -q 'no such file or folder' err
+
+# A log that has lost its second commit is refused.
+at=$(grep -abo book db/database.0 | tail -n 1 | cut -d : -f 1)
+head -c "$at" db/database.0 > short
+cat short > db/database.0
+code=0
+"$PROGRAM" show db > out 2> err || code=$?
+test "$code" = 1
+test ! -s out
+grep -q 'its log has only 1 of 2 commits' err
