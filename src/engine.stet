@@ -3,10 +3,13 @@
 // Each turn starts from the most urgent live transaction. If a lock is in its way, it either aborts
 // the holder or passes the turn on to it, and so on down the chain of holders. That's how urgency
 // is lent, and since nothing is stored, there's nothing to take back when a wait ends.
+part engine_terms, engine_lemmas
+
+import ./access { contend, touches }
 import ./conflict
 import ./draft { BadSum, Draft }
-import ./job { Id }
-import ./locks { Locks, Obstacle }
+import ./job { Id, Job }
+import ./locks { Locks, Obstacle, holders_can_share, mode_for }
 import ./roster { Roster }
 import ./script { Ticks, Transaction }
 import ./store { Records }
@@ -36,6 +39,11 @@ pub type Engine {
   to_come: List<Id>,
   locks: Locks = Locks(),
 }
+  claim locks_fit(@roster, @locks)
+  claim every id in @to_come {
+    id < @roster.jobs.size and not @roster.is_live(id) and @roster.jobs[id].step_index == 0
+  }
+  claim every id: Id { @to_come.count_of(id) <= 1 }
 
 // `review_at` is the first time at which one of the turn's waits could become an abort.
 type Choice =
@@ -46,7 +54,12 @@ type Choice =
 pub fn Engine.new(take plans: List<Transaction>) -> Engine {
   roster = Roster(plans)
   var to_come = List<Id>()
-  for id, _ in roster.jobs { to_come.push(id) }
+  for id, _ in roster.jobs {
+    invariant every other: Id { to_come.count_of(other) == Int(other < id) }
+
+    to_come.push(id)
+  }
+
   to_come.sort_by(id => roster.jobs[id].plan.arrival)
   to_come.reverse()
   Engine { roster, to_come }
@@ -68,7 +81,9 @@ pub fn Engine.advance(edit self, records: Records) -> List<Event> {
   // A holder is aborted only for a more urgent waiter whose spare time its work exceeds.
   claim every event in result {
     if event.what is :aborted(conflict) {
-      may_abort(old @roster, conflict.waiter, event.id, old @now)
+      conflict.obstacle.holder == event.id
+        and is_real(old @roster, old @locks, conflict, old @now)
+        and may_abort(old @roster, conflict.waiter, event.id, old @now)
     }
   }
 
@@ -84,6 +99,24 @@ pub fn Engine.advance(edit self, records: Records) -> List<Event> {
     if event.what is :ran(turn) {
       (old @roster).is_most_urgent(turn.lender) and is_chain(turn.waits, turn.lender, event.id)
     }
+  }
+
+  // Each of those waits is real and couldn't have been an abort, and no lock is in the runner's
+  // way.
+  claim every event in result {
+    if event.what is :ran(turn) {
+      must_all_wait(old @roster, old @locks, turn.waits, old @now)
+        and is_unblocked(old @roster, old @locks, event.id)
+    }
+  }
+
+  // No two transactions hold the same key if either of them writes it.
+  claim every a: Id, b: Id, key: Text {
+    if a != b and @locks.holds(a, key) and @locks.holds(b, key) {
+      not are_rivals(@roster, a, b, key)
+    }
+  } by {
+    rivals_never_share(@roster, @locks)
   }
 
   // A transaction is only dropped if it couldn't commit on time even with the processor to itself.
@@ -116,30 +149,28 @@ pub fn Engine.advance(edit self, records: Records) -> List<Event> {
   }
 }
 
-spec fn may_abort(roster: Roster, waiter: Int, holder: Int, now: Int) -> Bool {
-  0 <= waiter < roster.jobs.size
-    and 0 <= holder < roster.jobs.size
-    and roster.jobs[waiter].plan.deadline < roster.jobs[holder].plan.deadline
-    and roster.jobs[holder].remaining
-      > roster.jobs[waiter].plan.deadline - now - roster.jobs[waiter].remaining
-}
-
-// `first` waits on a holder, who waits on the next, and so on to `last`.
-spec fn is_chain(waits: [Conflict], first: Int, last: Int) -> Bool {
-  if waits.size == 0 { return first == last }
-  waits[0].waiter == first
-    and waits[waits.size - 1].obstacle.holder == last
-    and every i in 1..waits.size { waits[i].waiter == waits[i - 1].obstacle.holder }
-}
-
 // Follows the waits from `lender` until a job gets the lock for its step, or a holder has to go.
 fn choose(roster: Roster, edit locks: Locks, lender: Id, now: Ticks) -> Choice {
-  claim if result is :abort(met) { may_abort(roster, met.waiter, met.obstacle.holder, now) }
-  claim if result is :run(runner, waits, _) { is_chain(waits, lender, runner) }
+  proved require locks_fit(roster, locks) and roster.is_live(lender)
+  claim locks_fit(roster, locks)
+  claim if result is :abort(met) {
+    is_real(roster, old locks, met, now) and may_abort(roster, met.waiter, met.obstacle.holder, now)
+  }
+
+  claim if result is :run(runner, waits, _) {
+    is_chain(waits, lender, runner)
+      and must_all_wait(roster, old locks, waits, now)
+      and is_unblocked(roster, old locks, runner)
+      and locks.has_lock_for(runner, roster.jobs[runner].action())
+  }
 
   var runner = lender, waits = List<Conflict>()
   var review_at: Int? = none, last_review_at: Int? = none
   loop {
+    invariant locks_fit(roster, locks) and roster.is_live(runner)
+    invariant same_holders(locks, old locks)
+    invariant is_chain(waits, lender, runner) and must_all_wait(roster, old locks, waits, now)
+
     job = roster.jobs[runner]
     obstacle = match take locks.acquire(runner, job.plan.steps, job.step_index) {
       :blocked(met) => met
@@ -157,6 +188,11 @@ fn choose(roster: Roster, edit locks: Locks, lender: Id, now: Ticks) -> Choice {
       holder_remaining: holder.remaining,
     }
 
+    prove locks_fit(roster, locks) and same_holders(locks, old locks)
+    proof keeping_out_is_rivalry(roster, locks, obstacle.holder, runner, obstacle.key)
+    prove not locks.has_lock_for(runner, job.action())
+    prove is_real(roster, old locks, met, now)
+
     :lend_urgency(time) = conflict.settle(job, holder, now) else return :abort(met)
 
     // The last wait needs no review, since its holder's work shrinks as fast as the spare time.
@@ -166,6 +202,7 @@ fn choose(roster: Roster, edit locks: Locks, lender: Id, now: Ticks) -> Choice {
     waits.push(met)
   }
 
+  proof rivals_never_share(roster, locks)
   :run(runner, waits, review_at)
 }
 
@@ -177,16 +214,20 @@ fn Engine.turn_length(self, runner: Id, review_at: Int?) -> Ticks {
 }
 
 fn Engine.run(edit self, id: Id, take turn: Turn, records: Records) -> List<Event> {
+  proved require @roster.is_live(id) and @locks.has_lock_for(id, @roster.jobs[id].action())
+
   ticks = turn.ticks
   ran = Event { at: @now, id, what: :ran(turn) }
   @now += ticks
 
   // allow(slow-guard): Checking that the job is live is one search of a sorted map.
   @roster.work(id, ticks, records) catch reason {
+    proof work_keeps_fit(old @roster, @roster, @locks, id)
     _ = @retire(id)
     return [ran, Event { at: @now, id, what: :failed(reason) }]
   }
 
+  proof work_keeps_fit(old @roster, @roster, @locks, id)
   if @roster.jobs[id].remaining > 0 { return [ran] }
   draft = @retire(id)
   [ran, Event { at: @now, id, what: :committed(draft) }]

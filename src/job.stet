@@ -1,6 +1,6 @@
 // A transaction on its way through the engine: how far it has got, and how much time it has left.
 import ./draft { Draft }
-import ./script { Ticks, Transaction }
+import ./script { Action, Ticks, Transaction }
 import ./store { Records }
 
 // A job's place when all are sorted by urgency, so the lower of two ids is the more urgent.
@@ -21,6 +21,13 @@ pub type Job {
 spec fn Job.step_progress(self) -> Int {
   if @plan.steps.get(@step_index) is some(step) { step.cost - @step_remaining } else { 0 }
 }
+
+// What its step at `index` does. There's nothing to lock outside its steps.
+pub spec fn Job.action_at(self, index: Int) -> Action {
+  if @plan.steps.get(index) is some(step) { step.action } else { :work }
+}
+
+pub spec fn Job.action(self) -> Action { @action_at(@step_index) }
 
 pub fn Job.new(take plan: Transaction) -> Job {
   Job { step_remaining: plan.steps[0].cost, remaining: plan.cost, plan }

@@ -4,6 +4,7 @@
 // Every step is known in advance, so deadlocks are avoided and never have to be broken. A
 // transaction is *behind* each holder of a lock that it will need, since it can't finish before
 // they do. A lock isn't granted if that would put transactions behind each other in a circle.
+import ./access { touches, uses_key, writes_key }
 import ./job { Id }
 import ./script { Action, Step }
 
@@ -27,11 +28,119 @@ type Member { needs: Map<Text, Mode>, behind: Map<Id, Text> }
 
 pub type Locks { by_key: Map<Text, Lock> = Map(), members: Map<Id, Member> = Map() }
 
-pub fn Locks.new() -> Locks { Locks {} }
+pub spec fn Locks.holds(self, id: Id, key: Text) -> Bool {
+  @by_key.get(key) is some(lock) and lock.holders.has(id)
+}
+
+pub spec fn Locks.has_lock_for(self, id: Id, action: Action) -> Bool {
+  match action {
+    :read(key) | :set(key, _) | :add(key, _) | :delete(key) => @holds(id, key)
+    :work => true
+  }
+}
+
+pub spec fn Locks.is_member(self, id: Id) -> Bool { @members.has(id) }
+
+pub spec fn Locks.need(self, id: Id, key: Text) -> Mode? { (try @members.get(id)).needs.get(key) }
+
+// If `id` is a member, the table has it down for just the locks that these steps call for.
+pub spec fn Locks.knows(self, id: Id, steps: [Step]) -> Bool {
+  not @is_member(id) or every key: Text { @need(id, key) == mode_for(steps, key) }
+}
+
+pub spec fn mode_for(steps: [Step], key: Text) -> Mode? {
+  if writes_key(steps, key) { :writing } else if uses_key(steps, key) { :reading } else { none }
+}
+
+// `holder` has a lock that `id` needs, and they can't share it.
+pub spec fn Locks.keeps_out(self, holder: Id, id: Id, key: Text) -> Bool {
+  @holds(holder, key)
+    and not @holds(id, key)
+    and @need(id, key) is not none
+    and (@need(id, key) == some(:writing) or @need(holder, key) == some(:writing))
+}
+
+// Apart from `id`, both have the same members, with the same needs.
+pub spec fn Locks.same_members_but(self, id: Int, before: Locks) -> Bool {
+  (every other: Id { other == id or @is_member(other) == before.is_member(other) })
+    and every other: Id, key: Text { other == id or @need(other, key) == before.need(other, key) }
+}
+
+spec fn Locks.same_members(self, before: Locks) -> Bool { @same_members_but(-1, before) }
+
+spec fn Locks.mode_of(self, key: Text) -> Mode? { (try @by_key.get(key)).mode }
+
+spec fn Locks.expected(self, id: Id, key: Text) -> Mode? { (try @by_key.get(key)).expected.get(id) }
+
+spec fn Locks.reason_behind(self, id: Id, holder: Id) -> Text? {
+  (try @members.get(id)).behind.get(holder)
+}
+
+// The locks and the members agree about this transaction and this key.
+spec fn Locks.agrees(self, id: Id, key: Text) -> Bool {
+  if @holds(id, key) {
+    @need(id, key) == @mode_of(key) and @expected(id, key) is none
+  } else {
+    @expected(id, key) == @need(id, key)
+  }
+}
+
+// The methods keep this true. It can't be a claim on the type, since they break it partway through.
+pub spec fn Locks.is_sound(self) -> Bool {
+  opaque
+  (every id: Id {
+    every key: Text { @agrees(id, key) }
+  })
+    and every id: Id {
+      every holder: Id {
+        if @reason_behind(id, holder) is some(key) { @keeps_out(holder, id, key) }
+      }
+    }
+}
+
+// Only members hold locks, and only readers share one.
+pub proof fn holders_can_share(locks: Locks) {
+  require locks.is_sound()
+  claim every id: Id, key: Text {
+    if locks.holds(id, key) { locks.need(id, key) is not none }
+  }
+
+  claim every a: Id, b: Id, key: Text {
+    if a != b and locks.holds(a, key) and locks.holds(b, key) {
+      locks.need(a, key) == some(:reading)
+    }
+  }
+}
+
+pub fn Locks.new() -> Locks {
+  claim result.is_sound() and every id: Id { not result.is_member(id) }
+
+  Locks {}
+}
 
 // Gives a transaction the lock for one of its steps, or else says what's in the way. Of several
 // holders, that's the most urgent.
 pub fn Locks.acquire(edit self, id: Id, steps: [Step], step_index: Size) -> Answer {
+  proved require @is_sound() and @knows(id, steps)
+  claim @is_sound() and @knows(id, steps) and @same_members_but(id, old self)
+
+  // It's blocked just if it's left without the lock, and then the obstacle is real.
+  claim (result is :blocked(_)) == not @has_lock_for(id, steps[step_index].action)
+  claim (result is :clear) == (old self).has_lock_for(id, steps[step_index].action)
+  claim if result is :blocked(obstacle) {
+    @keeps_out(obstacle.holder, id, obstacle.key)
+      and obstacle.is_early == not touches(steps[step_index].action, obstacle.key)
+  }
+
+  // No other lock changes hands.
+  claim every other: Id {
+    every key: Text {
+      @holds(other, key)
+        == ((old self).holds(other, key)
+          or (result is :granted and other == id and touches(steps[step_index].action, key)))
+    }
+  }
+
   (key, _) = need_of(steps[step_index].action) else return :clear
   if not @members.has(id) { @enlist(id, steps) }
   if @lock(key).holders.has(id) { return :clear }
@@ -47,35 +156,143 @@ pub fn Locks.acquire(edit self, id: Id, steps: [Step], step_index: Size) -> Answ
 }
 
 pub fn Locks.release_all(edit self, id: Id) {
+  proved require @is_sound()
+  claim @is_sound() and not @is_member(id) and @same_members_but(id, old self)
+  claim every other: Id, key: Text {
+    @holds(other, key) == (other != id and (old self).holds(other, key))
+  }
+
   member = @members.swap_remove(id) else return
   for key, mode in member.needs {
-    if not @lock(key).leave(id) { continue }
-    for other in @lock(key).expected_against(mode) { _ = @member(other).behind.swap_remove(id) }
+    invariant not @is_member(id) and @same_members_but(id, old self)
+    invariant every k: Text { @mode_of(k) == (old self).mode_of(k) }
+    invariant every other: Id, k: Text {
+      if other != id or _rest.has(k) {
+        @holds(other, k) == (old self).holds(other, k)
+          and @expected(other, k) == (old self).expected(other, k)
+      } else {
+        not @holds(other, k) and @expected(other, k) is none
+      }
+    }
+
+    invariant every other: Id, holder: Id {
+      if @reason_behind(other, holder) is some(k) {
+        (old self).reason_behind(other, holder) == k and (holder != id or _rest.has(k))
+      }
+    }
+
+    if @lock(key).leave(id) { @take_from_behind(id, @lock(key).expected_against(mode)) }
   }
 }
 
 fn Locks.enlist(edit self, id: Id, steps: [Step]) {
+  proved require @is_sound() and not @is_member(id)
+  claim @is_sound() and @is_member(id) and @knows(id, steps) and @same_members_but(id, old self)
+  claim every other: Id, key: Text { @holds(other, key) == (old self).holds(other, key) }
+
   needs = needs_of(steps)
   var behind = Map<Id, Text>()
   for key, mode in needs {
+    invariant every other: Id, k: Text {
+      @holds(other, k) == (old self).holds(other, k)
+        and @expected(other, k)
+          == if other != id or _rest.has(k) { (old self).expected(other, k) } else { needs.get(k) }
+    }
+
+    invariant every k: Text {
+      (old @by_key).has(k) == false or @mode_of(k) == (old self).mode_of(k)
+    }
+
+    invariant every holder: Id {
+      if behind.get(holder) is some(k) {
+        (old self).holds(holder, k) and needs.has(k) and clash((old @by_key)[k].mode, needs[k])
+      }
+    }
+
     edit lock = @by_key.get_or_insert(key, Lock {})
     lock.expect_later(id, mode)
-    for holder in lock.holders_against(mode) { _ = behind.get_or_insert(holder, key) }
+    add_reasons(edit behind, lock.holders_against(mode), key)
   }
 
   @members[id] = Member { needs, behind }
 }
 
 fn Locks.grant(edit self, id: Id, key: Str, mode: Mode) {
-  @lock(key).join(id, mode)
-  for other in @lock(key).expected_against(mode) {
-    _ = @member(other).behind.get_or_insert(id, key)
+  proved require @is_sound() and @need(id, key) == mode and not @holds(id, key)
+  claim @is_sound() and @same_members(old self)
+  claim every other: Id, k: Text {
+    @holds(other, k) == ((old self).holds(other, k) or (other == id and k == key))
   }
+
+  @lock(key).join(id, mode)
+  @put_behind(id, @lock(key).expected_against(mode), key)
+}
+
+fn Locks.put_behind(edit self, holder: Id, rivals: [Id], key: Str) {
+  claim identical(@by_key, old @by_key) and @same_members(old self)
+  claim every id: Id, other: Id {
+    @reason_behind(id, other)
+      == if other == holder and rivals.has(id) {
+        some((old self).reason_behind(id, other) else key)
+      } else {
+        (old self).reason_behind(id, other)
+      }
+  }
+
+  for at, rival in rivals {
+    invariant @same_members(old self)
+    invariant every id: Id, other: Id {
+      @reason_behind(id, other)
+        == if other == holder and rivals[..at].has(id) {
+          some((old self).reason_behind(id, other) else key)
+        } else {
+          (old self).reason_behind(id, other)
+        }
+    }
+
+    _ = @member(rival).behind.get_or_insert(holder, key)
+  }
+}
+
+fn Locks.take_from_behind(edit self, holder: Id, rivals: [Id]) {
+  claim identical(@by_key, old @by_key) and @same_members(old self)
+  claim every id: Id, other: Id {
+    @reason_behind(id, other)
+      == if other == holder and rivals.has(id) { none } else { (old self).reason_behind(id, other) }
+  }
+
+  for at, rival in rivals {
+    invariant @same_members(old self)
+    invariant every id: Id, other: Id {
+      @reason_behind(id, other)
+        == if other == holder and rivals[..at].has(id) {
+          none
+        } else {
+          (old self).reason_behind(id, other)
+        }
+    }
+
+    _ = @member(rival).behind.swap_remove(holder)
+  }
+}
+
+// A holder that's there already keeps the key that it has.
+fn add_reasons(edit behind: Map<Id, Text>, holders: [Id], key: Str) {
+  claim every id: Id {
+    behind.get(id)
+      == if holders.has(id) { some((old behind).get(id) else key) } else { (old behind).get(id) }
+  }
+
+  for holder in holders { _ = behind.get_or_insert(holder, key) }
 }
 
 // Granting `key` puts its rivals behind `id`. That closes a circle if `id` is already behind one of
 // them, directly or not. Returns the most urgent holder through whom it is.
 fn Locks.deadlock_obstacle(self, id: Id, key: Str, mode: Mode) -> Obstacle? {
+  claim if result is some(obstacle) {
+    obstacle.is_early and @reason_behind(id, obstacle.holder) == obstacle.key
+  }
+
   var seen = Set<Id>()
   for first in @member(id).behind.entry_list().sorted_by(entry => entry.key) {
     var pending: List<Id> = [first.key]
@@ -102,11 +319,17 @@ fn Locks.member(self, id: Id) -> edit Member {
 
 // The holders who keep out a request in this mode.
 fn Lock.holders_against(self, mode: Mode) -> List<Id> {
+  claim every id: Id { result.has(id) == (@holders.has(id) and clash(@mode, mode)) }
+
   if clash(@mode, mode) { @holders.keys() } else { [] }
 }
 
 // The members whom a holder in this mode would keep out when they come.
 fn Lock.expected_against(self, mode: Mode) -> List<Id> {
+  claim every id: Id {
+    result.has(id) == (@expected.get(id) is some(wanted) and clash(mode, wanted))
+  }
+
   @expected.filter_map((id, wanted) => if clash(mode, wanted) { id } else { none })
 }
 
@@ -131,6 +354,8 @@ fn clash(a: Mode, b: Mode) -> Bool { a is :writing or b is :writing }
 // A key that's read and later written is locked for writing from the start. Otherwise two
 // transactions could both read it, and then each wait for the other to let go.
 fn needs_of(steps: [Step]) -> Map<Text, Mode> {
+  claim every key: Text { result.get(key) == mode_for(steps, key) }
+
   var needs = Map<Text, Mode>()
   for step in steps {
     (key, mode) = need_of(step.action) else continue

@@ -28,6 +28,10 @@ pub type Roster {
 // The earlier deadline is the more urgent. A tie goes to the earlier arrival, and then to the
 // transaction that's written first.
 pub fn Roster.new(take plans: List<Transaction>) -> Roster {
+  claim result.jobs.size == (old plans).size
+  claim every id: Int { not result.is_live(id) }
+  claim every job in result.jobs { job.step_index == 0 }
+
   plans.sort_by(plan => plan.arrival)
   plans.sort_by(plan => plan.deadline)
   var jobs = List<Job>()
@@ -36,6 +40,15 @@ pub fn Roster.new(take plans: List<Transaction>) -> Roster {
 }
 
 pub fn Roster.is_live(self, id: Int) -> Bool { @live.has(id) }
+
+// At most, job `id` has moved on or back, or has come or gone.
+pub spec fn Roster.same_but(self, id: Id, before: Roster) -> Bool {
+  @jobs.size == before.jobs.size
+    and id < @jobs.size
+    and identical(@jobs[id].plan, before.jobs[id].plan)
+    and (every other: Int { other == id or @is_live(other) == before.is_live(other) })
+    and every other in 0..@jobs.size { other == id or identical(@jobs[other], before.jobs[other]) }
+}
 
 // No live job has an earlier deadline than this one.
 pub spec fn Roster.is_most_urgent(self, id: Int) -> Bool {

@@ -1,0 +1,22 @@
+// What a script says about keys. Only claims use this, so it checks the lock table's own reading.
+import ./script { Action, Step }
+
+pub spec fn touches(action: Action, key: Text) -> Bool {
+  match action {
+    :read(named) | :set(named, _) | :add(named, _) | :delete(named) => named == key
+    :work => false
+  }
+}
+
+pub spec fn uses_key(steps: [Step], key: Text) -> Bool {
+  any step in steps { touches(step.action, key) }
+}
+
+pub spec fn writes_key(steps: [Step], key: Text) -> Bool {
+  any step in steps { touches(step.action, key) and step.action is not :read(_) }
+}
+
+// Both use the key, and at least one of them writes it.
+pub spec fn contend(a: [Step], b: [Step], key: Text) -> Bool {
+  uses_key(a, key) and uses_key(b, key) and (writes_key(a, key) or writes_key(b, key))
+}
