@@ -52,6 +52,9 @@ type Choice =
   | look_again  // A holder took another lock, which may be in the way of those waiting on it.
 
 pub fn Engine.new(take plans: List<Transaction>) -> Engine {
+  claim result.roster.jobs.size == (old plans).size
+  claim every id in 0..result.roster.jobs.size { result.stage(id) is :to_come }
+
   roster = Roster(plans)
   var to_come = List<Id>()
   for id, _ in roster.jobs {
@@ -65,7 +68,11 @@ pub fn Engine.new(take plans: List<Transaction>) -> Engine {
   Engine { roster, to_come }
 }
 
-pub fn Engine.is_done(self) -> Bool { @to_come.is_empty() and @roster.most_urgent() is none }
+pub fn Engine.is_done(self) -> Bool {
+  claim result == @have_all_ended()
+
+  @to_come.is_empty() and @roster.most_urgent() is none
+}
 
 // Moves on a little, and returns what happened, if anything. `records` has to include every commit
 // that an earlier call returned.
@@ -126,6 +133,13 @@ pub fn Engine.advance(edit self, records: Records) -> List<Event> {
     }
   }
 
+  // A job's stage only moves on, and there's one event each time that it arrives or ends.
+  claim every id: Id { @reports_stage(id, old self, result) }
+
+  // It can't go on forever.
+  claim terminates
+  claim (old self).have_all_ended() or @is_nearer_done_than(old self)
+
   // The deadlines never move, and the clock never goes back.
   claim @roster.jobs.size == (old @roster).jobs.size and @now >= old @now
   claim every id, job in @roster.jobs { job.plan == (old @roster).jobs[id].plan }
@@ -141,7 +155,11 @@ pub fn Engine.advance(edit self, records: Records) -> List<Event> {
 
   lender = @roster.most_urgent() else return []
   match take choose(@roster, edit @locks, lender, @now) {
-    :abort(conflict) => [@abort(conflict)]
+    :abort(conflict) => {
+      event = @abort(conflict)
+      proof abort_counts(old @roster, @roster, old @locks, @locks, event.id)
+      [event]
+    }
     :look_again => []
     :run(runner, waits, review_at) => {
       @run(runner, Turn { ticks: @turn_length(runner, review_at), lender, waits }, records)
@@ -164,17 +182,28 @@ fn choose(roster: Roster, edit locks: Locks, lender: Id, now: Ticks) -> Choice {
       and locks.has_lock_for(runner, roster.jobs[runner].action())
   }
 
+  claim if result is :abort(_) { same_holders(locks, old locks) }
+  claim if result is :look_again {
+    holder_count(roster, locks) == holder_count(roster, old locks)
+      and lacking_count(roster, locks) < lacking_count(roster, old locks)
+  }
+
   var runner = lender, waits = List<Conflict>()
   var review_at: Int? = none, last_review_at: Int? = none
   loop {
+    decreases roster.jobs.size - waits.size
     invariant locks_fit(roster, locks) and roster.is_live(runner)
     invariant same_holders(locks, old locks)
+    invariant waits.is_empty() or holds_any(old locks, runner)
     invariant is_chain(waits, lender, runner) and must_all_wait(roster, old locks, waits, now)
 
     job = roster.jobs[runner]
     obstacle = match take locks.acquire(runner, job.plan.steps, job.step_index) {
       :blocked(met) => met
-      :granted if not waits.is_empty() => return :look_again
+      :granted if not waits.is_empty() => {
+        proof grant_to_holder_counts(roster, old locks, locks, runner)
+        return :look_again
+      }
       :granted | :clear => break
     }
 

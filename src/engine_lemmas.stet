@@ -44,3 +44,32 @@ proof fn work_keeps_fit(before: Roster, after: Roster, table: Locks, id: Id) {
     if table.holds(other, key) { has_reached(after.jobs[other], key) }
   }
 }
+
+spec fn same_holders_but(id: Id, a: Locks, b: Locks) -> Bool {
+  every other: Id, key: Text { other == id or a.holds(other, key) == b.holds(other, key) }
+}
+
+proof fn grant_to_holder_counts(roster: Roster, before: Locks, after: Locks, id: Id) {
+  require same_holders_but(id, before, after) and holds_any(before, id) and holds_any(after, id)
+  require lacks_lock(roster, before, id) and not lacks_lock(roster, after, id)
+  claim holder_count(roster, after) == holder_count(roster, before)
+  claim lacking_count(roster, after) < lacking_count(roster, before)
+
+  ids = range_list(0, roster.jobs.size)
+  count_same(ids, other => holds_any(before, other), other => holds_any(after, other))
+  count_differs_at(
+    ids,
+    id,
+    other => lacks_lock(roster, before, other),
+    other => lacks_lock(roster, after, other),
+  )
+}
+
+proof fn abort_counts(was: Roster, roster: Roster, before: Locks, after: Locks, id: Id) {
+  require id < was.jobs.size == roster.jobs.size and same_holders_but(id, before, after)
+  require holds_any(before, id) and not holds_any(after, id)
+  claim holder_count(roster, after) < holder_count(was, before)
+
+  ids = range_list(0, roster.jobs.size)
+  count_differs_at(ids, id, other => holds_any(before, other), other => holds_any(after, other))
+}

@@ -77,3 +77,68 @@ spec fn is_chain(waits: [Conflict], first: Int, last: Int) -> Bool {
     and waits[waits.size - 1].obstacle.holder == last
     and every i in 1..waits.size { waits[i].waiter == waits[i - 1].obstacle.holder }
 }
+
+pub type Stage = to_come | live | ended
+
+pub spec fn Engine.stage(self, id: Id) -> Stage {
+  if @roster.is_live(id) { :live } else if @to_come.has(id) { :to_come } else { :ended }
+}
+
+pub spec fn Engine.have_all_ended(self) -> Bool {
+  every id in 0..@roster.jobs.size { @stage(id) is :ended }
+}
+
+pub spec fn Event.is_ending(self) -> Bool { @what is :committed(_) | :missed | :failed(_) }
+
+pub spec fn arrival_count(events: [Event], id: Int) -> Int {
+  events.count(event => event.id == id and event.what is :arrived)
+}
+
+pub spec fn ending_count(events: [Event], id: Int) -> Int {
+  events.count(event => event.id == id and event.is_ending())
+}
+
+// The job has moved on from its stage in `before` just as the events say.
+pub spec fn Engine.reports_stage(self, id: Id, before: Engine, events: [Event]) -> Bool {
+  arrival_count(events, id) == Int(before.stage(id) is :to_come) - Int(@stage(id) is :to_come)
+    and ending_count(events, id) == Int(@stage(id) is :ended) - Int(before.stage(id) is :ended)
+}
+
+// Each call of `advance` lowers one of these numbers, and doesn't raise those before it. It admits
+// or ends a job, uses up time, aborts a holder, or gives a holder the lock that it lacks.
+pub spec fn Engine.is_nearer_done_than(self, before: Engine) -> Bool {
+  (@stages_left(), @time_left(), @holders(), @lacking())
+    < (before.stages_left(), before.time_left(), before.holders(), before.lacking())
+}
+
+pub spec fn Engine.stages_left(self) -> Int { 2 * @to_come.size + @roster.live_count() }
+
+pub spec fn Engine.time_left(self) -> Int { Int.max_value() - @now }
+
+pub spec fn Engine.holders(self) -> Int { holder_count(@roster, @locks) }
+
+pub spec fn Engine.lacking(self) -> Int { lacking_count(@roster, @locks) }
+
+spec fn holds_any(table: Locks, id: Int) -> Bool {
+  Id.of(id) is some(member) and any key: Text { table.holds(member, key) }
+}
+
+spec fn lacks_lock(roster: Roster, table: Locks, id: Int) -> Bool {
+  0 <= id < roster.jobs.size and not table.has_lock_for(id, roster.jobs[id].action())
+}
+
+spec fn holder_count(roster: Roster, table: Locks) -> Int {
+  opaque
+
+  claim result >= 0
+
+  range_list(0, roster.jobs.size).count(id => holds_any(table, id))
+}
+
+spec fn lacking_count(roster: Roster, table: Locks) -> Int {
+  opaque
+
+  claim result >= 0
+
+  range_list(0, roster.jobs.size).count(id => lacks_lock(roster, table, id))
+}

@@ -297,6 +297,8 @@ fn Locks.deadlock_obstacle(self, id: Id, key: Str, mode: Mode) -> Obstacle? {
   for first in @member(id).behind.entry_list().sorted_by(entry => entry.key) {
     var pending: List<Id> = [first.key]
     while pending.pop() is some(other) {
+      decreases (Size.largest() - seen.size, pending.size)
+
       if not seen.add(other) { continue }
       if @lock(key).expected.get(other) is some(rival_mode) and clash(mode, rival_mode) {
         return Obstacle { holder: first.key, key: first.value, is_early: true }

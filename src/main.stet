@@ -2,7 +2,8 @@
 import cli
 import io
 import system
-import ./engine { Engine }
+import ./engine { Engine, ending_count }
+import ./job { Id }
 import ./report { Report }
 import ./script { Transaction }
 import ./store { Store }
@@ -41,7 +42,18 @@ fn run(folder: Path, take plans: List<Transaction>) {
   var unprinted = ""
   earlier_commit_count = database.contents.commit_count()
   while not engine.is_done() {
-    for event in engine.advance(database.contents.records) {
+    decreases (engine.stages_left(), engine.time_left(), engine.holders(), engine.lacking())
+    invariant every id: Id {
+      report.ended.count_of(id) == Int(id < engine.roster.jobs.size and engine.stage(id) is :ended)
+    }
+
+    spec ended_before = report.ended
+    events = engine.advance(database.contents.records)
+    for at, event in events {
+      invariant every id: Id {
+        report.ended.count_of(id) == ended_before.count_of(id) + ending_count(events[..at], id)
+      }
+
       report.note(event)
       unprinted.add(timeline.describe(event, engine.roster.jobs))
       :committed(draft) = event.what else continue

@@ -14,18 +14,22 @@ data Stint { start: Ticks, end: Ticks, runner: Id, lender: Id }
 
 data Miss { id: Id, account: Account }
 
-// `accounts` has the live jobs.
+// `accounts` has the live jobs, and `ended` has those that the summary counts.
 pub type Report {
   accounts: Map<Id, Account> = Map(),
   stints: List<Stint> = [],
   misses: List<Miss> = [],
   commit_count: Size = 0,
   failure_count: Size = 0,
+  pub readonly ended: ProofOnly<List<Id>> = proof_only([]),
 }
+  claim @commit_count + @misses.size + @failure_count == @ended.size
 
 pub fn Report.new() -> Report { Report {} }
 
 pub fn Report.note(edit self, event: Event) {
+  claim @ended == if event.is_ending() { old @ended + [event.id] } else { old @ended }
+
   match event.what {
     :arrived => @accounts[event.id] = Account(event.at)
     :ran(turn) => @note_turn(event.at, event.id, turn)
@@ -33,14 +37,17 @@ pub fn Report.note(edit self, event: Event) {
     :committed(_) => {
       _ = @close(event)
       @commit_count += 1
+      @ended = proof_only(@ended + [event.id])
     }
     :failed(_) => {
       _ = @close(event)
       @failure_count += 1
+      @ended = proof_only(@ended + [event.id])
     }
     :missed => {
       account = @close(event)
       @misses.push(Miss { id: event.id, account })
+      @ended = proof_only(@ended + [event.id])
     }
   }
 }
@@ -70,6 +77,9 @@ fn Report.close(edit self, last_event: Event) -> Account {
 }
 
 pub fn Report.describe(self, jobs: [Job]) -> Text {
+  // Every transaction has been counted exactly once, as committed, missed or failed.
+  proved require every id: Id { @ended.count_of(id) == Int(id < jobs.size) }
+
   var lines = "{@commit_count} committed, {@misses.size} missed, {@failure_count} failed\n"
   for miss in @misses { lines.add("\n{@describe_miss(miss, jobs)}") }
   lines

@@ -41,6 +41,8 @@ pub fn Roster.new(take plans: List<Transaction>) -> Roster {
 
 pub fn Roster.is_live(self, id: Int) -> Bool { @live.has(id) }
 
+pub spec fn Roster.live_count(self) -> Int { @live.size }
+
 // At most, job `id` has moved on or back, or has come or gone.
 pub spec fn Roster.same_but(self, id: Id, before: Roster) -> Bool {
   @jobs.size == before.jobs.size
