@@ -44,6 +44,10 @@ pub type Engine {
     id < @roster.jobs.size and not @roster.is_live(id) and @roster.jobs[id].step_index == 0
   }
   claim every id: Id { @to_come.count_of(id) <= 1 }
+  claim is_latest_first(@roster, @to_come)
+
+  // The clock never runs past an arrival.
+  claim every id in @to_come { @now <= @roster.jobs[id].plan.arrival }
 
 // `review_at` is the first time at which one of the turn's waits could become an abort.
 type Choice =
@@ -131,6 +135,25 @@ pub fn Engine.advance(edit self, records: Records) -> List<Event> {
     if event.what is :missed {
       @now + (old @roster).jobs[event.id].remaining > (old @roster).jobs[event.id].plan.deadline
     }
+  }
+
+  // A job becomes live exactly at its arrival time, and before anything else is decided then.
+  claim every event in result {
+    if event.what is :arrived {
+      event.at == @now == @roster.jobs[event.id].plan.arrival
+    } else {
+      every id in old @to_come { old @now < @roster.jobs[id].plan.arrival }
+    }
+  }
+
+  // The clock only moves for a turn, or when nobody is live.
+  claim if result.first() is some(first) and first.what is :ran(turn) {
+    first.at == old @now
+      and @now == first.at + turn.ticks
+      and turn.ticks >= 1
+      and @roster.jobs[first.id].remaining == (old @roster).jobs[first.id].remaining - turn.ticks
+  } else {
+    @now == old @now or every id: Id { not (old @roster).is_live(id) }
   }
 
   // A job's stage only moves on, and there's one event each time that it arrives or ends.
@@ -244,6 +267,7 @@ fn Engine.turn_length(self, runner: Id, review_at: Int?) -> Ticks {
 
 fn Engine.run(edit self, id: Id, take turn: Turn, records: Records) -> List<Event> {
   proved require @roster.is_live(id) and @locks.has_lock_for(id, @roster.jobs[id].action())
+  proved require every other in @to_come { @now + turn.ticks <= @roster.jobs[other].plan.arrival }
 
   ticks = turn.ticks
   ran = Event { at: @now, id, what: :ran(turn) }

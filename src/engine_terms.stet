@@ -142,3 +142,11 @@ spec fn lacking_count(roster: Roster, table: Locks) -> Int {
 
   range_list(0, roster.jobs.size).count(id => lacks_lock(roster, table, id))
 }
+
+spec fn is_latest_first(roster: Roster, ids: [Id]) -> Bool {
+  every a in 0..ids.size, b in a..ids.size {
+    ids[a] < roster.jobs.size
+      and ids[b] < roster.jobs.size
+      and roster.jobs[ids[a]].plan.arrival >= roster.jobs[ids[b]].plan.arrival
+  }
+}
