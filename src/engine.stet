@@ -121,6 +121,14 @@ pub fn Engine.advance(edit self, records: Records) -> List<Event> {
     }
   }
 
+  // That lasts to the turn's final tick, as does every other job's chance to meet its deadline.
+  claim every event in result {
+    if event.what is :ran(turn) {
+      can_wait_until(old @roster, turn.waits, event.at + turn.ticks - 1)
+        and (old @roster).others_have_time(event.id, event.at + turn.ticks - 1)
+    }
+  }
+
   // No two transactions hold the same key if either of them writes it.
   claim every a: Id, b: Id, key: Text {
     if a != b and @locks.holds(a, key) and @locks.holds(b, key) {
@@ -205,6 +213,7 @@ fn choose(roster: Roster, edit locks: Locks, lender: Id, now: Ticks) -> Choice {
       and locks.has_lock_for(runner, roster.jobs[runner].action())
   }
 
+  claim if result is :run(_, waits, review_at) { is_safe_before(roster, waits, review_at) }
   claim if result is :abort(_) { same_holders(locks, old locks) }
   claim if result is :look_again {
     holder_count(roster, locks) == holder_count(roster, old locks)
@@ -217,6 +226,8 @@ fn choose(roster: Roster, edit locks: Locks, lender: Id, now: Ticks) -> Choice {
     decreases roster.jobs.size - waits.size
     invariant locks_fit(roster, locks) and roster.is_live(runner)
     invariant same_holders(locks, old locks)
+    invariant is_safe_before(roster, waits, review_at)
+    invariant if waits.last() is some(last) { is_reviewed_by(roster, last, last_review_at) }
     invariant waits.is_empty() or holds_any(old locks, runner)
     invariant is_chain(waits, lender, runner) and must_all_wait(roster, old locks, waits, now)
 
@@ -260,6 +271,9 @@ fn choose(roster: Roster, edit locks: Locks, lender: Id, now: Ticks) -> Choice {
 
 // A turn lasts until its step ends, or until anything happens that could change the choice.
 fn Engine.turn_length(self, runner: Id, review_at: Int?) -> Ticks {
+  claim if review_at is some(time) { @now + result <= time }
+  claim @roster.others_have_time(runner, @now + result - 1)
+
   step_remaining = @roster.jobs[runner].step_remaining
   interruption = earlier(earlier(review_at, @next_arrival()), @roster.next_expiry(runner))
   if interruption is some(time) { min(step_remaining, time - @now) } else { step_remaining }

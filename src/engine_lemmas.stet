@@ -73,3 +73,16 @@ proof fn abort_counts(was: Roster, roster: Roster, before: Locks, after: Locks, 
   ids = range_list(0, roster.jobs.size)
   count_differs_at(ids, id, other => holds_any(before, other), other => holds_any(after, other))
 }
+
+// The wait can't become an abort before `review_at`.
+spec fn is_reviewed_by(roster: Roster, wait: Conflict, review_at: Int?) -> Bool {
+  (waiter, holder) = (wait.waiter, wait.obstacle.holder)
+  if review_at is some(time) { return not may_abort(roster, waiter, holder, time - 1) }
+  waiter < roster.jobs.size
+    and holder < roster.jobs.size
+    and roster.jobs[holder].plan.deadline <= roster.jobs[waiter].plan.deadline
+}
+
+spec fn is_safe_before(roster: Roster, waits: [Conflict], review_at: Int?) -> Bool {
+  every at in 0..waits.size - 1 { is_reviewed_by(roster, waits[at], review_at) }
+}

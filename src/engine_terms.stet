@@ -150,3 +150,11 @@ spec fn is_latest_first(roster: Roster, ids: [Id]) -> Bool {
       and roster.jobs[ids[a]].plan.arrival >= roster.jobs[ids[b]].plan.arrival
   }
 }
+
+// None of the waits would be an abort at this time. That leaves out the last, since its holder is
+// running, so that its remaining work shrinks as fast as the waiter's spare time.
+spec fn can_wait_until(roster: Roster, waits: [Conflict], time: Int) -> Bool {
+  every at in 0..waits.size - 1 {
+    not may_abort(roster, waits[at].waiter, waits[at].obstacle.holder, time)
+  }
+}

@@ -66,6 +66,13 @@ pub spec fn Roster.all_have_time(self, now: Int) -> Bool {
   }
 }
 
+// The same, apart from `runner`.
+pub spec fn Roster.others_have_time(self, runner: Int, now: Int) -> Bool {
+  every id in 0..@jobs.size {
+    if id != runner and @is_live(id) { now + @jobs[id].remaining <= @jobs[id].plan.deadline }
+  }
+}
+
 pub fn Roster.most_urgent(self) -> Id? {
   claim if result is some(id) {
     @is_most_urgent(id)
@@ -90,6 +97,12 @@ pub fn Roster.hopeless(self, now: Ticks) -> Id? {
 
 // Returns the time at which some job would become hopeless if only `runner` ran until then.
 pub fn Roster.next_expiry(self, runner: Id) -> Int? {
+  claim if result is some(time) {
+    @others_have_time(runner, time - 1)
+  } else {
+    every id: Int { id == runner or not @is_live(id) }
+  }
+
   for entry in @by_latest_start.iter() {
     (latest_start, id) = entry.key
     if id != runner { return latest_start + 1 }
