@@ -138,6 +138,11 @@ pub fn Engine.advance(edit self, records: Records) -> List<Event> {
     rivals_never_share(@roster, @locks)
   }
 
+  // There's never a group of transactions in which each needs a lock that another holds.
+  claim every group: List<Id> { not is_deadlock(@roster, @locks, group) } by {
+    never_deadlocked(@roster, @locks, group)
+  }
+
   // A transaction is only dropped if it couldn't commit on time even with the processor to itself.
   claim every event in result {
     if event.what is :missed {
@@ -241,8 +246,6 @@ fn choose(roster: Roster, edit locks: Locks, lender: Id, now: Ticks) -> Choice {
       :granted | :clear => break
     }
 
-    if waits.size == roster.jobs.size { panic("the lock table never lets waits form a circle") }
-
     holder = roster.jobs[obstacle.holder]
     met = Conflict {
       waiter: runner,
@@ -263,6 +266,7 @@ fn choose(roster: Roster, edit locks: Locks, lender: Id, now: Ticks) -> Choice {
     last_review_at = time
     runner = obstacle.holder
     waits.push(met)
+    proof chain_is_short(roster, old locks, waits, lender, runner, now)
   }
 
   proof rivals_never_share(roster, locks)

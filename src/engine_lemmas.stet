@@ -86,3 +86,85 @@ spec fn is_reviewed_by(roster: Roster, wait: Conflict, review_at: Int?) -> Bool 
 spec fn is_safe_before(roster: Roster, waits: [Conflict], review_at: Int?) -> Bool {
   every at in 0..waits.size - 1 { is_reviewed_by(roster, waits[at], review_at) }
 }
+
+proof fn held_up_is_behind(roster: Roster, table: Locks, id: Id, holder: Id) {
+  require locks_fit(roster, table) and is_held_up(roster, table, id, holder)
+  claim table.is_member(holder)
+  claim if table.is_member(id) { table.is_behind(id, holder) }
+
+  holders_can_share(table)
+  prove every key: Text {
+    if table.is_member(id)
+        and are_rivals(roster, id, holder, key)
+        and table.holds(holder, key)
+        and not table.holds(id, key) {
+      table.keeps_out(holder, id, key)
+    }
+  } by {
+    prove table.need(id, key) == mode_for(roster.jobs[id].plan.steps, key)
+    prove table.need(holder, key) == mode_for(roster.jobs[holder].plan.steps, key)
+  }
+}
+
+proof fn never_deadlocked(roster: Roster, table: Locks, group: List<Id>) {
+  require locks_fit(roster, table)
+  claim not is_deadlock(roster, table, group)
+
+  members = group.filter(id => table.is_member(id))
+  prove every id: Id { members.has(id) == (group.has(id) and table.is_member(id)) }
+  prove not table.is_deadlock(members)
+  prove every id: Id, holder: Id {
+    if is_held_up(roster, table, id, holder) {
+      table.is_member(holder) and (not table.is_member(id) or table.is_behind(id, holder))
+    }
+  } by {
+    held_up_is_behind(roster, table, id, holder)
+  }
+}
+
+// A chain that came back to one of its waiters would be a deadlock.
+proof fn chain_never_returns(
+  roster: Roster,
+  table: Locks,
+  waits: List<Conflict>,
+  from: Int,
+  to: Int,
+  now: Int,
+) {
+  require locks_fit(roster, table) and must_all_wait(roster, table, waits, now)
+  require every i in 1..waits.size { waits[i].waiter == waits[i - 1].obstacle.holder }
+  require 0 <= from <= to < waits.size
+  claim waits[from].waiter != waits[to].obstacle.holder
+
+  if waits[from].waiter == waits[to].obstacle.holder {
+    group = waits[from..to + 1].map(wait => wait.waiter)
+    never_deadlocked(roster, table, group)
+    prove every at in 0..group.size {
+      any holder in group { is_held_up(roster, table, group[at], holder) }
+    } by {
+      next = if at + 1 < group.size { group[at + 1] } else { group[0] }
+      prove is_real(roster, table, waits[from + at], now)
+      prove next == waits[from + at].obstacle.holder
+      prove is_held_up(roster, table, group[at], next)
+    }
+  }
+}
+
+proof fn chain_is_short(
+  roster: Roster,
+  table: Locks,
+  waits: List<Conflict>,
+  first: Id,
+  last: Id,
+  now: Int,
+) {
+  require locks_fit(roster, table) and must_all_wait(roster, table, waits, now)
+  require is_chain(waits, first, last)
+  claim waits.size <= roster.jobs.size
+
+  prove every a in 0..waits.size, b in a + 1..waits.size { waits[a].waiter != waits[b].waiter } by {
+    chain_never_returns(roster, table, waits, a, b - 1, now)
+  }
+
+  pigeonhole_in_range(waits, wait => wait.waiter, 0, roster.jobs.size)
+}

@@ -6,6 +6,7 @@ part of engine
 spec fn locks_fit(roster: Roster, table: Locks) -> Bool {
   opaque
   table.is_sound()
+    and table.has_no_deadlock()
     and (every id: Id {
       if table.is_member(id) {
         roster.is_live(id) and table.knows(id, roster.jobs[id].plan.steps)
@@ -156,5 +157,18 @@ spec fn is_latest_first(roster: Roster, ids: [Id]) -> Bool {
 spec fn can_wait_until(roster: Roster, waits: [Conflict], time: Int) -> Bool {
   every at in 0..waits.size - 1 {
     not may_abort(roster, waits[at].waiter, waits[at].obstacle.holder, time)
+  }
+}
+
+// `id` can't finish until `holder` lets go of a lock.
+spec fn is_held_up(roster: Roster, table: Locks, id: Id, holder: Id) -> Bool {
+  any key: Text {
+    are_rivals(roster, id, holder, key) and table.holds(holder, key) and not table.holds(id, key)
+  }
+}
+
+spec fn is_deadlock(roster: Roster, table: Locks, group: [Id]) -> Bool {
+  group.size > 0 and every id in group {
+    any holder in group { is_held_up(roster, table, id, holder) }
   }
 }

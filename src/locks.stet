@@ -4,6 +4,8 @@
 // Every step is known in advance, so deadlocks are avoided and never have to be broken. A
 // transaction is *behind* each holder of a lock that it will need, since it can't finish before
 // they do. A lock isn't granted if that would put transactions behind each other in a circle.
+part locks_terms, locks_lemmas
+
 import ./access { touches, uses_key, writes_key }
 import ./job { Id }
 import ./script { Action, Step }
@@ -28,92 +30,9 @@ type Member { needs: Map<Text, Mode>, behind: Map<Id, Text> }
 
 pub type Locks { by_key: Map<Text, Lock> = Map(), members: Map<Id, Member> = Map() }
 
-pub spec fn Locks.holds(self, id: Id, key: Text) -> Bool {
-  @by_key.get(key) is some(lock) and lock.holders.has(id)
-}
-
-pub spec fn Locks.has_lock_for(self, id: Id, action: Action) -> Bool {
-  match action {
-    :read(key) | :set(key, _) | :add(key, _) | :delete(key) => @holds(id, key)
-    :work => true
-  }
-}
-
-pub spec fn Locks.is_member(self, id: Id) -> Bool { @members.has(id) }
-
-pub spec fn Locks.need(self, id: Id, key: Text) -> Mode? { (try @members.get(id)).needs.get(key) }
-
-// If `id` is a member, the table has it down for just the locks that these steps call for.
-pub spec fn Locks.knows(self, id: Id, steps: [Step]) -> Bool {
-  not @is_member(id) or every key: Text { @need(id, key) == mode_for(steps, key) }
-}
-
-pub spec fn mode_for(steps: [Step], key: Text) -> Mode? {
-  if writes_key(steps, key) { :writing } else if uses_key(steps, key) { :reading } else { none }
-}
-
-// `holder` has a lock that `id` needs, and they can't share it.
-pub spec fn Locks.keeps_out(self, holder: Id, id: Id, key: Text) -> Bool {
-  @holds(holder, key)
-    and not @holds(id, key)
-    and @need(id, key) is not none
-    and (@need(id, key) == some(:writing) or @need(holder, key) == some(:writing))
-}
-
-// Apart from `id`, both have the same members, with the same needs.
-pub spec fn Locks.same_members_but(self, id: Int, before: Locks) -> Bool {
-  (every other: Id { other == id or @is_member(other) == before.is_member(other) })
-    and every other: Id, key: Text { other == id or @need(other, key) == before.need(other, key) }
-}
-
-spec fn Locks.same_members(self, before: Locks) -> Bool { @same_members_but(-1, before) }
-
-spec fn Locks.mode_of(self, key: Text) -> Mode? { (try @by_key.get(key)).mode }
-
-spec fn Locks.expected(self, id: Id, key: Text) -> Mode? { (try @by_key.get(key)).expected.get(id) }
-
-spec fn Locks.reason_behind(self, id: Id, holder: Id) -> Text? {
-  (try @members.get(id)).behind.get(holder)
-}
-
-// The locks and the members agree about this transaction and this key.
-spec fn Locks.agrees(self, id: Id, key: Text) -> Bool {
-  if @holds(id, key) {
-    @need(id, key) == @mode_of(key) and @expected(id, key) is none
-  } else {
-    @expected(id, key) == @need(id, key)
-  }
-}
-
-// The methods keep this true. It can't be a claim on the type, since they break it partway through.
-pub spec fn Locks.is_sound(self) -> Bool {
-  opaque
-  (every id: Id {
-    every key: Text { @agrees(id, key) }
-  })
-    and every id: Id {
-      every holder: Id {
-        if @reason_behind(id, holder) is some(key) { @keeps_out(holder, id, key) }
-      }
-    }
-}
-
-// Only members hold locks, and only readers share one.
-pub proof fn holders_can_share(locks: Locks) {
-  require locks.is_sound()
-  claim every id: Id, key: Text {
-    if locks.holds(id, key) { locks.need(id, key) is not none }
-  }
-
-  claim every a: Id, b: Id, key: Text {
-    if a != b and locks.holds(a, key) and locks.holds(b, key) {
-      locks.need(a, key) == some(:reading)
-    }
-  }
-}
-
 pub fn Locks.new() -> Locks {
-  claim result.is_sound() and every id: Id { not result.is_member(id) }
+  claim result.is_sound() and result.has_no_deadlock()
+  claim every id: Id { not result.is_member(id) }
 
   Locks {}
 }
@@ -121,7 +40,8 @@ pub fn Locks.new() -> Locks {
 // Gives a transaction the lock for one of its steps, or else says what's in the way. Of several
 // holders, that's the most urgent.
 pub fn Locks.acquire(edit self, id: Id, steps: [Step], step_index: Size) -> Answer {
-  proved require @is_sound() and @knows(id, steps)
+  proved require @is_sound() and @has_no_deadlock() and @knows(id, steps)
+  claim @has_no_deadlock()
   claim @is_sound() and @knows(id, steps) and @same_members_but(id, old self)
 
   // It's blocked just if it's left without the lock, and then the obstacle is real.
@@ -151,12 +71,20 @@ pub fn Locks.acquire(edit self, id: Id, steps: [Step], step_index: Size) -> Answ
   }
 
   if @deadlock_obstacle(id, key, mode) is some(obstacle) { return :blocked(obstacle) }
+  spec before = self
   @grant(id, key, mode)
+  prove every ahead: List<Id> {
+    if before.is_clear_ahead(id, ahead, key, mode) { @has_no_deadlock() }
+  } by {
+    clear_ahead_no_deadlock(before, self, id, ahead, key, mode)
+  }
+
   :granted
 }
 
 pub fn Locks.release_all(edit self, id: Id) {
-  proved require @is_sound()
+  proved require @is_sound() and @has_no_deadlock()
+  claim @has_no_deadlock() by { no_new_holder_no_deadlock(old self, self, id) }
   claim @is_sound() and not @is_member(id) and @same_members_but(id, old self)
   claim every other: Id, key: Text {
     @holds(other, key) == (other != id and (old self).holds(other, key))
@@ -181,12 +109,19 @@ pub fn Locks.release_all(edit self, id: Id) {
       }
     }
 
+    invariant every other: Id, holder: Id {
+      if other != id and holder != id {
+        @is_behind(other, holder) == (old self).is_behind(other, holder)
+      }
+    }
+
     if @lock(key).leave(id) { @take_from_behind(id, @lock(key).expected_against(mode)) }
   }
 }
 
 fn Locks.enlist(edit self, id: Id, steps: [Step]) {
-  proved require @is_sound() and not @is_member(id)
+  proved require @is_sound() and @has_no_deadlock() and not @is_member(id)
+  claim @has_no_deadlock() by { no_new_holder_no_deadlock(old self, self, id) }
   claim @is_sound() and @is_member(id) and @knows(id, steps) and @same_members_but(id, old self)
   claim every other: Id, key: Text { @holds(other, key) == (old self).holds(other, key) }
 
@@ -209,6 +144,15 @@ fn Locks.enlist(edit self, id: Id, steps: [Step]) {
       }
     }
 
+    invariant every holder: Id, k: Text {
+      if needs.has(k)
+          and not _rest.has(k)
+          and (old self).holds(holder, k)
+          and clash((old @by_key)[k].mode, needs[k]) {
+        behind.has(holder)
+      }
+    }
+
     edit lock = @by_key.get_or_insert(key, Lock {})
     lock.expect_later(id, mode)
     add_reasons(edit behind, lock.holders_against(mode), key)
@@ -219,6 +163,12 @@ fn Locks.enlist(edit self, id: Id, steps: [Step]) {
 
 fn Locks.grant(edit self, id: Id, key: Str, mode: Mode) {
   proved require @is_sound() and @need(id, key) == mode and not @holds(id, key)
+  claim every a: Id, b: Id {
+    if @is_behind(a, b) {
+      (old self).is_behind(a, b) or (b == id and a != id and (old self).is_rival(a, key, mode))
+    }
+  }
+
   claim @is_sound() and @same_members(old self)
   claim every other: Id, k: Text {
     @holds(other, k) == ((old self).holds(other, k) or (other == id and k == key))
@@ -293,22 +243,42 @@ fn Locks.deadlock_obstacle(self, id: Id, key: Str, mode: Mode) -> Obstacle? {
     obstacle.is_early and @reason_behind(id, obstacle.holder) == obstacle.key
   }
 
+  claim if result is none {
+    any ahead: List<Id> { @is_clear_ahead(id, ahead, key, mode) }
+  }
+
   var seen = Set<Id>()
-  for first in @member(id).behind.entry_list().sorted_by(entry => entry.key) {
+  firsts = @member(id).behind.entry_list().sorted_by(entry => entry.key)
+  for at, first in firsts {
+    invariant every done in firsts[..at] { seen.has(done.key) }
+    invariant @is_searched(seen, [], key, mode)
+
     var pending: List<Id> = [first.key]
     while pending.pop() is some(other) {
       decreases (Size.largest() - seen.size, pending.size)
+      invariant every done in firsts[..at] { seen.has(done.key) }
+      invariant seen.has(first.key) or pending.has(first.key)
+      invariant @is_searched(seen, pending, key, mode)
 
       if not seen.add(other) { continue }
       if @lock(key).expected.get(other) is some(rival_mode) and clash(mode, rival_mode) {
         return Obstacle { holder: first.key, key: first.value, is_early: true }
       }
 
-      for next, _ in @member(other).behind { pending.push(next) }
+      @push_holders_ahead_of(other, edit pending)
     }
   }
 
+  prove @is_clear_ahead(id, seen.keys(), key, mode)
   none
+}
+
+fn Locks.push_holders_ahead_of(self, id: Id, edit ids: List<Id>) {
+  claim every other: Id {
+    ids.has(other) == ((old ids).has(other) or @is_behind(id, other))
+  }
+
+  for holder, _ in @member(id).behind { ids.push(holder) }
 }
 
 fn Locks.lock(self, key: Str) -> edit Lock {
