@@ -9,7 +9,7 @@ import ./access { contend, touches }
 import ./conflict
 import ./draft { BadSum, Draft }
 import ./job { Id, Job }
-import ./locks { Locks, Obstacle, holders_can_share, mode_for }
+import ./locks { Locks, Obstacle, Trail, holders_can_share, mode_for }
 import ./roster { Roster }
 import ./script { Ticks, Transaction }
 import ./store { Records }
@@ -121,6 +121,14 @@ pub fn Engine.advance(edit self, records: Records) -> List<Event> {
     }
   }
 
+  // A lock for a later step is only met early if the lock for this one would close a circle.
+  claim every event in result {
+    (if event.what is :aborted(conflict) { is_early_for_cause(old @roster, old @locks, conflict) })
+      and if event.what is :ran(turn) {
+        every wait in turn.waits { is_early_for_cause(old @roster, old @locks, wait) }
+      }
+  }
+
   // That lasts to the turn's final tick, as does every other job's chance to meet its deadline.
   claim every event in result {
     if event.what is :ran(turn) {
@@ -219,6 +227,11 @@ fn choose(roster: Roster, edit locks: Locks, lender: Id, now: Ticks) -> Choice {
   }
 
   claim if result is :run(_, waits, review_at) { is_safe_before(roster, waits, review_at) }
+  claim if result is :run(_, waits, _) {
+    every wait in waits { is_early_for_cause(roster, old locks, wait) }
+  }
+
+  claim if result is :abort(met) { is_early_for_cause(roster, old locks, met) }
   claim if result is :abort(_) { same_holders(locks, old locks) }
   claim if result is :look_again {
     holder_count(roster, locks) == holder_count(roster, old locks)
@@ -231,6 +244,7 @@ fn choose(roster: Roster, edit locks: Locks, lender: Id, now: Ticks) -> Choice {
     decreases roster.jobs.size - waits.size
     invariant locks_fit(roster, locks) and roster.is_live(runner)
     invariant same_holders(locks, old locks)
+    invariant every wait in waits { is_early_for_cause(roster, old locks, wait) }
     invariant is_safe_before(roster, waits, review_at)
     invariant if waits.last() is some(last) { is_reviewed_by(roster, last, last_review_at) }
     invariant waits.is_empty() or holds_any(old locks, runner)
@@ -258,6 +272,7 @@ fn choose(roster: Roster, edit locks: Locks, lender: Id, now: Ticks) -> Choice {
     proof keeping_out_is_rivalry(roster, locks, obstacle.holder, runner, obstacle.key)
     prove not locks.has_lock_for(runner, job.action())
     prove is_real(roster, old locks, met, now)
+    proof early_has_cause(roster, locks, old locks, met)
 
     :lend_urgency(time) = conflict.settle(job, holder, now) else return :abort(met)
 

@@ -168,3 +168,47 @@ proof fn chain_is_short(
 
   pigeonhole_in_range(waits, wait => wait.waiter, 0, roster.jobs.size)
 }
+
+proof fn behind_is_held_up(roster: Roster, table: Locks, same: Locks, id: Id, holder: Id) {
+  require locks_fit(roster, table) and same_holders(table, same) and table.is_behind(id, holder)
+  claim is_held_up(roster, same, id, holder)
+
+  prove any key: Text { table.keeps_out(holder, id, key) }
+  prove every key: Text {
+    if table.keeps_out(holder, id, key) { is_held_up(roster, same, id, holder) }
+  } by {
+    keeping_out_is_rivalry(roster, table, holder, id, key)
+  }
+}
+
+proof fn early_has_cause(roster: Roster, table: Locks, same: Locks, conflict: Conflict) {
+  require locks_fit(roster, table) and same_holders(table, same) and roster.is_live(conflict.waiter)
+  require every key: Text {
+    if conflict.obstacle.is_early and touches(roster.jobs[conflict.waiter].action(), key) {
+      table.would_hold_up(conflict.waiter, key, conflict.obstacle.holder)
+    }
+  }
+
+  claim is_early_for_cause(roster, same, conflict)
+
+  (waiter, holder) = (conflict.waiter, conflict.obstacle.holder)
+  prove every a: Id, b: Id {
+    if table.is_behind(a, b) { is_held_up(roster, same, a, b) }
+  } by {
+    behind_is_held_up(roster, table, same, a, b)
+  }
+
+  prove every trail: Trail, rival: Id {
+    if table.is_trail(trail, holder, rival) { is_hold_up_trail(roster, same, trail, holder, rival) }
+  }
+
+  prove every rival: Id, key: Text {
+    if table.need(waiter, key) is some(mode) and table.is_rival(rival, key, mode) {
+      are_rivals(roster, rival, waiter, key) and not same.holds(rival, key)
+    }
+  } by {
+    prove table.is_member(rival) and table.is_member(waiter)
+    prove table.need(rival, key) == mode_for(roster.jobs[rival].plan.steps, key)
+    prove table.need(waiter, key) == mode_for(roster.jobs[waiter].plan.steps, key)
+  }
+}

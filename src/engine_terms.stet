@@ -172,3 +172,28 @@ spec fn is_deadlock(roster: Roster, table: Locks, group: [Id]) -> Bool {
     any holder in group { is_held_up(roster, table, id, holder) }
   }
 }
+
+// If the conflict is met early, the key of the waiter's step is still to be locked by a rival. That
+// is the holder, or one who holds the holder up, directly or not.
+spec fn is_early_for_cause(roster: Roster, table: Locks, conflict: Conflict) -> Bool {
+  opaque
+  waiter = conflict.waiter
+  every key: Text {
+    if conflict.obstacle.is_early
+        and roster.is_live(waiter)
+        and touches(roster.jobs[waiter].action(), key) {
+      any trail: Trail, rival: Id {
+        is_hold_up_trail(roster, table, trail, conflict.obstacle.holder, rival)
+          and are_rivals(roster, rival, waiter, key)
+          and not table.holds(rival, key)
+      }
+    }
+  }
+}
+
+spec fn is_hold_up_trail(roster: Roster, table: Locks, trail: Trail, first: Id, last: Id) -> Bool {
+  trail.ids.size > 0
+    and trail.ids[0] == first
+    and trail.ids[trail.ids.size - 1] == last
+    and every i in 1..trail.ids.size { is_held_up(roster, table, trail.ids[i - 1], trail.ids[i]) }
+}

@@ -52,6 +52,15 @@ pub fn Locks.acquire(edit self, id: Id, steps: [Step], step_index: Size) -> Answ
       and obstacle.is_early == not touches(steps[step_index].action, obstacle.key)
   }
 
+  // A lock that it could have is only refused if the holder and it would be behind each other.
+  claim every key: Text {
+    if result is :blocked(obstacle)
+        and obstacle.is_early
+        and touches(steps[step_index].action, key) {
+      @would_hold_up(id, key, obstacle.holder)
+    }
+  }
+
   // No other lock changes hands.
   claim every other: Id {
     every key: Text {
@@ -243,6 +252,12 @@ fn Locks.deadlock_obstacle(self, id: Id, key: Str, mode: Mode) -> Obstacle? {
     obstacle.is_early and @reason_behind(id, obstacle.holder) == obstacle.key
   }
 
+  claim if result is some(obstacle) {
+    any rival: Id {
+      @leads_to(obstacle.holder, rival) and @is_rival(rival, key, mode)
+    }
+  }
+
   claim if result is none {
     any ahead: List<Id> { @is_clear_ahead(id, ahead, key, mode) }
   }
@@ -254,17 +269,20 @@ fn Locks.deadlock_obstacle(self, id: Id, key: Str, mode: Mode) -> Obstacle? {
     invariant @is_searched(seen, [], key, mode)
 
     var pending: List<Id> = [first.key]
+    proof leads_to_itself(self, first.key)
     while pending.pop() is some(other) {
       decreases (Size.largest() - seen.size, pending.size)
       invariant every done in firsts[..at] { seen.has(done.key) }
       invariant seen.has(first.key) or pending.has(first.key)
       invariant @is_searched(seen, pending, key, mode)
+      invariant every next in pending { @leads_to(first.key, next) }
 
       if not seen.add(other) { continue }
       if @lock(key).expected.get(other) is some(rival_mode) and clash(mode, rival_mode) {
         return Obstacle { holder: first.key, key: first.value, is_early: true }
       }
 
+      proof leads_further(self, first.key, other)
       @push_holders_ahead_of(other, edit pending)
     }
   }

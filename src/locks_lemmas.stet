@@ -1,11 +1,6 @@
 // Lemmas for the lock table's claims.
 part of locks
 
-// It would be kept out if another got the lock on `key` in this mode.
-spec fn Locks.is_rival(self, id: Id, key: Text, mode: Mode) -> Bool {
-  @expected(id, key) is some(wanted) and clash(mode, wanted)
-}
-
 // `group` has everyone that `id` is behind, directly or not, and none of them is a rival for `key`.
 spec fn Locks.is_clear_ahead(self, id: Id, group: [Id], key: Text, mode: Mode) -> Bool {
   (every holder: Id {
@@ -84,5 +79,26 @@ pub proof fn holders_can_share(locks: Locks) {
     if a != b and locks.holds(a, key) and locks.holds(b, key) {
       locks.need(a, key) == some(:reading)
     }
+  }
+}
+
+proof fn leads_to_itself(locks: Locks, id: Id) {
+  claim locks.leads_to(id, id)
+
+  prove locks.is_trail(Trail { ids: [id] }, id, id)
+}
+
+proof fn leads_further(locks: Locks, first: Id, last: Id) {
+  require locks.leads_to(first, last)
+  claim every next: Id {
+    if locks.is_behind(last, next) { locks.leads_to(first, next) }
+  }
+
+  prove every trail: Trail, next: Id {
+    if locks.is_trail(trail, first, last) and locks.is_behind(last, next) {
+      locks.leads_to(first, next)
+    }
+  } by {
+    prove locks.is_trail(Trail { ids: trail.ids + [next] }, first, next)
   }
 }

@@ -89,3 +89,29 @@ pub spec fn Locks.has_no_deadlock(self) -> Bool {
   opaque
   every group: List<Id> { not @is_deadlock(group) }
 }
+
+pub spec data Trail { ids: List<Id> }
+
+// Each one on the trail is behind the next.
+pub spec fn Locks.is_trail(self, trail: Trail, first: Id, last: Id) -> Bool {
+  trail.ids.size > 0
+    and trail.ids[0] == first
+    and trail.ids[trail.ids.size - 1] == last
+    and every i in 1..trail.ids.size { @is_behind(trail.ids[i - 1], trail.ids[i]) }
+}
+
+pub spec fn Locks.leads_to(self, first: Id, last: Id) -> Bool {
+  opaque
+  any trail: Trail { @is_trail(trail, first, last) }
+}
+
+// It would be kept out if another got the lock on `key` in this mode.
+pub spec fn Locks.is_rival(self, id: Id, key: Text, mode: Mode) -> Bool {
+  @expected(id, key) is some(wanted) and clash(mode, wanted)
+}
+
+// Giving `id` the lock on `key` would put `holder` behind it, directly or not.
+pub spec fn Locks.would_hold_up(self, id: Id, key: Text, holder: Id) -> Bool {
+  @need(id, key) is some(mode)
+    and any rival: Id { @leads_to(holder, rival) and @is_rival(rival, key, mode) }
+}
