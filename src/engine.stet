@@ -5,6 +5,7 @@
 // is lent, and since nothing is stored, there's nothing to take back when a wait ends.
 part engine_terms, engine_lemmas
 
+import sorted
 import ./access { contend, touches }
 import ./conflict
 import ./draft { BadSum, Draft }
@@ -43,6 +44,7 @@ pub type Engine {
   claim every id in @to_come {
     id < @roster.jobs.size and not @roster.is_live(id) and @roster.jobs[id].step_index == 0
   }
+  claim @roster.all_have_work()
   claim every id: Id { @to_come.count_of(id) <= 1 }
   claim is_latest_first(@roster, @to_come)
 
@@ -129,7 +131,7 @@ pub fn Engine.advance(edit self, records: Records) -> List<Event> {
       }
   }
 
-  // That lasts to the turn's final tick, as does every other job's chance to meet its deadline.
+  // A turn ends before one of its waits should become an abort, or another job should be dropped.
   claim every event in result {
     if event.what is :ran(turn) {
       can_wait_until(old @roster, turn.waits, event.at + turn.ticks - 1)
@@ -158,6 +160,11 @@ pub fn Engine.advance(edit self, records: Records) -> List<Event> {
     }
   }
 
+  // It only fails at an `add`. So one that does all of its work commits.
+  claim every event in result {
+    if event.what is :failed(_) { (old @roster).jobs[event.id].action() is :add(_, _) }
+  }
+
   // A job becomes live exactly at its arrival time, and before anything else is decided then.
   claim every event in result {
     if event.what is :arrived {
@@ -180,8 +187,9 @@ pub fn Engine.advance(edit self, records: Records) -> List<Event> {
   // A job's stage only moves on, and there's one event each time that it arrives or ends.
   claim every id: Id { @reports_stage(id, old self, result) }
 
-  // It can't go on forever.
+  // It can't go on forever, or crash short of 2^48 live jobs, which is all that a sorted map holds.
   claim terminates
+  claim never panics except [sorted.SortedMap.count_one_more]
   claim (old self).have_all_ended() or @is_nearer_done_than(old self)
 
   // The deadlines never move, and the clock never goes back.
@@ -193,7 +201,7 @@ pub fn Engine.advance(edit self, records: Records) -> List<Event> {
   }
 
   if @roster.hopeless(@now) is some(id) {
-    _ = @retire(id)
+    _ = retire(edit @roster, edit @locks, id)
     return [Event { at: @now, id, what: :missed }]
   }
 
@@ -214,6 +222,8 @@ pub fn Engine.advance(edit self, records: Records) -> List<Event> {
 // Follows the waits from `lender` until a job gets the lock for its step, or a holder has to go.
 fn choose(roster: Roster, edit locks: Locks, lender: Id, now: Ticks) -> Choice {
   proved require locks_fit(roster, locks) and roster.is_live(lender)
+  proved require roster.all_have_time(now) and roster.all_have_work()
+  claim never panics
   claim locks_fit(roster, locks)
   claim if result is :abort(met) {
     is_real(roster, old locks, met, now) and may_abort(roster, met.waiter, met.obstacle.holder, now)
@@ -226,7 +236,10 @@ fn choose(roster: Roster, edit locks: Locks, lender: Id, now: Ticks) -> Choice {
       and locks.has_lock_for(runner, roster.jobs[runner].action())
   }
 
-  claim if result is :run(_, waits, review_at) { is_safe_before(roster, waits, review_at) }
+  claim if result is :run(_, waits, review_at) {
+    is_safe_before(roster, waits, review_at) and is_after(review_at, now)
+  }
+
   claim if result is :run(_, waits, _) {
     every wait in waits { is_early_for_cause(roster, old locks, wait) }
   }
@@ -245,6 +258,7 @@ fn choose(roster: Roster, edit locks: Locks, lender: Id, now: Ticks) -> Choice {
     invariant locks_fit(roster, locks) and roster.is_live(runner)
     invariant same_holders(locks, old locks)
     invariant every wait in waits { is_early_for_cause(roster, old locks, wait) }
+    invariant is_after(review_at, now) and is_after(last_review_at, now)
     invariant is_safe_before(roster, waits, review_at)
     invariant if waits.last() is some(last) { is_reviewed_by(roster, last, last_review_at) }
     invariant waits.is_empty() or holds_any(old locks, runner)
@@ -290,6 +304,10 @@ fn choose(roster: Roster, edit locks: Locks, lender: Id, now: Ticks) -> Choice {
 
 // A turn lasts until its step ends, or until anything happens that could change the choice.
 fn Engine.turn_length(self, runner: Id, review_at: Int?) -> Ticks {
+  proved require @roster.is_live(runner) and @roster.all_have_time(@now)
+  proved require is_after(review_at, @now) and is_after(@next_arrival(), @now)
+  claim never panics
+  claim 1 <= result <= @roster.jobs[runner].step_remaining
   claim if review_at is some(time) { @now + result <= time }
   claim @roster.others_have_time(runner, @now + result - 1)
 
@@ -301,6 +319,8 @@ fn Engine.turn_length(self, runner: Id, review_at: Int?) -> Ticks {
 fn Engine.run(edit self, id: Id, take turn: Turn, records: Records) -> List<Event> {
   proved require @roster.is_live(id) and @locks.has_lock_for(id, @roster.jobs[id].action())
   proved require every other in @to_come { @now + turn.ticks <= @roster.jobs[other].plan.arrival }
+  proved require 1 <= turn.ticks <= @roster.jobs[id].step_remaining and @roster.all_have_time(@now)
+  claim never panics except [sorted.SortedMap.count_one_more]
 
   ticks = turn.ticks
   ran = Event { at: @now, id, what: :ran(turn) }
@@ -309,17 +329,20 @@ fn Engine.run(edit self, id: Id, take turn: Turn, records: Records) -> List<Even
   // allow(slow-guard): Checking that the job is live is one search of a sorted map.
   @roster.work(id, ticks, records) catch reason {
     proof work_keeps_fit(old @roster, @roster, @locks, id)
-    _ = @retire(id)
+    _ = retire(edit @roster, edit @locks, id)
     return [ran, Event { at: @now, id, what: :failed(reason) }]
   }
 
   proof work_keeps_fit(old @roster, @roster, @locks, id)
   if @roster.jobs[id].remaining > 0 { return [ran] }
-  draft = @retire(id)
+  draft = retire(edit @roster, edit @locks, id)
   [ran, Event { at: @now, id, what: :committed(draft) }]
 }
 
 fn Engine.abort(edit self, take conflict: Conflict) -> Event {
+  proved require @roster.is_live(conflict.obstacle.holder)
+  claim never panics except [sorted.SortedMap.count_one_more]
+
   id = conflict.obstacle.holder
   @locks.release_all(id)
 
@@ -330,15 +353,23 @@ fn Engine.abort(edit self, take conflict: Conflict) -> Event {
 
 // The clock skips ahead if the processor is idle until then.
 fn Engine.admit_next(edit self) -> Event {
+  proved require not @to_come.is_empty()
+  claim never panics except [sorted.SortedMap.count_one_more]
+
   id = @to_come.pop() else panic("there's a next arrival")
   @now = max(@now, @roster.jobs[id].plan.arrival)
   @roster.admit(id)
   Event { at: @now, id, what: :arrived }
 }
 
-fn Engine.retire(edit self, id: Id) -> Draft {
-  @locks.release_all(id)
-  @roster.retire(id)
+fn retire(edit roster: Roster, edit locks: Locks, id: Id) -> Draft {
+  proved require locks_fit(roster, locks)
+  proved require id < roster.jobs.size
+  claim never panics
+  claim locks_fit(roster, locks)
+
+  locks.release_all(id)
+  roster.retire(id)
 }
 
 fn Engine.next_arrival(self) -> Int? { @roster.jobs[try @to_come.last()].plan.arrival }

@@ -212,3 +212,7 @@ proof fn early_has_cause(roster: Roster, table: Locks, same: Locks, conflict: Co
     prove table.need(waiter, key) == mode_for(roster.jobs[waiter].plan.steps, key)
   }
 }
+
+spec fn is_after(time: Int?, now: Int) -> Bool {
+  if time is some(at) { now < at } else { true }
+}

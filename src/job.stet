@@ -15,7 +15,8 @@ pub type Job {
   pub readonly remaining: Ticks,
 }
   // The remaining work is what the rest of the script's steps cost.
-  claim @step_index <= @plan.steps.size
+  claim @step_index <= @plan.steps.size and @plan.steps.size > 0
+  claim if @step_index < @plan.steps.size { 1 <= @step_remaining <= @remaining }
   claim @remaining == @plan.steps[@step_index..].sum(step => step.cost) - @step_progress()
 
 spec fn Job.step_progress(self) -> Int {

@@ -41,6 +41,8 @@ pub fn Locks.new() -> Locks {
 // holders, that's the most urgent.
 pub fn Locks.acquire(edit self, id: Id, steps: [Step], step_index: Size) -> Answer {
   proved require @is_sound() and @has_no_deadlock() and @knows(id, steps)
+  proved require step_index < steps.size
+  claim never panics
   claim @has_no_deadlock()
   claim @is_sound() and @knows(id, steps) and @same_members_but(id, old self)
 
@@ -93,6 +95,7 @@ pub fn Locks.acquire(edit self, id: Id, steps: [Step], step_index: Size) -> Answ
 
 pub fn Locks.release_all(edit self, id: Id) {
   proved require @is_sound() and @has_no_deadlock()
+  claim never panics
   claim @has_no_deadlock() by { no_new_holder_no_deadlock(old self, self, id) }
   claim @is_sound() and not @is_member(id) and @same_members_but(id, old self)
   claim every other: Id, key: Text {
@@ -172,6 +175,8 @@ fn Locks.enlist(edit self, id: Id, steps: [Step]) {
 
 fn Locks.grant(edit self, id: Id, key: Str, mode: Mode) {
   proved require @is_sound() and @need(id, key) == mode and not @holds(id, key)
+  proved require every other: Id { not @keeps_out(other, id, key) }
+  claim never panics
   claim every a: Id, b: Id {
     if @is_behind(a, b) {
       (old self).is_behind(a, b) or (b == id and a != id and (old self).is_rival(a, key, mode))
@@ -188,6 +193,8 @@ fn Locks.grant(edit self, id: Id, key: Str, mode: Mode) {
 }
 
 fn Locks.put_behind(edit self, holder: Id, rivals: [Id], key: Str) {
+  proved require every rival in rivals { @is_member(rival) }
+  claim never panics
   claim identical(@by_key, old @by_key) and @same_members(old self)
   claim every id: Id, other: Id {
     @reason_behind(id, other)
@@ -214,6 +221,8 @@ fn Locks.put_behind(edit self, holder: Id, rivals: [Id], key: Str) {
 }
 
 fn Locks.take_from_behind(edit self, holder: Id, rivals: [Id]) {
+  proved require every rival in rivals { @is_member(rival) }
+  claim never panics
   claim identical(@by_key, old @by_key) and @same_members(old self)
   claim every id: Id, other: Id {
     @reason_behind(id, other)
@@ -248,6 +257,8 @@ fn add_reasons(edit behind: Map<Id, Text>, holders: [Id], key: Str) {
 // Granting `key` puts its rivals behind `id`. That closes a circle if `id` is already behind one of
 // them, directly or not. Returns the most urgent holder through whom it is.
 fn Locks.deadlock_obstacle(self, id: Id, key: Str, mode: Mode) -> Obstacle? {
+  proved require @is_sound() and @need(id, key) is not none
+  claim never panics
   claim if result is some(obstacle) {
     obstacle.is_early and @reason_behind(id, obstacle.holder) == obstacle.key
   }
@@ -275,7 +286,7 @@ fn Locks.deadlock_obstacle(self, id: Id, key: Str, mode: Mode) -> Obstacle? {
       invariant every done in firsts[..at] { seen.has(done.key) }
       invariant seen.has(first.key) or pending.has(first.key)
       invariant @is_searched(seen, pending, key, mode)
-      invariant every next in pending { @leads_to(first.key, next) }
+      invariant every next in pending { @is_member(next) and @leads_to(first.key, next) }
 
       if not seen.add(other) { continue }
       if @lock(key).expected.get(other) is some(rival_mode) and clash(mode, rival_mode) {
@@ -292,6 +303,8 @@ fn Locks.deadlock_obstacle(self, id: Id, key: Str, mode: Mode) -> Obstacle? {
 }
 
 fn Locks.push_holders_ahead_of(self, id: Id, edit ids: List<Id>) {
+  proved require @is_member(id)
+  claim never panics
   claim every other: Id {
     ids.has(other) == ((old ids).has(other) or @is_behind(id, other))
   }

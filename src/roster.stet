@@ -73,18 +73,28 @@ pub spec fn Roster.others_have_time(self, runner: Int, now: Int) -> Bool {
   }
 }
 
+pub spec fn Roster.all_have_work(self) -> Bool {
+  every id, job in @jobs {
+    if @is_live(id) { job.step_index < job.plan.steps.size }
+  }
+}
+
 pub fn Roster.most_urgent(self) -> Id? {
+  claim never panics
   claim if result is some(id) {
     @is_most_urgent(id)
   } else {
     every id: Int { not @is_live(id) }
   }
 
-  (try @live.first()).key
+  id = (try @live.first()).key
+  prove @is_live(id)
+  id
 }
 
 // Returns a live job that can no longer meet its deadline, if there is one.
 pub fn Roster.hopeless(self, now: Ticks) -> Id? {
+  claim never panics
   claim if result is some(id) {
     @is_live(id) and now + @jobs[id].remaining > @jobs[id].plan.deadline
   } else {
@@ -97,6 +107,12 @@ pub fn Roster.hopeless(self, now: Ticks) -> Id? {
 
 // Returns the time at which some job would become hopeless if only `runner` ran until then.
 pub fn Roster.next_expiry(self, runner: Id) -> Int? {
+  proved require @all_have_work()
+  claim never panics
+  claim if result is some(time) {
+    any id in 0..@jobs.size { @is_live(id) and time == @jobs[id].latest_start() + 1 }
+  }
+
   claim if result is some(time) {
     @others_have_time(runner, time - 1)
   } else {
@@ -112,12 +128,18 @@ pub fn Roster.next_expiry(self, runner: Id) -> Int? {
 }
 
 pub fn Roster.admit(edit self, id: Id) {
+  proved require id < @jobs.size
+  claim never panics except [sorted.SortedMap.count_one_more]
+
   _ = @live.put(id, ())
   _ = @by_latest_start.put((@jobs[id].latest_start(), id), ())
 }
 
 // Ends a job, and returns what it had read and changed.
 pub fn Roster.retire(edit self, id: Id) -> Draft {
+  proved require id < @jobs.size
+  claim never panics
+
   _ = @live.remove(id)
   _ = @by_latest_start.remove((@jobs[id].latest_start(), id))
   @jobs[id].take_draft()
@@ -125,6 +147,8 @@ pub fn Roster.retire(edit self, id: Id) -> Draft {
 
 pub fn Roster.work(edit self, id: Id, ticks: Ticks, records: Records) {
   require @is_live(id)
+  proved require @is_live(id) and @all_have_work() and 1 <= ticks <= @jobs[id].step_remaining
+  claim never panics except [sorted.SortedMap.count_one_more]
 
   latest_start = @jobs[id].latest_start()
   _ = @by_latest_start.remove((latest_start, id))
@@ -134,6 +158,8 @@ pub fn Roster.work(edit self, id: Id, ticks: Ticks, records: Records) {
 
 pub fn Roster.restart(edit self, id: Id) {
   require @is_live(id)
+  proved require @is_live(id)
+  claim never panics except [sorted.SortedMap.count_one_more]
 
   _ = @by_latest_start.remove((@jobs[id].latest_start(), id))
   @jobs[id].restart()
