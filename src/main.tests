@@ -1,7 +1,7 @@
 // These tests run the real main on a simulated machine.
 import server/scenarios {
   CommandResult, check_all_or_nothing, check_concurrent, main_host, power_loss, run_command,
-  read_file_bytes, remove_file, start_command, write_file,
+  read_file_bytes, remove_file, set_disk_fault, start_command, write_file,
 }
 import ./model
 import ./shorthand { Sample }
@@ -71,6 +71,7 @@ test "a transaction that fails or misses its deadline changes nothing" with scen
     expect result.stdout.contains("2  slow is dropped: it can't commit by 6\n")
     expect result.stdout.contains("\n0 committed, 1 missed, 1 failed\n\nslow missed its deadline")
     expect run_command("status db") == CommandResult { stdout: "records: 0\ncommits: 0\n" }
+    expect read_file_bytes("db/commit-count") is none
   })
 }
 
@@ -235,6 +236,31 @@ test "a log from before the latest run is refused, and so is a damaged count" wi
       write_file("db/commit-count", "")
       expect_refused(log, "commit-count doesn't hold a number")
     }
+  })
+}
+
+test "a run says truly what it saved before the disk stopped syncing" with scenarios {
+  with_tool(() => {
+    var messages = ""
+    for good_syncs in 0..12 {
+      folder = "db{good_syncs}"
+      expect run_command("run {folder} -", input: transfers(1)).exit_code == 0
+      set_disk_fault(:error_after(good_syncs), optional: true)
+      result = run_command("run {folder} -", input: transfers(2))
+      set_disk_fault(:ok)
+      power_loss()
+
+      // Failing to note the count doesn't fail the run.
+      printed = result.stdout.count(" commits\n")
+      expect result.exit_code == if printed == 2 { 0 } else { 1 }
+      sold = run_command("show {folder} sold").stdout
+      is_in_doubt = result.stderr.contains("t{printed + 1} may not have been saved")
+      expect sold == "sold = {1 + printed}\n" or (is_in_doubt and sold == "sold = {2 + printed}\n")
+      messages.add(result.stderr)
+    }
+
+    expect messages.contains("the run stopped, and t2 may not have been saved")
+    expect messages.contains("the commits are saved, but their count wasn't noted")
   })
 }
 

@@ -51,6 +51,21 @@ test "a wait is traced through a chain to who ran" {
     """
 }
 
+test "a wait for two readers of one key is traced to each in turn" {
+  readers: List<Text> = [
+    "c 0 99: read x 3", "b 1 80: read x 3", "a 2 8: set x 1 2", "fire 5 7: work 2",
+  ]
+  expect report_on(readers).ends_with("""
+      2 ticks waiting for x, held by b
+        from 2 to 4, b ran with the urgency of a
+      1 tick waiting for x, held by c
+        from 4 to 5, c ran with the urgency of a
+      2 ticks behind more urgent work
+        from 5 to 7, fire ran
+
+    """)
+}
+
 test "a long loss names its first stints and points to the rest" {
   urgent = List.filled_by(8, n => "u{n} 0 8: work 1")
   expect report_on(urgent + ["last 0 9: work 2"]).ends_with("""
