@@ -257,8 +257,6 @@ fn choose(roster: Roster, edit locks: Locks, lender: Id, now: Ticks) -> Choice {
     decreases roster.jobs.size - waits.size
     invariant locks_fit(roster, locks) and roster.is_live(runner)
     invariant same_holders(locks, old locks)
-    invariant every wait in waits { is_early_for_cause(roster, old locks, wait) }
-    invariant is_after(review_at, now) and is_after(last_review_at, now)
     invariant is_safe_before(roster, waits, review_at)
     invariant if waits.last() is some(last) { is_reviewed_by(roster, last, last_review_at) }
     invariant waits.is_empty() or holds_any(old locks, runner)
@@ -295,6 +293,8 @@ fn choose(roster: Roster, edit locks: Locks, lender: Id, now: Ticks) -> Choice {
     last_review_at = time
     runner = obstacle.holder
     waits.push(met)
+
+    // With no deadlocks, the chain can't come back to anyone, so this loop ends.
     proof chain_is_short(roster, old locks, waits, lender, runner, now)
   }
 

@@ -35,14 +35,6 @@ proof fn work_keeps_fit(before: Roster, after: Roster, table: Locks, id: Id) {
   require after.is_live(id) and table.has_lock_for(id, before.jobs[id].action())
   require 0 <= after.jobs[id].step_index - before.jobs[id].step_index <= 1
   claim locks_fit(after, table)
-
-  prove every other in 0..before.jobs.size, at: Int {
-    after.jobs[other].action_at(at) == before.jobs[other].action_at(at)
-  }
-
-  prove every other: Id, key: Text {
-    if table.holds(other, key) { has_reached(after.jobs[other], key) }
-  }
 }
 
 spec fn same_holders_but(id: Id, a: Locks, b: Locks) -> Bool {
@@ -93,17 +85,6 @@ proof fn held_up_is_behind(roster: Roster, table: Locks, id: Id, holder: Id) {
   claim if table.is_member(id) { table.is_behind(id, holder) }
 
   holders_can_share(table)
-  prove every key: Text {
-    if table.is_member(id)
-        and are_rivals(roster, id, holder, key)
-        and table.holds(holder, key)
-        and not table.holds(id, key) {
-      table.keeps_out(holder, id, key)
-    }
-  } by {
-    prove table.need(id, key) == mode_for(roster.jobs[id].plan.steps, key)
-    prove table.need(holder, key) == mode_for(roster.jobs[holder].plan.steps, key)
-  }
 }
 
 proof fn never_deadlocked(roster: Roster, table: Locks, group: List<Id>) {
@@ -142,10 +123,7 @@ proof fn chain_never_returns(
     prove every at in 0..group.size {
       any holder in group { is_held_up(roster, table, group[at], holder) }
     } by {
-      next = if at + 1 < group.size { group[at + 1] } else { group[0] }
       prove is_real(roster, table, waits[from + at], now)
-      prove next == waits[from + at].obstacle.holder
-      prove is_held_up(roster, table, group[at], next)
     }
   }
 }
@@ -208,6 +186,8 @@ proof fn early_has_cause(roster: Roster, table: Locks, same: Locks, conflict: Co
     }
   } by {
     prove table.is_member(rival) and table.is_member(waiter)
+
+    // The table has both down for what their steps say.
     prove table.need(rival, key) == mode_for(roster.jobs[rival].plan.steps, key)
     prove table.need(waiter, key) == mode_for(roster.jobs[waiter].plan.steps, key)
   }

@@ -58,12 +58,7 @@ proof fn clear_ahead_no_deadlock(
 
   prove every group: List<Id> { not after.is_deadlock(group) } by {
     rest = group.filter(other => other == id or ahead.has(other))
-    prove not before.is_deadlock(group) and not before.is_deadlock(rest)
-    prove every other: Id {
-      rest.has(other) == (group.has(other) and (other == id or ahead.has(other)))
-    }
 
-    prove if after.is_deadlock(group) and not group.has(id) { before.is_deadlock(group) }
     prove if after.is_deadlock(group) and group.has(id) { before.is_deadlock(rest) }
   }
 }

@@ -42,6 +42,8 @@ fn run(folder: Path, take plans: List<Transaction>) {
   var unprinted = ""
   earlier_commit_count = database.contents.commit_count()
   while not engine.is_done() {
+    // This proves that the loop ends, and that the report has counted just the jobs that have
+    // ended.
     decreases (engine.stages_left(), engine.time_left(), engine.holders(), engine.lacking())
     invariant every id: Id {
       report.ended.count_of(id) == Int(id < engine.roster.jobs.size and engine.stage(id) is :ended)
