@@ -58,7 +58,7 @@ type Choice =
   | look_again  // A holder took another lock, which may be in the way of those waiting on it.
 
 pub fn Engine.new(take plans: List<Transaction>) -> Engine {
-  claim result.roster.jobs.size == (old plans).size
+  claim is_permutation(result.roster.jobs.map(job => job.plan), old plans)
   claim every id in 0..result.roster.jobs.size { result.stage(id) is :to_come }
 
   roster = Roster(plans)

@@ -29,6 +29,7 @@ pub type Roster {
 // transaction that's written first.
 pub fn Roster.new(take plans: List<Transaction>) -> Roster {
   claim result.jobs.size == (old plans).size
+  claim is_permutation(result.jobs.map(job => job.plan), old plans)
   claim every id: Int { not result.is_live(id) }
   claim every job in result.jobs { job.step_index == 0 }
 

@@ -98,6 +98,18 @@ pub fn Store.commit(edit self, name: Str, take changes: Changes) {
   claim if succeeds { wal.BlockingLog.append returned _ }
   claim if fails { identical(@contents, old @contents) }
 
+  // The records take all of the changes, and nothing else.
+  claim if succeeds {
+    every key: Text {
+      @contents.records.get(key)
+        == if (old changes).get(key) is some(change) {
+          change
+        } else {
+          (old @contents).records.get(key)
+        }
+    }
+  }
+
   commit_count = @contents.commit_count() + 1
   entry = Entry { position: Position { commit_count, last_name: name }, changes }
   @log.append(bytes.encode(entry))
