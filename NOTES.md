@@ -18,6 +18,7 @@
 4. A commit that was reported is never lost, and no transaction is ever saved in part.
 5. The data ends up as if the committed transactions had run one at a time, and the others never.
 6. Every missed deadline is explained: its causes add up to the time that it lost.
+7. Every transaction ends exactly once, as committed, missed or failed. There's never a deadlock.
 
 ## Other rules
 - There's one processor, and a more urgent arrival takes it even in the middle of a step.

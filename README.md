@@ -56,26 +56,50 @@ It takes damage to the file, since a crash by itself never loses a printed commi
 
 ## What's proved
 
-- No transaction commits after its deadline, or with work left to do.
-- A holder is aborted only for a waiter with an earlier deadline, and only when its remaining work
-  exceeds that waiter's spare time. A transaction never has to redo work for any other reason.
-- Each turn on the processor goes to the live transaction with the earliest deadline, or to the end
-  of a chain of waits that starts there. Finding who waits on whom, and ending a turn in time for an
-  arrival or an abort, are only tested.
-- A transaction is dropped only when it couldn't commit on time even with the processor to itself.
-- The report's account of a transaction counts each tick once, as progress or as a loss. That it's
-  given the right turns, and so names the right causes, is only tested.
+These hold for every script that's accepted. Most are claims on `Engine.advance`, in
+[src/engine.stet](src/engine.stet). A transaction is *live* from exactly its arrival time until it ends.
+
+- **Deadlines.** No transaction commits after its deadline, or with work left to do. One is dropped
+  only when it couldn't commit on time even with the processor to itself, and fails only at an `add`.
+- **Conflicts are real.** In every wait and abort, both transactions are live, and the waiter lacks the
+  lock for its step. The holder has a lock on the named key, which the waiter's script uses and which
+  one of them writes. If that key is for a later step, taking the lock for this step would have
+  closed a circle.
+- **Aborts.** A holder is aborted only for a waiter with an earlier deadline, and only when its
+  remaining work exceeds that waiter's spare time. A transaction never redoes work for any other reason.
+- **Lent urgency.** Each turn goes to the live transaction with the earliest deadline, or to the end of
+  a chain of real waits that starts there, none of which should have been an abort. No lock is in the
+  runner's way. The turn ends in time for the next arrival or drop, and before a wait in its chain
+  should become an abort.
+- **Locks.** No two transactions hold a key that either of them writes. A live one has the locks for
+  all the steps that it has finished, and none for a key that it hasn't reached. There's never a deadlock.
+- **Every run gets to its end.** The scheduler can't loop forever, or crash short of running out of
+  memory or of 2^48 live transactions. When the report is printed, it has counted each of the script's
+  transactions exactly once, as committed, missed or failed. Trouble with the disk or the output can
+  still stop a run.
+- **Saving.** A commit succeeds only after the log has accepted it, and then the records in memory
+  have taken its changes and no others. If it fails, they're untouched.
+- **The report's** account of a transaction counts each tick once, as progress or as a loss.
+
+The proofs of the schedule stop at the engine's events. Reading a script comes before them, and
+putting the events into words comes after.
 
 ## What's only tested
 
-- The whole schedule matches a slow model tick by tick, on generated scripts. That covers lent
-  urgency, the absence of deadlocks, and that readings and records are as if the commits had run one
-  at a time.
+- On generated scripts, the command's whole output and its saved records match a slow model's. The
+  scripts start from existing records, and include adds that fail. That covers what the proofs leave out:
+  - Readings and records are as if the commits had run one at a time, and an `add` fails just when it
+    should.
+  - Ties go by arrival and then by the script's order, and a writer meets the most urgent reader first.
+  - The report names the right holder and key for each wait and abort, and the right runner for each
+    stretch.
 - A printed commit survives a kill, a power cut or a failing disk, and no transaction is saved in
   part. Commands on one database take turns. The write-ahead log is Stet's own library.
+- A damaged database is refused, within the limit under [Damage](#damage).
 - Reading scripts, and the wording of the output.
 
-That a lock is never granted against another's write lock is checked at run time, on every grant.
+The report checks at run time that each event is about a live transaction. Its arithmetic and the
+timeline's aren't proved free of overflow, which would stop the run, and are tested on extreme times.
 
 ## Size
 
