@@ -31,3 +31,17 @@ awk 'BEGIN {
 test "$("$PROGRAM" show loaded | wc -l)" -eq 300000
 test "$("$PROGRAM" show loaded key299999)" = 'key299999 = the value 299999'
 "$PROGRAM" status loaded | grep -qx 'records: 300000'
+
+# A bulk edit that's aborted 5,000 times, each time before its tenth step. It takes a few seconds.
+awk 'BEGIN {
+  print "transaction replan arrives 0 deadline 999999"
+  for (i = 0; i < 300000; i++) print "set gate" i " A1 cost 1"
+  for (i = 0; i < 5000; i++) {
+    print "transaction change" i " arrives " 10 * i + 5 " deadline " 10 * i + 9
+    print "set gate0 B22 cost 1"
+  }
+}' > interrupted
+timeout 60 "$PROGRAM" run replanned interrupted > out
+test "$(grep -c ' aborts replan over gate0' out)" = 5000
+grep -qx '5001 committed, 0 missed, 0 failed' out
+test "$("$PROGRAM" show replanned gate0)" = 'gate0 = A1'
