@@ -1,3 +1,5 @@
+import random
+import tasks
 import ./model
 import ./shorthand { Sample }
 
@@ -169,4 +171,40 @@ test "the scripts that are compared with the model reach the hard cases" {
   expect waits.any(wait => wait.obstacle.is_early) and aborts.any(abort => abort.obstacle.is_early)
   expect waits.any(wait => wait.holder_remaining == wait.waiter_spare)
   expect aborts.any(abort => abort.holder_remaining == abort.waiter_spare + 1)
+}
+
+// A bulk edit that never gets past its third step while 5,000 others come and go. They abort it,
+// wait for it, go around it or are dropped, and some meet its locks early.
+fn interrupted_bulk_edit(seed: u64) -> List<Transaction> {
+  var rng = random.new(seed)
+  head = List.filled_by(2, n => "{if rng.below(2) == 0 { "read k{n}" } else { "add k{n} 1" }} 1")
+  tail = List.filled_by(20_000, n => "delete later{n} 1")
+  var transactions: List<Text> = ["bulk 0 9999999: {(head + ["work 99999"] + tail).join(", ")}"]
+  for n in 0..5000 {
+    steps = List.filled_by(1 + rng.below(2), _ => {
+      key = ["k0", "k1", "other", "later0"][rng.below(4)]
+      "{if rng.below(3) == 0 { "read" } else { "delete" }} {key} 1"
+    })
+
+    arrival = 5 * n + rng.below(5)
+    time_allowed = if rng.below(20) == 0 { 999_999 } else { rng.below(6) }
+    transactions.push("t{n} {arrival} {arrival + time_allowed}: {steps.join(", ")}")
+  }
+
+  shorthand.parse(transactions)
+}
+
+test "no event takes time for the steps that a transaction hasn't reached" (seed: u64) {
+  set_time_limit(120s)
+  plans = interrupted_bulk_edit(seed)
+  abort_count = tasks.isolated(limits: tasks.Limits { cpu: :total(2s) }, () => {
+    var engine = Engine(copy plans), count = 0
+    while not engine.is_done() {
+      count += engine.advance(Map()).count(event => event.what is :aborted(_))
+    }
+
+    count
+  })
+
+  expect abort_count >= 1000
 }
