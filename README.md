@@ -105,5 +105,15 @@ timeline's aren't proved free of overflow, which would stop the run, and are tes
 
 The records and the script are held in memory, and each commit is synced to disk. 100,000 mixed
 transactions took 6 s, most of it in syncs, and two transactions of a million steps each took 3 s and
-900 MB. Time grows with the square of the number that are half done on the same locks at once: a
-chain of 5,000 waiters took 3 s.
+900 MB. An abort only takes time for the steps that it undoes, so a million steps and 1,000 early
+aborts took 3 s too.
+
+It's slow when hundreds have begun on the same keys and not ended, which takes a series of arrivals
+that each outrank the last. Time grows with the square of their number, or worse:
+
+| Begun and not ended | Time |
+|-|-|
+| 5,000 in a chain of waits | 3 s |
+| 1,000 in a chain that ends at a transaction of 100,000 steps | 40 s |
+| 20,000 that were aborted over one key | 15 s |
+| 3,000, of which 2,000 will each need a key that 1,000 others are reading | 19 s |

@@ -208,9 +208,10 @@ pub fn Engine.advance(edit self, records: Records) -> List<Event> {
   lender = @roster.most_urgent() else return []
   match take choose(@roster, edit @locks, lender, @now) {
     :abort(conflict) => {
-      event = @abort(conflict)
-      proof abort_counts(old @roster, @roster, old @locks, @locks, event.id)
-      [event]
+      id = conflict.obstacle.holder
+      abort(edit @roster, edit @locks, id)
+      proof abort_counts(old @roster, @roster, old @locks, @locks, id)
+      [Event { at: @now, id, what: :aborted(conflict) }]
     }
     :look_again => []
     :run(runner, waits, review_at) => {
@@ -339,16 +340,19 @@ fn Engine.run(edit self, id: Id, take turn: Turn, records: Records) -> List<Even
   [ran, Event { at: @now, id, what: :committed(draft) }]
 }
 
-fn Engine.abort(edit self, take conflict: Conflict) -> Event {
-  proved require @roster.is_live(conflict.obstacle.holder)
+fn abort(edit roster: Roster, edit locks: Locks, id: Id) {
+  proved require locks_fit(roster, locks) and roster.all_have_work() and holds_any(locks, id)
   claim never panics except [sorted.SortedMap.count_one_more]
+  claim locks_fit(roster, locks) and roster.all_have_work()
+  claim roster.same_but(id, old roster) and roster.is_live(id)
+  claim roster.live_count() == (old roster).live_count()
+  claim same_holders_but(id, old locks, locks) and not holds_any(locks, id)
 
-  id = conflict.obstacle.holder
-  @locks.release_all(id)
+  job = roster.jobs[id]
+  locks.start_over(id, job.plan.steps[..job.step_index + 1])
 
   // allow(slow-guard): Checking that the job is live is one search of a sorted map.
-  @roster.restart(id)
-  Event { at: @now, id, what: :aborted(conflict) }
+  roster.restart(id)
 }
 
 // The clock skips ahead if the processor is idle until then.

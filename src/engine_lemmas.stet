@@ -93,6 +93,7 @@ proof fn never_deadlocked(roster: Roster, table: Locks, group: List<Id>) {
 
   members = group.filter(id => table.is_member(id))
   prove every id: Id { members.has(id) == (group.has(id) and table.is_member(id)) }
+  prove table.has_no_deadlock()
   prove not table.is_deadlock(members)
   prove every id: Id, holder: Id {
     if is_held_up(roster, table, id, holder) {

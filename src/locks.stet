@@ -93,6 +93,54 @@ pub fn Locks.acquire(edit self, id: Id, steps: [Step], step_index: Size) -> Answ
   :granted
 }
 
+// Takes back the locks of a transaction that's aborted. It stays a member, since it will need the
+// same locks again, so this only takes time for the steps that it had `reached`.
+pub fn Locks.start_over(edit self, id: Id, reached: [Step]) {
+  proved require @is_sound() and @has_no_deadlock()
+  proved require every key: Text {
+    if @holds(id, key) { uses_key(reached, key) }
+  }
+
+  proved require every key: Text {
+    if uses_key(reached, key) { @need(id, key) is not none }
+  }
+
+  claim never panics
+  claim @has_no_deadlock() by { no_new_holder_no_deadlock(old self, self, id) }
+  claim @is_sound() and @same_members(old self)
+  claim every other: Id, key: Text {
+    @holds(other, key) == (other != id and (old self).holds(other, key))
+  }
+
+  for at, step in reached {
+    invariant @same_members(old self)
+    invariant every k: Text { @mode_of(k) == (old self).mode_of(k) }
+    invariant every other: Id, k: Text { @agrees(other, k) }
+    invariant every other: Id, k: Text {
+      @holds(other, k)
+        == ((old self).holds(other, k) and (other != id or not uses_key(reached[..at], k)))
+    }
+
+    invariant every other: Id, holder: Id {
+      if holder != id {
+        @reason_behind(other, holder) == (old self).reason_behind(other, holder)
+      }
+    }
+
+    invariant every other: Id {
+      if @reason_behind(other, id) is some(k) { @keeps_out(id, other, k) }
+    }
+
+    (key, _) = need_of(step.action) else continue
+    if not @lock(key).holders.has(id) { continue }
+    mode = @lock(key).mode
+    _ = @lock(key).leave(id)
+    @take_from_behind(id, @lock(key).expected_against(mode))
+    @lock(key).expect_later(id, mode)
+  }
+}
+
+// Forgets a transaction that has ended.
 pub fn Locks.release_all(edit self, id: Id) {
   proved require @is_sound() and @has_no_deadlock()
   claim never panics

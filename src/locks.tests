@@ -1,13 +1,15 @@
 // Transaction n's steps are `plans[n]`, in which "a" reads the key a, and "A" writes it.
 type Table { plans: List<Text>, locks: Locks = Locks {} }
 
-fn Table.ask(edit self, id: Id, step_index: Size) -> Obstacle? {
-  steps = @plans[id].words().map(word => {
+fn Table.steps(self, id: Id) -> List<Step> {
+  @plans[id].words().map(word => {
     key = word.lower_ascii()
     Step { action: if word == key { :read(key) } else { :delete(key) }, cost: 1 }
   })
+}
 
-  if @locks.acquire(id, steps, step_index) is :blocked(obstacle) { obstacle } else { none }
+fn Table.ask(edit self, id: Id, step_index: Size) -> Obstacle? {
+  if @locks.acquire(id, @steps(id), step_index) is :blocked(obstacle) { obstacle } else { none }
 }
 
 test "a writer keeps everyone else out until it lets go" {
@@ -54,6 +56,15 @@ test "a circle of three is seen too" {
   expect t.ask(0, 0) == Obstacle { holder: 1, key: "a", is_early: true }
 }
 
+test "one that starts over holds nothing, and still meets a lock early" {
+  var t = Table { plans: ["B A", "A B"] }
+  expect t.ask(1, 0) is none
+  t.locks.start_over(1, t.steps(1)[..1])
+  expect t.ask(0, 0) is none
+  expect t.ask(1, 0) == Obstacle { holder: 0, key: "b", is_early: true }
+  expect t.ask(0, 1) is none
+}
+
 test "readers who cross aren't a deadlock" {
   var t = Table { plans: ["b A", "A b"] }
   expect t.ask(1, 0) is none and t.ask(0, 0) is none
@@ -61,7 +72,7 @@ test "readers who cross aren't a deadlock" {
 
 type Use = read_a | read_b | read_c | write_a | write_b | write_c
 type Player = Int where 0 <= it < 4
-type Move = step(Player) | abort(Player)
+type Move = step(Player) | abort(Player) | leave(Player)
 
 fn Use.word(self) -> Str { ["a", "b", "c", "A", "B", "C"][Int(self)] }
 
@@ -72,6 +83,10 @@ test "after any moves, everyone can still finish" (uses: [[Use; 3]; 4], moves: L
     match move {
       :step(id) => if done[id] < 3 and t.ask(id, done[id]) is none { done[id] += 1 }
       :abort(id) => {
+        t.locks.start_over(id, t.steps(id)[..done[id]])
+        done[id] = 0
+      }
+      :leave(id) => {
         t.locks.release_all(id)
         done[id] = 0
       }
