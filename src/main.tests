@@ -207,6 +207,17 @@ test "a log that has lost its end is refused, and left as it is" with scenarios 
   })
 }
 
+test "a log that's cut short is refused after a run that stopped for lost output" with scenarios {
+  with_tool(() => {
+    log = log_of_transfers()
+    process = start_command("run db gates")
+    process.close_output()
+    expect process.wait_for_exit(1m) == 3
+    write_file("db/database.0", log)
+    expect_refused(log, "its log has only 20 of 21 commits")
+  })
+}
+
 test "a finished run's last commit isn't dropped when it looks torn" with scenarios {
   with_tool(() => {
     var log = log_of_transfers()
