@@ -37,6 +37,9 @@ fn read_script(file: cli.FileOrDash) -> List<Transaction> {
 }
 
 fn run(folder: Path, take plans: List<Transaction>) {
+  // However a run ends, it tries to note the count after its last commit.
+  claim after Store.commit returned _ { Store.note_commit_count called }
+
   var database = store.open(folder) catch e { fail database_failure("{e}") }
   var engine = Engine(plans), timeline = Timeline(engine.roster.jobs), report = Report()
   var unprinted = ""
