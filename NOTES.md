@@ -45,7 +45,7 @@
   `status` shows. Running the script again runs all of it again.
 - A run stops if a commit can't be saved or its output can't be written.
 - A damaged database is refused, even if its log has only lost its end. The exception is a loss at
-  the end that takes only commits made since the last finished run, which looks just like a crash.
-- A run that committed anything notes the number of commits as it finishes. If it can't, it says so
-  on standard error, and still exits with 0.
+  the end that takes only commits made since the count was last noted, which looks just like a crash.
+- A run that committed anything notes the number of commits as it ends, even if it stops early. If
+  it can't, it says so on standard error, and its exit code stays the same.
 - While a run has a database, other commands on it wait.

@@ -46,13 +46,14 @@ deadline, less the time now, less the remaining work. [NOTES.md](NOTES.md) has t
 
 ## Damage
 
-A run that finishes notes the number of commits in the database's `commit-count` file. Every command
+As a run ends, it notes the number of commits in the database's `commit-count` file. Every command
 refuses a log that's damaged, or that has fewer commits than that, and leaves it as it is. Restore
 the whole folder from a backup, or remove `commit-count` to carry on with what a short log still has.
 
-There's one limit. A run that's cut short notes nothing, so until a later run commits and finishes,
-its commits could be cut off the end of the log unnoticed. That can't be told from an earlier crash.
-It takes damage to the file, since a crash by itself never loses a printed commit.
+There's one limit. A run can't note the count if it's killed (even by Ctrl-C), loses power or has a
+disk that takes no more. Until a later run commits and notes it, that run's commits could be cut off
+the end of the log unnoticed, since that looks like an earlier crash. It takes damage to the file,
+since a crash by itself never loses a printed commit.
 
 ## What's proved
 

@@ -41,9 +41,19 @@ fn run(folder: Path, take plans: List<Transaction>) {
   claim after Store.commit returned _ { Store.note_commit_count called }
 
   var database = store.open(folder) catch e { fail database_failure("{e}") }
+  closing_lines = schedule(edit database, plans) catch failure {
+    note_commit_count(database, folder)
+    fail failure
+  }
+
+  note_commit_count(database, folder)
+  print(closing_lines)
+}
+
+// Saves and prints each commit. Returns the rest of the timeline, and the report.
+fn schedule(edit database: Store, take plans: List<Transaction>) -> Text {
   var engine = Engine(plans), timeline = Timeline(engine.roster.jobs), report = Report()
   var unprinted = ""
-  earlier_commit_count = database.contents.commit_count()
   while not engine.is_done() {
     // This proves that the loop ends, and that the report has counted just the jobs that have
     // ended.
@@ -69,13 +79,13 @@ fn run(folder: Path, take plans: List<Transaction>) {
     }
   }
 
-  if database.contents.commit_count() > earlier_commit_count {
-    database.note_commit_count(folder) catch e {
-      io.print_error("deadlines: the commits are saved, but their count wasn't noted: {e}")
-    }
-  }
+  "{unprinted}\n{report.describe(engine.roster.jobs)}"
+}
 
-  print("{unprinted}\n{report.describe(engine.roster.jobs)}")
+fn note_commit_count(database: Store, folder: Path) {
+  database.note_commit_count(folder) catch e {
+    io.print_error("deadlines: the printed commits are saved, but their count wasn't noted: {e}")
+  }
 }
 
 fn save(edit database: Store, name: Str, changes: store.Changes) {

@@ -271,7 +271,7 @@ test "a run says truly what it saved before the disk stopped syncing" with scena
     }
 
     expect messages.contains("the run stopped, and t2 may not have been saved")
-    expect messages.contains("the commits are saved, but their count wasn't noted")
+    expect messages.contains("the printed commits are saved, but their count wasn't noted")
   })
 }
 

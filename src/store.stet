@@ -41,7 +41,12 @@ Damage is Shown {
 }
 
 // A database that's open for writing. Other commands wait until it's dropped.
-pub unique type Store { pub readonly contents: Contents, log: wal.BlockingLog, lock: io.Lock }
+pub unique type Store {
+  pub readonly contents: Contents,
+  has_committed: Bool = false,
+  log: wal.BlockingLog,
+  lock: io.Lock,
+}
 
 // Creates the database if it's missing, and says so on standard error.
 pub fn open(folder: Path) -> Store {
@@ -87,10 +92,12 @@ fn check_nothing_is_lost(folder: Path, commit_count: Size) {
   if commit_count < noted { fail Damage.lost_commits(commit_count, noted) }
 }
 
-// From now on, the database is refused if it has lost any of its commits so far. Only call this
-// after a commit, since what was replayed after a crash may not be synced until then.
+// From now on, the database is refused if it has lost any of its commits so far. This does
+// nothing before a commit, since what was replayed after a crash may not be synced until then.
 pub fn Store.note_commit_count(self, folder: Path) {
-  io.save("{folder}/{count_name}", "{@contents.commit_count()}\n")
+  if @has_committed {
+    io.save("{folder}/{count_name}", "{@contents.commit_count()}\n")
+  }
 }
 
 // Returns once the changes are on disk.
@@ -113,6 +120,7 @@ pub fn Store.commit(edit self, name: Str, take changes: Changes) {
   commit_count = @contents.commit_count() + 1
   entry = Entry { position: Position { commit_count, last_name: name }, changes }
   @log.append(bytes.encode(entry))
+  @has_committed = true
   @contents.apply(entry)
   @log.checkpoint_if_due(put => @contents.dump(put))
 }
