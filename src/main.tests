@@ -236,6 +236,19 @@ test "a log that has gone isn't replaced by an empty one" with scenarios {
   })
 }
 
+test "a log that has lost one of its two files is refused for that" with scenarios {
+  with_tool(() => {
+    log = log_of_transfers()
+    remove_file("db/database.1")
+    if each(false, true) { remove_file("db/commit-count") }
+    expect_refused(log, "database.1 is missing")
+
+    // That one held no commits.
+    write_file("db/database.1", "")
+    expect run_command("show db sold") == CommandResult { stdout: "sold = 20\n" }
+  })
+}
+
 test "a log from before the latest run is refused, and so is a damaged count" with scenarios {
   with_tool(() => {
     log = log_of_transfers()
