@@ -263,6 +263,40 @@ test "a log from before the latest run is refused, and so is a damaged count" wi
   })
 }
 
+type Harm = spared | removed | emptied | halved
+
+const database_files: List<Text> = ["db/database.0", "db/database.1", "db/commit-count"]
+
+fn database_contents() -> List<List<u8>?> { database_files.map(path => read_file_bytes(path)) }
+
+test "whichever files are lost or cut, what's left is read or refused" with scenarios {
+  with_tool(() => {
+    _ = log_of_transfers()
+    for path in database_files {
+      contents = read_file_bytes(path) else panic("a finished run leaves all three")
+      match each(Harm.all) {
+        :spared => {}
+        :removed => remove_file(path)
+        :emptied => write_file(path, "")
+        :halved => write_file(path, contents[..contents.size / 2])
+      }
+    }
+
+    left = database_contents()
+    shown = run_command("show db sold")
+    ran = run_command("run db -")
+    if shown.exit_code == 0 {
+      expect ran.exit_code == 0 and run_command("show db sold").stdout == shown.stdout
+      expect shown.stdout == "sold = 20\n" or left[2] != "20\n".bytes
+    } else if shown.stderr.contains("there's no database") {
+      expect left.all(contents => (contents?.size else 0) == 0)
+    } else {
+      expect shown.stderr.contains("damaged") and ran.stderr == shown.stderr
+      expect ran.exit_code == 1 and database_contents() == left
+    }
+  })
+}
+
 test "a run says truly what it saved before the disk stopped syncing" with scenarios {
   with_tool(() => {
     var messages = ""
