@@ -49,6 +49,8 @@ deadline, less the time now, less the remaining work. [NOTES.md](NOTES.md) has t
 As a run ends, it notes the number of commits in the database's `commit-count` file. Every command
 refuses a log that's damaged, or that has fewer commits than that, and leaves it as it is. Restore
 the whole folder from a backup, or remove `commit-count` to carry on with what a short log still has.
+The log is two files, `database.0` and `database.1`, of which one is a spare. If one is missing, put
+an empty file in its place, and the database opens if the other has the commits.
 
 There's one limit. A run can't note the count if it's killed (even by Ctrl-C), loses power or has a
 disk that takes no more. Until a later run commits and notes it, that run's commits could be cut off

@@ -232,7 +232,12 @@ test "a log that has gone isn't replaced by an empty one" with scenarios {
   with_tool(() => {
     _ = log_of_transfers()
     remove_file("db/database.0")
-    expect_refused(none, "its log has only 0 of 20 commits")
+    if each(true, false) {
+      expect_refused(none, "database.0 is missing")
+    } else {
+      remove_file("db/database.1")
+      expect_refused(none, "its log has only 0 of 20 commits")
+    }
   })
 }
 

@@ -28,13 +28,14 @@ data Entry { position: Position, changes: Changes }
 Entry is Bytes { is_saved = true }
 
 // Damage that the log can't see for itself.
-pub type Damage = lost_commits(left: Int, noted: Int) | unreadable_count
+pub type Damage = lost_commits(left: Int, noted: Int) | lost_file(number: Int) | unreadable_count
 
 Damage is Shown {
   fn text(self) -> LogLine {
     match self {
       :lost_commits(left, noted) =>
         "the database is damaged: its log has only {left} of {noted} commits"
+      :lost_file(number) => "the database is damaged: {log_name}.{number} is missing"
       :unreadable_count => "the database is damaged: {count_name} doesn't hold a number"
     }
   }
@@ -71,8 +72,17 @@ pub fn load(folder: Path) -> Contents? {
 
 // Returns false if there's no log.
 fn read_log(folder: Path, replay: fn([u8]) -> Bool) -> Bool {
+  check_log_has_both_files(folder)
   wal.read(folder, log_name, replay) catch error.Error { cause: :missing, .. } { return false }
   true
+}
+
+// `wal.read` takes half a log for none. Both files are created before either is written, so a crash
+// can only leave one alone if it's empty.
+fn check_log_has_both_files(folder: Path) {
+  files = [0, 1].map(number => io.stat("{folder}/{log_name}.{number}"))
+  missing = files.find_where(file => file is none) else return
+  if files.any(file => (file?.size else 0) > 0) { fail Damage.lost_file(missing) }
 }
 
 // Only the last entry is decoded, so this is much quicker than `load`.
