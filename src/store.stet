@@ -115,6 +115,11 @@ pub fn Store.commit(edit self, name: Str, take changes: Changes) {
   claim if succeeds { wal.BlockingLog.append returned _ }
   claim if fails { identical(@contents, old @contents) }
 
+  // The log is given these changes, in a form that reads back.
+  claim before wal.BlockingLog.append(_, record) {
+    bytes.try_decode<Entry>(record) is some(entry) and entry.changes == old changes
+  }
+
   // The records take all of the changes, and nothing else.
   claim if succeeds {
     every key: Text {
