@@ -8,6 +8,12 @@
   that waits directly on it, and is only aborted if that waiter's own deadline is earlier. A borrowed
   urgency gets a transaction the processor, but no right to abort others.
 - **Is a commit exactly at the deadline late?** It's taken to be on time.
+- **Should a transaction need an `end` line?** Today it doesn't, so a script that's cut off between
+  lines, as when the program that pipes it in dies, still runs. Its last transaction commits with
+  only the steps that came. An `end` line would catch that, but every script would have to change.
+- **Should the count be noted after every commit?** Today it's once a run, so if a run is killed and
+  its log then loses its end, older records are shown with no warning. Noting it each time would
+  close that gap, for about three times the syncs.
 
 ## Rules that must always hold
 1. No transaction commits after its deadline.
@@ -39,7 +45,8 @@
 - For each loss, the report names the first five stretches on the processor, and points to the
   timeline for the rest.
 - A script is refused if a name is repeated, a deadline is before its arrival, a transaction has no
-  steps, or a line has a control character other than a tab.
+  steps, or a line has a control character other than a tab. Marks that change the direction of
+  text count as control characters.
 - Each run's clock starts at 0, and the records carry over.
 - A run that's cut short isn't resumed. Its printed commits are saved, and perhaps one more, which
   `status` shows. Running the script again runs all of it again.

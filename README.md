@@ -80,12 +80,13 @@ These hold for every script that's accepted. Most are claims on `Engine.advance`
   memory or of 2^48 live transactions. When the report is printed, it has counted each of the script's
   transactions exactly once, as committed, missed or failed. Trouble with the disk or the output can
   still stop a run.
-- **Saving.** A commit succeeds only after the log has accepted it, and then the records in memory
-  have taken its changes and no others. If it fails, they're untouched.
+- **Saving.** A commit succeeds only after the log has accepted its changes, and then the records in
+  memory have taken those and no others. If it fails, they're untouched. A run that commits tries to
+  note the count as it ends, even if it stops for an error.
 - **The report's** account of a transaction counts each tick once, as progress or as a loss.
 
-The proofs of the schedule stop at the engine's events. Reading a script comes before them, and
-putting the events into words comes after.
+The proofs of the schedule stop at the engine's events. Reading a script comes before them. Working
+out a transaction's changes, handing them to the store and putting the events into words are only tested.
 
 ## What's only tested
 
