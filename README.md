@@ -86,7 +86,8 @@ These hold for every script that's accepted. Most are claims on `Engine.advance`
 - **The report's** account of a transaction counts each tick once, as progress or as a loss.
 
 The proofs of the schedule stop at the engine's events. Reading a script comes before them. Working
-out a transaction's changes, handing them to the store and putting the events into words are only tested.
+out a transaction's changes, handing them to the store and putting the events into words are only
+tested.
 
 ## What's only tested
 

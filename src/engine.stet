@@ -258,6 +258,8 @@ fn choose(roster: Roster, edit locks: Locks, lender: Id, now: Ticks) -> Choice {
     decreases roster.jobs.size - waits.size
     invariant locks_fit(roster, locks) and roster.is_live(runner)
     invariant same_holders(locks, old locks)
+
+    // Until `review_at`, no wait but the last can become an abort.
     invariant is_safe_before(roster, waits, review_at)
     invariant if waits.last() is some(last) { is_reviewed_by(roster, last, last_review_at) }
     invariant waits.is_empty() or holds_any(old locks, runner)

@@ -93,6 +93,8 @@ proof fn never_deadlocked(roster: Roster, table: Locks, group: List<Id>) {
 
   members = group.filter(id => table.is_member(id))
   prove every id: Id { members.has(id) == (group.has(id) and table.is_member(id)) }
+
+  // The lock table only rules out deadlocks among its members.
   prove table.has_no_deadlock()
   prove not table.is_deadlock(members)
   prove every id: Id, holder: Id {
