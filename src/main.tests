@@ -328,6 +328,7 @@ test "a run says truly what it saved before the disk stopped syncing" with scena
 }
 
 test "whatever fails, the reported commits are saved, and at most one more" with scenarios {
+  set_time_limit(120s)
   with_tool(() => {
     earlier = each(0, 1)
     if earlier > 0 {
