@@ -1,19 +1,7 @@
 # Notes
 
 ## Open questions about the spec
-- **What about deadlocks?** The spec doesn't say, and aborting a victim would break rule 2. Since a
-  script gives every step in advance, the engine avoids them: if taking a free lock would make a
-  deadlock certain, the transaction meets the lock that it would be stuck on now, not later.
-- **Whose spare time counts in a chain of waiters?** Each holder is compared with the transaction
-  that waits directly on it, and is only aborted if that waiter's own deadline is earlier. A borrowed
-  urgency gets a transaction the processor, but no right to abort others.
-- **Is a commit exactly at the deadline late?** It's taken to be on time.
-- **Should a transaction need an `end` line?** Today it doesn't, so a script that's cut off between
-  lines, as when the program that pipes it in dies, still runs. Its last transaction commits with
-  only the steps that came. An `end` line would catch that, but every script would have to change.
-- **Should the count be noted after every commit?** Today it's once a run, so if a run is killed and
-  its log then loses its end, older records are shown with no warning. Noting it each time would
-  close that gap, for about three times the syncs.
+None.
 
 ## Rules that must always hold
 1. No transaction commits after its deadline.
@@ -25,28 +13,52 @@
 5. The data ends up as if the committed transactions had run one at a time, and the others never.
 6. Every missed deadline is explained: its causes add up to the time that it lost.
 7. Every transaction ends exactly once, as committed, missed or failed. There's never a deadlock.
+8. A step takes effect only if every `if` around it and every `expect` that ran before it was true,
+   and no other transaction changes a tested key between the test and the commit.
+9. A write guarded by `KEY is unchanged` never overwrites a change to KEY that another transaction
+   committed after this one arrived.
 
 ## Other rules
+- A commit exactly at the deadline is on time.
+- Deadlocks are avoided, and never broken by an abort. If taking a free lock would make a deadlock
+  certain, the transaction meets the lock that it would be stuck on now, not later. That counts every
+  step that isn't yet done or skipped, even one in a block that may turn out to be skipped.
+- In a chain of waiters, each holder is compared with the transaction that waits directly on it, and
+  is only aborted if that waiter's own deadline is earlier. A borrowed urgency gets a transaction the
+  processor, but no right to abort others.
 - There's one processor, and a more urgent arrival takes it even in the middle of a step.
 - Equal deadlines go by arrival, and then by the script's order. Neither may abort the other.
 - Within a tick, a commit comes first, then arrivals, then drops, and then lock conflicts.
   Arrivals go most urgent first, and drops go least spare time first.
-- Readers share a lock. A key that a transaction will write is locked for writing at its first use.
-  Locks are kept until the transaction ends or is aborted.
+- Readers share a lock, and a test locks its key as `read` does. A key that any of a transaction's
+  steps would change, even a skipped one, is locked for writing at its first use. Locks are kept until
+  the transaction ends or is aborted.
 - A writer meets several readers one at a time, the most urgent first.
 - A conflict is settled when the waiter's turn comes, and again for as long as it waits, so a wait
   can turn into an abort once the spare time has shrunk.
-- An aborted transaction begins again from its first step, with the same deadline. Aborts and
-  commits take no time.
-- A transaction is dropped at the first tick at which it can't meet its deadline.
-- An `add` on a value that isn't a 64-bit whole number, or whose sum isn't, fails its transaction.
-  It changes nothing, isn't tried again, and doesn't count as a miss.
-- A transaction's readings are printed when it commits, and not otherwise.
+- An aborted transaction begins again with every step, tests afresh, and keeps its arrival and its
+  deadline. Aborts and commits take no time.
+- Remaining work is the cost of all that's not yet done or skipped. A transaction is dropped at the
+  first tick at which that no longer fits before its deadline, even if a later skip would have saved it.
+- A test sees its transaction's own changes, and is decided as its step ends. Skipped steps take no
+  time and no lock, and a transaction that skips all that it has left commits at once.
+- For `is unchanged`, any `set`, `add` or `delete` that another transaction committed is a change,
+  even if it left the same value. A commit in the tick of the arrival, or in an earlier run, came
+  before the arrival.
+- An `add` on a value that isn't a 64-bit whole number, or whose sum isn't, fails its transaction,
+  and so does a false `expect`. It changes nothing, isn't tried again, and doesn't count as a miss.
+- A transaction's readings and skips are printed when it commits, in step order, and not otherwise.
+- In the report, undone work counts only ticks that really ran, and the gain from skipping counts only
+  what was skipped since the transaction last began.
 - For each loss, the report names the first five stretches on the processor, and points to the
   timeline for the rest.
 - A script is refused if a name is repeated, a deadline is before its arrival, a transaction has no
   steps, or a line has a control character other than a tab. Marks that change the direction of
   text count as control characters.
+- A script is also refused for an unknown test, a bad number, an `endif` that's stray or has more on
+  its line, an empty block, or an `if` that its transaction doesn't close. The last two name the line
+  of the `if`, and of several that aren't closed, the first.
+- A transaction needs no `end` line.
 - Each run's clock starts at 0, and the records carry over.
 - A run that's cut short isn't resumed. Its printed commits are saved, and perhaps one more, which
   `status` shows. Running the script again runs all of it again.
