@@ -44,6 +44,10 @@ Times and costs are whole ticks, and a step costs at least 1. Names and keys are
 value may have spaces. `add` counts a missing key as 0, and `work` only takes time. Spare time is the
 deadline, less the time now, less the remaining work. [NOTES.md](NOTES.md) has the finer rules.
 
+**A script that's cut off between lines still runs,** as when the program that pipes it in dies.
+Nothing marks a transaction's end, so the last one commits with only the steps that came. Write a
+generated script to a file, and run it once you know that it's whole.
+
 ## Damage
 
 As a run ends, it notes the number of commits in the database's `commit-count` file. Every command
