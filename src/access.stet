@@ -4,6 +4,7 @@ import ./script { Action, Step }
 pub spec fn touches(action: Action, key: Text) -> Bool {
   match action {
     :read(named) | :set(named, _) | :add(named, _) | :delete(named) => named == key
+    :expectation(named, _) => named == key
     :work => false
   }
 }
@@ -13,7 +14,9 @@ pub spec fn uses_key(steps: [Step], key: Text) -> Bool {
 }
 
 pub spec fn writes_key(steps: [Step], key: Text) -> Bool {
-  any step in steps { touches(step.action, key) and step.action is not :read(_) }
+  any step in steps {
+    touches(step.action, key) and step.action is :set(_, _) | :add(_, _) | :delete(_)
+  }
 }
 
 // Both use the key, and at least one of them writes it.

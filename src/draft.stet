@@ -1,6 +1,6 @@
 // What a transaction has read and changed so far. Nobody else sees it until it commits, so aborting
 // a transaction only takes throwing its draft away.
-import ./script { Action }
+import ./script { Action, Test }
 import ./store { Changes, Records }
 
 // `value` is none if the key was missing.
@@ -8,8 +8,8 @@ pub data Reading { key: Text, value: Text? }
 
 pub data Draft { readings: List<Reading> = [], changes: Changes = Map() }
 
-// Why an `add` couldn't be done. Each case holds the key.
-pub type BadSum = not_a_number(Text) | out_of_range(Text)
+// Why a step fails its transaction. The first two are for an `add`, and hold its key.
+pub type StepError = not_a_number(Text) | out_of_range(Text) | unexpected(Reading)
 
 // Does one step. `records` has what's been committed.
 pub fn Draft.perform(edit self, action: Action, records: Records) {
@@ -19,12 +19,29 @@ pub fn Draft.perform(edit self, action: Action, records: Records) {
     :delete(key) => @changes[key] = none
     :add(key, amount) => {
       text = @value_of(key, records) else "0"
-      number = text.to_int() else fail BadSum.not_a_number(key)
-      sum = number.checked_add(amount) else fail BadSum.out_of_range(key)
+      number = text.to_int() else fail StepError.not_a_number(key)
+      sum = number.checked_add(amount) else fail StepError.out_of_range(key)
       @changes[key] = some("{sum}")
     }
     :work => {}
+    :expectation(key, test) => if @refute(key, test, records) is some(finding) {
+      fail StepError.unexpected(finding)
+    }
   }
+}
+
+// Returns what makes the test false, or none if it's true.
+fn Draft.refute(self, key: Str, test: Test, records: Records) -> Reading? {
+  value = @value_of(key, records)
+  is_true = match test {
+    :equals(text) => value == text
+    :differs(text) => value != text
+    :at_least(least) => (value else "0").to_int() is some(number) and number >= least
+    :missing => value is none
+    :present => value is not none
+  }
+
+  if is_true { none } else { Reading { key, value } }
 }
 
 fn Draft.value_of(self, key: Str, records: Records) -> Text? {

@@ -23,3 +23,36 @@ test "an add fails on text, and on a sum that doesn't fit" {
   expect draft_of([:add("gate", 1)]) fails :not_a_number("gate")
   expect draft_of([:add("seats", Int.max_value())]) fails :out_of_range("seats")
 }
+
+fn passes(key: Str, take test: Test) -> Bool {
+  _ = draft_of([:set("padded", "010"), :expectation(key, test)]) catch _ { return false }
+  true
+}
+
+test passes {
+  "gate", :equals("B22")   => true
+  "gate", :equals("b22")   => false
+  "padded", :equals("10")  => false
+  "bags", :equals("0")     => false
+  "gate", :differs("B22")  => false
+  "padded", :differs("10") => true
+  "bags", :differs("0")    => true
+  "seats", :at_least(10)   => true
+  "seats", :at_least(11)   => false
+  "padded", :at_least(10)  => true
+  "bags", :at_least(0)     => true
+  "bags", :at_least(1)     => false
+  "gate", :at_least(-1)    => false
+  "gate", :missing         => false
+  "bags", :missing         => true
+  "gate", :present         => true
+  "bags", :present         => false
+}
+
+test "a test sees its transaction's own changes, and leaves no reading" {
+  expect draft_of([:add("seats", 1), :expectation("seats", :equals("11"))]).readings.is_empty()
+  expect draft_of([:delete("gate"), :expectation("gate", :present)]) fails :unexpected(Reading {
+    key: "gate",
+    value: none,
+  })
+}

@@ -8,7 +8,7 @@ part engine_terms, engine_lemmas
 import sorted
 import ./access { contend, touches }
 import ./conflict
-import ./draft { BadSum, Draft }
+import ./draft { StepError, Draft }
 import ./job { Id, Job }
 import ./locks { Locks, Obstacle, Trail, holders_can_share, mode_for }
 import ./roster { Roster }
@@ -28,7 +28,7 @@ pub type Happening =
   | aborted(Conflict)  // It begins again from its first step.
   | committed(Draft)
   | missed  // It can no longer meet its deadline, so it's dropped.
-  | failed(BadSum)
+  | failed(StepError)
 
 // What happened to the job `id`. For a turn, `at` is its start.
 pub data Event { at: Ticks, id: Id, what: Happening }
@@ -160,9 +160,11 @@ pub fn Engine.advance(edit self, records: Records) -> List<Event> {
     }
   }
 
-  // It only fails at an `add`. So one that does all of its work commits.
+  // It only fails at an `add` or an `expect`. So one that does all of its work commits.
   claim every event in result {
-    if event.what is :failed(_) { (old @roster).jobs[event.id].action() is :add(_, _) }
+    if event.what is :failed(_) {
+      (old @roster).jobs[event.id].action() is :add(_, _) | :expectation(_, _)
+    }
   }
 
   // A job becomes live exactly at its arrival time, and before anything else is decided then.

@@ -2,6 +2,7 @@ import random
 import tasks
 import ./model
 import ./shorthand { Sample }
+import ./timeline
 
 // Returns what happened, apart from arrivals. "b/a 3" is 3 ticks of b with a's urgency.
 fn story(take transactions: List<Text>) -> Text {
@@ -86,6 +87,13 @@ test "a job that fails or is dropped lets go of its locks" {
     == "a 1, b 1, a misses@2, b 1, b 1, b commits@4"
 }
 
+test "a test locks its key as a read does, and is decided as its step ends" {
+  expect story(["a 0 99: expect x is missing 2, work 2", "b 1 20: set x 1 1"])
+    == "a 1, a/b 1, a/b 2, a commits@4, b 1, b commits@5"
+  expect story(["a 0 99: expect x is missing 2", "b 1 20: expect x is present 3"])
+    == "a 1, b 3, b fails@4, a 1, a commits@5"
+}
+
 test "the clock moves by whole turns, up to its very end" {
   end = Int.max_value()
   expect story([
@@ -137,6 +145,7 @@ fn is_same_deed(what: Happening, deed: model.Deed, jobs: [job.Job]) -> Bool {
     :missed => deed is :misses
     :failed(:not_a_number(key)) => deed == :fails_on_text(key)
     :failed(:out_of_range(key)) => deed == :fails_on_sum(key)
+    :failed(:unexpected(found)) => deed == :fails_on_test(timeline.record(found.key, found.value))
   }
 }
 
@@ -148,13 +157,13 @@ fn is_same_wait(conflict: Conflict, wait: model.Wait, jobs: [job.Job]) -> Bool {
 }
 
 test "every tick, abort, reading and record matches the model" (seed: u64) {
-  _ = expect_model_agrees(shorthand.crowded(seed))
+  _ = expect_model_agrees(shorthand.crowded(seed, has_tests: each(false, true)))
 }
 
 test "the scripts that are compared with the model reach the hard cases" {
   set_time_limit(120s)
   var waits = List<Conflict>(), aborts = List<Conflict>(), long_chain_count = 0
-  var failures = List<BadSum>()
+  var failures = List<StepError>()
   for seed in 0..600 {
     for event in expect_model_agrees(shorthand.crowded(u64(seed))) {
       if event.what is :aborted(conflict) { aborts.push(conflict) }

@@ -75,6 +75,18 @@ test "a transaction that fails or misses its deadline changes nothing" with scen
   })
 }
 
+test "a false expect fails its transaction, and says what it found" with scenarios {
+  source = shorthand.to_script([
+    "first 0 8: expect stand is missing 1, set stand UA 17 1",
+    "rival 0 9: set gate B22 1, expect stand is missing 1, set stand UA9 1",
+  ])
+  with_tool(() => {
+    expect run_command("run db -", input: source).stdout
+      .ends_with("4  rival fails: it found that stand = UA 17\n\n1 committed, 0 missed, 1 failed\n")
+    expect run_command("show db").stdout == "stand = UA 17\n"
+  })
+}
+
 // Saves the sample's records and runs its script. Returns what the run printed.
 fn expect_model_agrees(folder: Str, sample: Sample) -> Text {
   steps = sample.records.map((key, value) => "set {key} {value} 1") + ["work 1"]
@@ -98,7 +110,8 @@ fn expect_model_agrees(folder: Str, sample: Sample) -> Text {
 }
 
 test "the timeline, the report and the saved records match the model" (seed: u64) with scenarios {
-  with_tool(() => _ = expect_model_agrees("db", shorthand.crowded(seed)))
+  sample = shorthand.crowded(seed, has_tests: each(false, true))
+  with_tool(() => _ = expect_model_agrees("db", sample))
 }
 
 test "the runs that are compared with the model print every kind of line" with scenarios {

@@ -1,6 +1,6 @@
 // A slow scheduler that works everything out again at each tick. It shares no logic with the
 // engine.
-import ./script { Action, Transaction }
+import ./script { Action, Test, Transaction }
 
 type Entry { plan: Transaction, is_over: Bool = false, done: Int = 0, held: List<Text> = [] }
 
@@ -25,6 +25,7 @@ pub type Deed =
   | misses
   | fails_on_text(key: Text)
   | fails_on_sum(key: Text)
+  | fails_on_test(finding: Text)
 
 pub data Fact { at: Int, plan: Transaction, deed: Deed }
 
@@ -145,7 +146,7 @@ fn Model.clash(self, a: Int, b: Int, key: Str) -> Bool {
   a_steps = @entries[a].plan.steps.filter(step => key_of(step.action) == key)
   b_steps = @entries[b].plan.steps.filter(step => key_of(step.action) == key)
   if a == b or a_steps.is_empty() or b_steps.is_empty() { return false }
-  (a_steps + b_steps).any(step => step.action is not :read(_))
+  (a_steps + b_steps).any(step => step.action is :set(_, _) | :add(_, _) | :delete(_))
 }
 
 // Does all of the finished steps at once, on the records as they are now, which is what the locks
@@ -165,11 +166,34 @@ fn Model.try_to_end(edit self, i: Int) {
       }
       :delete(key) => _ = data.swap_remove(key)
       :work => {}
+      :expectation(key, test) => if not is_true(test, data.get(key)) {
+        return @end(i, :fails_on_test(reading(key, data)))
+      }
     }
   }
 
   @data = data
   @end(i, :commits(readings))
+}
+
+fn is_true(test: Test, found: Str?) -> Bool {
+  value = found else return match test {
+    :differs(_) | :missing => true
+    :equals(_) | :present => false
+    :at_least(least) => least <= 0
+  }
+
+  match test {
+    :equals(text) => text == value
+    :differs(text) => text != value
+    :at_least(least) => if value.to_int() is some(number) { least <= number } else { false }
+    :missing => false
+    :present => true
+  }
+}
+
+fn reading(key: Str, data: Map<Text, Text>) -> Text {
+  if data.has(key) { "{key} = {data[key]}" } else { "{key} is missing" }
 }
 
 fn Model.note(edit self, i: Int, take deed: Deed) {
@@ -200,6 +224,7 @@ fn Model.key_now(self, i: Int) -> Text? {
 fn key_of(action: Action) -> Text? {
   match action {
     :read(key) | :set(key, _) | :add(key, _) | :delete(key) => key
+    :expectation(key, _) => key
     :work => none
   }
 }

@@ -7,12 +7,16 @@
 pub type Ticks = Int where it >= 0
 pub type Cost = Int where it >= 1
 
+// What a step can ask about a key.
+pub type Test = equals(Text) | differs(Text) | at_least(Int) | missing | present
+
 pub type Action =
   | read(key: Text)
   | set(key: Text, value: Text)
   | add(key: Text, amount: Int)
   | delete(key: Text)
   | work
+  | expectation(key: Text, Test)
 
 pub data Step { action: Action, cost: Cost }
 
@@ -35,9 +39,11 @@ pub table Problem | message: Str {
   duplicate_name  | "an earlier transaction has this name"
   no_steps        | "this transaction has no steps"
   stray_step      | "a step has to come after a `transaction` line"
-  bad_step        | "expected `read KEY`, `set KEY VALUE`, `add KEY AMOUNT`, `delete KEY` or `work`"
+  bad_step        | "expected `read KEY`, `set KEY VALUE`, `add KEY AMOUNT`, `delete KEY`, `work` or `expect TEST`"
   bad_cost        | "a step has to end with `cost TICKS`, a whole number from 1 to 2^63 - 1"
   bad_amount      | "an amount has to be a whole number that fits in 64 bits"
+  bad_test        | "a test is a key, and then `= VALUE`, `!= VALUE`, `>= NUMBER`, `is missing` or `is present`"
+  bad_number      | "`>=` needs a whole number that fits in 64 bits"
   total_too_large | "this transaction's costs add up to more than 2^63 - 1"
 }
 
@@ -120,6 +126,21 @@ fn parse_action(text: Str) -> Action {
     ["add", key, amount] => :add(key, amount.to_int() else fail Problem.bad_amount)
     ["delete", key] => :delete(key)
     ["work"] => :work
+    ["expect", ..] => {
+      (key, test) = parse_test(text.trim_prefix("expect"))
+      :expectation(key, test)
+    }
     else => fail Problem.bad_step
+  }
+}
+
+fn parse_test(text: Str) -> (Text, Test) {
+  match text.words_n(3) {
+    [key, "=", value] => (key, :equals(value))
+    [key, "!=", value] => (key, :differs(value))
+    [key, ">=", number] => (key, :at_least(number.to_int() else fail Problem.bad_number))
+    [key, "is", "missing"] => (key, :missing)
+    [key, "is", "present"] => (key, :present)
+    else => fail Problem.bad_test
   }
 }

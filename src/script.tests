@@ -38,6 +38,14 @@ fn mistake_in(source: [u8]) -> (Int, Problem)? {
 
 const header = "transaction a arrives 0 deadline 9\n"
 
+test parse_action {
+  "expect note = low  cost 2 fare" => :expectation("note", :equals("low  cost 2 fare"))
+  "expect\tis  !=  is missing"     => :expectation("is", :differs("is missing"))
+  "expect expect >= -4"            => :expectation("expect", :at_least(-4))
+  "expect a is  missing"           => :expectation("a", :missing)
+  "expect a is present"            => :expectation("a", :present)
+}
+
 test mistake_in {
   "transaction a arrives 0"                    => (1, :bad_header)
   "transaction a arrives -1 deadline 9"        => (1, :bad_time)
@@ -53,6 +61,13 @@ test mistake_in {
   "{header}work"                               => (2, :bad_cost)
   "{header}work cost 0"                        => (2, :bad_cost)
   "{header}add seats two cost 1"               => (2, :bad_amount)
+  "{header}expect cost 1"                      => (2, :bad_test)
+  "{header}expect a = cost 1"                  => (2, :bad_test)
+  "{header}expect a > 1 cost 1"                => (2, :bad_test)
+  "{header}expect a is missing now cost 1"     => (2, :bad_test)
+  "{header}expect a is missing"                => (2, :bad_cost)
+  "{header}expect a >= 1 2 cost 1"             => (2, :bad_number)
+  "{header}expect a >= 9223372036854775808 cost 1" => (2, :bad_number)
   "{header}work cost 9223372036854775807\nwork cost 1" => (3, :total_too_large)
   "{header}set a \u{1b}[2J cost 1"             => (2, :not_text)
   [0xFF]                                       => (1, :not_text)

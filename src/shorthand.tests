@@ -27,7 +27,7 @@ pub fn Sample.plans(self) -> List<Transaction> { script.parse(@source) }
 
 // A few transactions on a few keys. Later arrivals tend to be more urgent, so that they pile up on
 // each other's locks.
-pub fn crowded(seed: u64) -> Sample {
+pub fn crowded(seed: u64, has_tests: Bool = false) -> Sample {
   var rng = random.new(seed), transactions = List<Text>()
   key_count = 2 + rng.below(4)
   horizon = 15 + rng.below(60)
@@ -38,7 +38,7 @@ pub fn crowded(seed: u64) -> Sample {
   for n in 0..2 + rng.below(6) {
     arrival = 2 * n + rng.below(3)
     deadline = max(arrival, horizon - 4 * n + rng.below(8))
-    steps = List.filled_by(1 + rng.below(4), at => {
+    var steps = List.filled_by(1 + rng.below(4), at => {
       key = "k{if is_chained and at < 2 { n + 1 - at } else { rng.below(key_count) }}"
       action = match rng.below(8) {
         0..=2 => "read {key}"
@@ -51,6 +51,7 @@ pub fn crowded(seed: u64) -> Sample {
       "{action} {1 + rng.below(4)}"
     })
 
+    if has_tests { insert_tests(edit rng, edit steps, key_count) }
     transactions.push("t{n} {arrival} {deadline}: {steps.join(", ")}")
   }
 
@@ -61,6 +62,24 @@ pub fn crowded(seed: u64) -> Sample {
   }
 
   Sample { source: to_script(transactions), records }
+}
+
+fn insert_tests(edit rng: random.Rng, edit steps: List<Text>, key_count: Int) {
+  for _ in 0..rng.below(3) {
+    test = "k{rng.below(key_count)} {draw_test(edit rng)} {1 + rng.below(2)}"
+    steps.insert(rng.below(steps.size + 1), "expect {test}")
+  }
+}
+
+// The small numbers are ones that an `add` can leave in a missing key.
+fn draw_test(edit rng: random.Rng) -> Text {
+  match rng.below(6) {
+    0 => "= {if rng.below(2) == 0 { "not a number" } else { "{rng.below(4)}" }}"
+    1 => "!= {if rng.below(2) == 0 { "not a number" } else { "{rng.below(4)}" }}"
+    2..=3 => ">= {rng.below(5) - 2}"
+    4 => "is missing"
+    else => "is present"
+  }
 }
 
 // Most are plain numbers. An `add` always fails on text, and may near the ends of the range.

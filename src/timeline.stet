@@ -1,5 +1,5 @@
 // Puts the engine's events into words, as they happen.
-import ./draft { BadSum, Draft }
+import ./draft { StepError, Draft }
 import ./engine { Conflict, Event, Turn }
 import ./job { Id, Job }
 import ./locks { Obstacle }
@@ -81,10 +81,11 @@ pub fn record(key: Str, value: Str?) -> Text {
   if value is some(text) { "{key} = {text}" } else { "{key} is missing" }
 }
 
-fn explain(reason: BadSum) -> Text {
+fn explain(reason: StepError) -> Text {
   match reason {
     :not_a_number(key) => "{key} doesn't hold a 64-bit whole number"
     :out_of_range(key) => "the sum for {key} doesn't fit in 64 bits"
+    :unexpected(finding) => "it found that {record(finding.key, finding.value)}"
   }
 }
 

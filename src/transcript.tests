@@ -9,7 +9,8 @@ pub type Line = List<Text>
 pub fn expected_output(facts: [Fact]) -> List<Line> {
   misses = facts.filter(fact => fact.deed is :misses)
   commit_count = facts.count(fact => fact.deed is :commits(_))
-  failure_count = facts.count(fact => fact.deed is :fails_on_text(_) | :fails_on_sum(_))
+  failure_count =
+    facts.count(fact => fact.deed is :fails_on_text(_) | :fails_on_sum(_) | :fails_on_test(_))
 
   var lines = timeline(facts)
   lines.push([""])
@@ -61,6 +62,7 @@ fn timeline(facts: [Fact]) -> List<Line> {
         lines.push(["{time}  {name} fails: {key} doesn't hold a 64-bit whole number"])
       :fails_on_sum(key) =>
         lines.push(["{time}  {name} fails: the sum for {key} doesn't fit in 64 bits"])
+      :fails_on_test(finding) => lines.push(["{time}  {name} fails: it found that {finding}"])
     }
   }
 
