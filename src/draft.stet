@@ -1,6 +1,7 @@
 // What a transaction has read and changed so far. Nobody else sees it until it commits, so aborting
 // a transaction only takes throwing its draft away.
-import ./script { Action, Test }
+import ./history { Commit, History }
+import ./script { Action, Test, Ticks }
 import ./store { Changes, Records }
 
 // `value` is none if the key was missing.
@@ -8,11 +9,20 @@ pub data Reading { key: Text, value: Text? }
 
 pub data Draft { readings: List<Reading> = [], changes: Changes = Map() }
 
-// Why a step fails its transaction. The first two are for an `add`, and hold its key.
-pub type StepError = not_a_number(Text) | out_of_range(Text) | unexpected(Reading)
+// What made a test false.
+pub type Finding = record(Reading) | change(key: Text, Commit)
 
-// Does one step. `records` has what's been committed.
-pub fn Draft.perform(edit self, action: Action, records: Records) {
+// Why a step fails its transaction. The first two are for an `add`, and hold its key.
+pub type StepError = not_a_number(Text) | out_of_range(Text) | unexpected(Finding)
+
+// Does one step of a transaction that came at `arrival`. `records` has what's been committed.
+pub fn Draft.perform(
+  edit self,
+  action: Action,
+  records: Records,
+  history: History,
+  arrival: Ticks,
+) {
   match action {
     :read(key) => @readings.push(Reading { key, value: @value_of(key, records) })
     :set(key, value) => @changes[key] = some(value)
@@ -24,14 +34,21 @@ pub fn Draft.perform(edit self, action: Action, records: Records) {
       @changes[key] = some("{sum}")
     }
     :work => {}
-    :expectation(key, test) => if @refute(key, test, records) is some(finding) {
+    :expectation(key, test) => if @refute(key, test, records, history, arrival) is some(finding) {
       fail StepError.unexpected(finding)
     }
   }
 }
 
 // Returns what makes the test false, or none if it's true.
-fn Draft.refute(self, key: Str, test: Test, records: Records) -> Reading? {
+fn Draft.refute(
+  self,
+  key: Str,
+  test: Test,
+  records: Records,
+  history: History,
+  arrival: Ticks,
+) -> Finding? {
   value = @value_of(key, records)
   is_true = match test {
     :equals(text) => value == text
@@ -39,9 +56,10 @@ fn Draft.refute(self, key: Str, test: Test, records: Records) -> Reading? {
     :at_least(least) => (value else "0").to_int() is some(number) and number >= least
     :missing => value is none
     :present => value is not none
+    :unchanged => return :change(key, try history.change_since(arrival, key))
   }
 
-  if is_true { none } else { Reading { key, value } }
+  if is_true { none } else { :record(Reading { key, value }) }
 }
 
 fn Draft.value_of(self, key: Str, records: Records) -> Text? {

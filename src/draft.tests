@@ -1,8 +1,13 @@
 const committed: Records = Map.of_pairs([("gate", "B22"), ("seats", "10")])
 
+// The transaction arrives at 4.
 fn draft_of(take actions: List<Action>) -> Draft {
   var draft = Draft {}
-  for action in actions { draft.perform(action, committed) }
+  var earlier = History()
+  earlier.watch(actions.map(action => script.Step { action, cost: 1 }))
+  earlier.note(Commit { id: 0, at: 4 }, Map.of_pairs([("seats", some("10"))]))
+  earlier.note(Commit { id: 1, at: 5 }, Map.of_pairs([("gate", some("B22"))]))
+  for action in actions { draft.perform(action, committed, earlier, 4) }
   draft
 }
 
@@ -51,8 +56,14 @@ test passes {
 
 test "a test sees its transaction's own changes, and leaves no reading" {
   expect draft_of([:add("seats", 1), :expectation("seats", :equals("11"))]).readings.is_empty()
-  expect draft_of([:delete("gate"), :expectation("gate", :present)]) fails :unexpected(Reading {
-    key: "gate",
-    value: none,
-  })
+  expect draft_of([:delete("gate"), :expectation("gate", :present)]) fails :unexpected(
+    :record(Reading { key: "gate", value: none })
+  )
+}
+
+test "only another's commit after the arrival is a change" {
+  expect passes(each("seats", "bags", "padded"), :unchanged)
+  expect draft_of([:delete("gate"), :expectation("gate", :unchanged)]) fails :unexpected(
+    :change("gate", Commit { id: 1, at: 5 })
+  )
 }

@@ -8,7 +8,8 @@ part engine_terms, engine_lemmas
 import sorted
 import ./access { contend, touches }
 import ./conflict
-import ./draft { StepError, Draft }
+import ./draft { Draft, StepError }
+import ./history { Commit, History }
 import ./job { Id, Job }
 import ./locks { Locks, Obstacle, Trail, holders_can_share, mode_for }
 import ./roster { Roster }
@@ -39,6 +40,7 @@ pub type Engine {
   pub readonly now: Ticks = 0,
   to_come: List<Id>,
   locks: Locks = Locks(),
+  history: History,
 }
   claim locks_fit(@roster, @locks)
   claim every id in @to_come {
@@ -71,7 +73,10 @@ pub fn Engine.new(take plans: List<Transaction>) -> Engine {
 
   to_come.sort_by(id => roster.jobs[id].plan.arrival)
   to_come.reverse()
-  Engine { roster, to_come }
+
+  var history = History()
+  for job in roster.jobs { history.watch(job.plan.steps) }
+  Engine { roster, to_come, history }
 }
 
 pub fn Engine.is_done(self) -> Bool {
@@ -332,7 +337,7 @@ fn Engine.run(edit self, id: Id, take turn: Turn, records: Records) -> List<Even
   @now += ticks
 
   // allow(slow-guard): Checking that the job is live is one search of a sorted map.
-  @roster.work(id, ticks, records) catch reason {
+  @roster.work(id, ticks, records, @history) catch reason {
     proof work_keeps_fit(old @roster, @roster, @locks, id)
     _ = retire(edit @roster, edit @locks, id)
     return [ran, Event { at: @now, id, what: :failed(reason) }]
@@ -341,6 +346,7 @@ fn Engine.run(edit self, id: Id, take turn: Turn, records: Records) -> List<Even
   proof work_keeps_fit(old @roster, @roster, @locks, id)
   if @roster.jobs[id].remaining > 0 { return [ran] }
   draft = retire(edit @roster, edit @locks, id)
+  @history.note(Commit { id, at: @now }, draft.changes)
   [ran, Event { at: @now, id, what: :committed(draft) }]
 }
 

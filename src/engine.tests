@@ -145,7 +145,7 @@ fn is_same_deed(what: Happening, deed: model.Deed, jobs: [job.Job]) -> Bool {
     :missed => deed is :misses
     :failed(:not_a_number(key)) => deed == :fails_on_text(key)
     :failed(:out_of_range(key)) => deed == :fails_on_sum(key)
-    :failed(:unexpected(found)) => deed == :fails_on_test(timeline.record(found.key, found.value))
+    :failed(:unexpected(found)) => deed == :fails_on_test(timeline.describe_finding(found, jobs))
   }
 }
 

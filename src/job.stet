@@ -1,5 +1,6 @@
 // A transaction on its way through the engine: how far it has got, and how much time it has left.
 import ./draft { Draft }
+import ./history { History }
 import ./script { Action, Ticks, Transaction }
 import ./store { Records }
 
@@ -41,7 +42,7 @@ pub fn Job.latest_start(self) -> Int { @plan.deadline - @remaining }
 pub fn Job.spare(self, now: Ticks) -> Int { @plan.deadline - now - @remaining }
 
 // Gives the current step some of the ticks that it needs. It takes effect with its last tick.
-pub fn Job.work(edit self, ticks: Ticks, records: Records) {
+pub fn Job.work(edit self, ticks: Ticks, records: Records, history: History) {
   require 1 <= ticks <= @step_remaining and @step_index < @plan.steps.size
   claim @remaining == old @remaining - ticks
 
@@ -52,7 +53,7 @@ pub fn Job.work(edit self, ticks: Ticks, records: Records) {
   action = @plan.steps[@step_index].action
   @step_index += 1
   if @plan.steps.get(@step_index) is some(next) { @step_remaining = next.cost }
-  @draft.perform(action, records)
+  @draft.perform(action, records, history, @plan.arrival)
 }
 
 // Throws away its work, so that it begins again from its first step.

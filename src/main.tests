@@ -87,6 +87,20 @@ test "a false expect fails its transaction, and says what it found" with scenari
   })
 }
 
+test "a change counts from the arrival, even after an abort, and not in a later run"
+    with scenarios {
+  bulk = "bulk 0 99: expect gate is unchanged 1, set gate A1 9"
+  with_tool(() => {
+    result =
+      run_command("run db -", input: shorthand.to_script([bulk, "change 2 4: set gate B22 1"]))
+    expect result.stdout.contains(" 4  bulk fails: it found that gate was changed by change at 3\n")
+    expect run_command("show db").stdout == "gate = B22\n"
+
+    expect run_command("run db -", input: shorthand.to_script([bulk])).exit_code == 0
+    expect run_command("show db").stdout == "gate = A1\n"
+  })
+}
+
 // Saves the sample's records and runs its script. Returns what the run printed.
 fn expect_model_agrees(folder: Str, sample: Sample) -> Text {
   steps = sample.records.map((key, value) => "set {key} {value} 1") + ["work 1"]

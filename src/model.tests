@@ -2,7 +2,14 @@
 // engine.
 import ./script { Action, Test, Transaction }
 
-type Entry { plan: Transaction, is_over: Bool = false, done: Int = 0, held: List<Text> = [] }
+// `written` has the keys that it changed, once it has committed.
+type Entry {
+  plan: Transaction,
+  is_over: Bool = false,
+  done: Int = 0,
+  held: List<Text> = [],
+  written: List<Text> = [],
+}
 
 type Model { entries: List<Entry>, data: Map<Text, Text>, now: Int = 0, facts: List<Fact> = [] }
 
@@ -152,10 +159,11 @@ fn Model.clash(self, a: Int, b: Int, key: Str) -> Bool {
 // Does all of the finished steps at once, on the records as they are now, which is what the locks
 // should make it look like. That only has an effect if one fails, or if there are no more.
 fn Model.try_to_end(edit self, i: Int) {
-  var data = copy @data, readings = List<(Text, Text?)>(), total = 0
+  var data = copy @data, readings = List<(Text, Text?)>(), written = List<Text>(), total = 0
   for step in @entries[i].plan.steps {
     total += step.cost
     if total > @entries[i].done { return }
+    if step.action is :set(key, _) | :add(key, _) | :delete(key) { written.push(key) }
     match step.action {
       :read(key) => readings.push((key, data.get(key)))
       :set(key, value) => data[key] = value
@@ -166,14 +174,31 @@ fn Model.try_to_end(edit self, i: Int) {
       }
       :delete(key) => _ = data.swap_remove(key)
       :work => {}
-      :expectation(key, test) => if not is_true(test, data.get(key)) {
-        return @end(i, :fails_on_test(reading(key, data)))
+      :expectation(key, test) => if @objection(i, key, test, data) is some(finding) {
+        return @end(i, :fails_on_test(finding))
       }
     }
   }
 
   @data = data
+  @entries[i].written = written
   @end(i, :commits(readings))
+}
+
+// Says what job `i` finds, if the test is false.
+fn Model.objection(self, i: Int, key: Str, test: Test, data: Map<Text, Text>) -> Text? {
+  if test is not :unchanged {
+    return if is_true(test, data.get(key)) { none } else { reading(key, data) }
+  }
+
+  // This goes by the order of the facts, and not by their times.
+  arrival =
+    @facts.find_where(fact => fact.plan.name == @entries[i].plan.name) else panic("it's live")
+  writers = @entries.filter(entry => entry.written.has(key)).map(entry => copy entry.plan.name)
+  change = try @facts[arrival..].last_where(
+    fact => fact.deed is :commits(_) and writers.has(fact.plan.name)
+  )
+  "{key} was changed by {change.plan.name} at {change.at}"
 }
 
 fn is_true(test: Test, found: Str?) -> Bool {
@@ -181,6 +206,7 @@ fn is_true(test: Test, found: Str?) -> Bool {
     :differs(_) | :missing => true
     :equals(_) | :present => false
     :at_least(least) => least <= 0
+    :unchanged => panic("that isn't a test of the value")
   }
 
   match test {
@@ -189,6 +215,7 @@ fn is_true(test: Test, found: Str?) -> Bool {
     :at_least(least) => if value.to_int() is some(number) { least <= number } else { false }
     :missing => false
     :present => true
+    :unchanged => panic("that isn't a test of the value")
   }
 }
 

@@ -1,6 +1,7 @@
 // Every job of a script, and which of them are live: those that have arrived and haven't ended.
 import sorted { SortedMap }
 import ./draft { Draft }
+import ./history { History }
 import ./job { Id, Job }
 import ./script { Ticks, Transaction }
 import ./store { Records }
@@ -146,7 +147,7 @@ pub fn Roster.retire(edit self, id: Id) -> Draft {
   @jobs[id].take_draft()
 }
 
-pub fn Roster.work(edit self, id: Id, ticks: Ticks, records: Records) {
+pub fn Roster.work(edit self, id: Id, ticks: Ticks, records: Records, history: History) {
   require @is_live(id)
   proved require @is_live(id) and @all_have_work() and 1 <= ticks <= @jobs[id].step_remaining
   claim never panics except [sorted.SortedMap.count_one_more]
@@ -154,7 +155,7 @@ pub fn Roster.work(edit self, id: Id, ticks: Ticks, records: Records) {
   latest_start = @jobs[id].latest_start()
   _ = @by_latest_start.remove((latest_start, id))
   _ = @by_latest_start.put((latest_start + ticks, id), ())
-  @jobs[id].work(ticks, records)
+  @jobs[id].work(ticks, records, history)
 }
 
 pub fn Roster.restart(edit self, id: Id) {

@@ -28,7 +28,7 @@ test "a job is hopeless from the tick after its latest start, which moves with i
   expect roster.hopeless(5) is none and roster.hopeless(6) == 1
   expect roster.next_expiry(0) == 6 and roster.next_expiry(1) == 9
 
-  roster.work(1, 4, Map())
+  roster.work(1, 4, Map(), History())
   expect roster.hopeless(8) is none and roster.hopeless(9) == 0 and roster.next_expiry(0) == 10
   roster.restart(1)
   expect roster.hopeless(6) == 1

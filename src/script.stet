@@ -8,7 +8,7 @@ pub type Ticks = Int where it >= 0
 pub type Cost = Int where it >= 1
 
 // What a step can ask about a key.
-pub type Test = equals(Text) | differs(Text) | at_least(Int) | missing | present
+pub type Test = equals(Text) | differs(Text) | at_least(Int) | missing | present | unchanged
 
 pub type Action =
   | read(key: Text)
@@ -42,7 +42,7 @@ pub table Problem | message: Str {
   bad_step        | "expected `read KEY`, `set KEY VALUE`, `add KEY AMOUNT`, `delete KEY`, `work` or `expect TEST`"
   bad_cost        | "a step has to end with `cost TICKS`, a whole number from 1 to 2^63 - 1"
   bad_amount      | "an amount has to be a whole number that fits in 64 bits"
-  bad_test        | "a test is a key, and then `= VALUE`, `!= VALUE`, `>= NUMBER`, `is missing` or `is present`"
+  bad_test        | "a test is a key, and then `= VALUE`, `!= VALUE`, `>= NUMBER`, `is missing`, `is present` or `is unchanged`"
   bad_number      | "`>=` needs a whole number that fits in 64 bits"
   total_too_large | "this transaction's costs add up to more than 2^63 - 1"
 }
@@ -141,6 +141,7 @@ fn parse_test(text: Str) -> (Text, Test) {
     [key, ">=", number] => (key, :at_least(number.to_int() else fail Problem.bad_number))
     [key, "is", "missing"] => (key, :missing)
     [key, "is", "present"] => (key, :present)
+    [key, "is", "unchanged"] => (key, :unchanged)
     else => fail Problem.bad_test
   }
 }

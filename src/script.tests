@@ -43,6 +43,7 @@ test parse_action {
   "expect\tis  !=  is missing"     => :expectation("is", :differs("is missing"))
   "expect expect >= -4"            => :expectation("expect", :at_least(-4))
   "expect a is  missing"           => :expectation("a", :missing)
+  "expect a is unchanged"          => :expectation("a", :unchanged)
   "expect a is present"            => :expectation("a", :present)
 }
 

@@ -73,12 +73,13 @@ fn insert_tests(edit rng: random.Rng, edit steps: List<Text>, key_count: Int) {
 
 // The small numbers are ones that an `add` can leave in a missing key.
 fn draw_test(edit rng: random.Rng) -> Text {
-  match rng.below(6) {
+  match rng.below(9) {
     0 => "= {if rng.below(2) == 0 { "not a number" } else { "{rng.below(4)}" }}"
     1 => "!= {if rng.below(2) == 0 { "not a number" } else { "{rng.below(4)}" }}"
     2..=3 => ">= {rng.below(5) - 2}"
     4 => "is missing"
-    else => "is present"
+    5 => "is present"
+    else => "is unchanged"
   }
 }
 

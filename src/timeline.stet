@@ -1,5 +1,5 @@
 // Puts the engine's events into words, as they happen.
-import ./draft { StepError, Draft }
+import ./draft { Draft, Finding, StepError }
 import ./engine { Conflict, Event, Turn }
 import ./job { Id, Job }
 import ./locks { Obstacle }
@@ -30,7 +30,7 @@ pub fn Timeline.describe(edit self, event: Event, jobs: [Job]) -> Text {
     }
     :committed(draft) => "{start}{plan.name} commits\n{readings(draft, " ".repeat(start.size + 2))}"
     :missed => "{start}{plan.name} is dropped: it can't commit by {plan.deadline}\n"
-    :failed(reason) => "{start}{plan.name} fails: {explain(reason)}\n"
+    :failed(reason) => "{start}{plan.name} fails: {explain(reason, jobs)}\n"
   }
 }
 
@@ -81,11 +81,18 @@ pub fn record(key: Str, value: Str?) -> Text {
   if value is some(text) { "{key} = {text}" } else { "{key} is missing" }
 }
 
-fn explain(reason: StepError) -> Text {
+fn explain(reason: StepError, jobs: [Job]) -> Text {
   match reason {
     :not_a_number(key) => "{key} doesn't hold a 64-bit whole number"
     :out_of_range(key) => "the sum for {key} doesn't fit in 64 bits"
-    :unexpected(finding) => "it found that {record(finding.key, finding.value)}"
+    :unexpected(finding) => "it found that {describe_finding(finding, jobs)}"
+  }
+}
+
+pub fn describe_finding(finding: Finding, jobs: [Job]) -> Text {
+  match finding {
+    :record(reading) => record(reading.key, reading.value)
+    :change(key, commit) => "{key} was changed by {jobs[commit.id].plan.name} at {commit.at}"
   }
 }
 
