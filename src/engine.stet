@@ -358,8 +358,7 @@ fn abort(edit roster: Roster, edit locks: Locks, id: Id) {
   claim roster.live_count() == (old roster).live_count()
   claim same_holders_but(id, old locks, locks) and not holds_any(locks, id)
 
-  job = roster.jobs[id]
-  locks.start_over(id, job.plan.steps[..job.step_index + 1])
+  locks.start_over(id)
 
   // allow(slow-guard): Checking that the job is live is one search of a sorted map.
   roster.restart(id)

@@ -25,8 +25,9 @@ type Lock { mode: Mode = :reading, holders: Set<Id> = Set(), expected: Map<Id, M
   claim @mode is :reading or @holders.size <= 1
 
 // A transaction that has asked for a lock. `needs` has every lock that it will ever ask for.
-// `behind` has each member that it's behind, with a key that shows why.
-type Member { needs: Map<Text, Mode>, behind: Map<Id, Text> }
+// `held` has those that it's got, and `behind` has each member that it's behind, with a key that
+// shows why.
+type Member { needs: Map<Text, Mode>, held: List<Text> = [], behind: Map<Id, Text> }
 
 pub type Locks { by_key: Map<Text, Lock> = Map(), members: Map<Id, Member> = Map() }
 
@@ -94,17 +95,9 @@ pub fn Locks.acquire(edit self, id: Id, steps: [Step], step_index: Size) -> Answ
 }
 
 // Takes back the locks of a transaction that's aborted. It stays a member, since it will need the
-// same locks again, so this only takes time for the steps that it had `reached`.
-pub fn Locks.start_over(edit self, id: Id, reached: [Step]) {
+// same locks again, so this only takes time for those that it held.
+pub fn Locks.start_over(edit self, id: Id) {
   proved require @is_sound() and @has_no_deadlock()
-  proved require every key: Text {
-    if @holds(id, key) { uses_key(reached, key) }
-  }
-
-  proved require every key: Text {
-    if uses_key(reached, key) { @need(id, key) is not none }
-  }
-
   claim never panics
   claim @has_no_deadlock() by { no_new_holder_no_deadlock(old self, self, id) }
   claim @is_sound() and @same_members(old self)
@@ -112,13 +105,14 @@ pub fn Locks.start_over(edit self, id: Id, reached: [Step]) {
     @holds(other, key) == (other != id and (old self).holds(other, key))
   }
 
-  for at, step in reached {
+  if not @members.has(id) { return }
+  held = replace(edit @member(id).held, [])
+  for at, key in held {
     invariant @same_members(old self)
     invariant every k: Text { @mode_of(k) == (old self).mode_of(k) }
     invariant every other: Id, k: Text { @agrees(other, k) }
     invariant every other: Id, k: Text {
-      @holds(other, k)
-        == ((old self).holds(other, k) and (other != id or not uses_key(reached[..at], k)))
+      @holds(other, k) == ((old self).holds(other, k) and (other != id or not held[..at].has(k)))
     }
 
     invariant every other: Id, holder: Id {
@@ -131,7 +125,6 @@ pub fn Locks.start_over(edit self, id: Id, reached: [Step]) {
       if @reason_behind(other, id) is some(k) { @keeps_out(id, other, k) }
     }
 
-    (key, _) = need_of(step.action) else continue
     if not @lock(key).holders.has(id) { continue }
     mode = @lock(key).mode
     _ = @lock(key).leave(id)
@@ -237,6 +230,7 @@ fn Locks.grant(edit self, id: Id, key: Str, mode: Mode) {
   }
 
   @lock(key).join(id, mode)
+  @member(id).held.push(key)
   @put_behind(id, @lock(key).expected_against(mode), key)
 }
 

@@ -59,7 +59,7 @@ test "a circle of three is seen too" {
 test "one that starts over holds nothing, and still meets a lock early" {
   var t = Table { plans: ["B A", "A B"] }
   expect t.ask(1, 0) is none
-  t.locks.start_over(1, t.steps(1)[..1])
+  t.locks.start_over(1)
   expect t.ask(0, 0) is none
   expect t.ask(1, 0) == Obstacle { holder: 0, key: "b", is_early: true }
   expect t.ask(0, 1) is none
@@ -83,7 +83,7 @@ test "after any moves, everyone can still finish" (uses: [[Use; 3]; 4], moves: L
     match move {
       :step(id) => if done[id] < 3 and t.ask(id, done[id]) is none { done[id] += 1 }
       :abort(id) => {
-        t.locks.start_over(id, t.steps(id)[..done[id]])
+        t.locks.start_over(id)
         done[id] = 0
       }
       :leave(id) => {
