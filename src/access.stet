@@ -4,7 +4,7 @@ import ./script { Action, Step }
 pub spec fn touches(action: Action, key: Text) -> Bool {
   match action {
     :read(named) | :set(named, _) | :add(named, _) | :delete(named) => named == key
-    :expectation(named, _) => named == key
+    :expectation(named, _) | :branch(named, _, _) => named == key
     :work => false
   }
 }

@@ -1,30 +1,34 @@
 // What a transaction has read and changed so far. Nobody else sees it until it commits, so aborting
 // a transaction only takes throwing its draft away.
 import ./history { Commit, History }
-import ./script { Action, Test, Ticks }
+import ./script { Action, Block, Test, Ticks }
 import ./store { Changes, Records }
 
 // `value` is none if the key was missing.
 pub data Reading { key: Text, value: Text? }
 
-pub data Draft { readings: List<Reading> = [], changes: Changes = Map() }
-
 // What made a test false.
 pub type Finding = record(Reading) | change(key: Text, Commit)
+
+// What's printed under a commit.
+pub type Remark = reading(Reading) | skip(Ticks, Finding)
+
+pub data Draft { remarks: List<Remark> = [], changes: Changes = Map() }
 
 // Why a step fails its transaction. The first two are for an `add`, and hold its key.
 pub type StepError = not_a_number(Text) | out_of_range(Text) | unexpected(Finding)
 
 // Does one step of a transaction that came at `arrival`. `records` has what's been committed.
+// Returns the block to skip, if the step is a false `if`.
 pub fn Draft.perform(
   edit self,
   action: Action,
   records: Records,
   history: History,
   arrival: Ticks,
-) {
+) -> Block? {
   match action {
-    :read(key) => @readings.push(Reading { key, value: @value_of(key, records) })
+    :read(key) => @remarks.push(:reading(Reading { key, value: @value_of(key, records) }))
     :set(key, value) => @changes[key] = some(value)
     :delete(key) => @changes[key] = none
     :add(key, amount) => {
@@ -37,7 +41,13 @@ pub fn Draft.perform(
     :expectation(key, test) => if @refute(key, test, records, history, arrival) is some(finding) {
       fail StepError.unexpected(finding)
     }
+    :branch(key, test, block) => if @refute(key, test, records, history, arrival) is some(finding) {
+      @remarks.push(:skip(block.cost, finding))
+      return block
+    }
   }
+
+  none
 }
 
 // Returns what makes the test false, or none if it's true.

@@ -7,14 +7,15 @@ fn draft_of(take actions: List<Action>) -> Draft {
   earlier.watch(actions.map(action => script.Step { action, cost: 1 }))
   earlier.note(Commit { id: 0, at: 4 }, Map.of_pairs([("seats", some("10"))]))
   earlier.note(Commit { id: 1, at: 5 }, Map.of_pairs([("gate", some("B22"))]))
-  for action in actions { draft.perform(action, committed, earlier, 4) }
+  for action in actions { _ = draft.perform(action, committed, earlier, 4) }
   draft
 }
 
 test "a transaction reads its own changes" {
   draft =
     draft_of([:read("gate"), :set("gate", "C1"), :read("gate"), :delete("gate"), :read("gate")])
-  expect draft.readings.map(reading => reading.value else "missing") == ["B22", "C1", "missing"]
+  seen: List<Text?> = ["B22", "C1", none]
+  expect draft.remarks == seen.map(value => Remark.reading(Reading { key: "gate", value }))
   expect draft.changes.size == 1 and draft.changes.get("gate") is some(none)
 }
 
@@ -55,7 +56,7 @@ test passes {
 }
 
 test "a test sees its transaction's own changes, and leaves no reading" {
-  expect draft_of([:add("seats", 1), :expectation("seats", :equals("11"))]).readings.is_empty()
+  expect draft_of([:add("seats", 1), :expectation("seats", :equals("11"))]).remarks.is_empty()
   expect draft_of([:delete("gate"), :expectation("gate", :present)]) fails :unexpected(
     :record(Reading { key: "gate", value: none })
   )

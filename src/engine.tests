@@ -94,6 +94,20 @@ test "a test locks its key as a read does, and is decided as its step ends" {
     == "a 1, b 3, b fails@4, a 1, a commits@5"
 }
 
+test "skipped steps take no time and no lock, and may leave nothing to wait for" {
+  expect story(["a 0 9: if x is present 2, work 5, endif"]) == "a 2, a commits@2"
+  expect story(["a 0 99: if x is present 1, set y 1 5, endif, work 9", "b 2 3: set y 2 1"])
+    == "a 1, a 1, b 1, b commits@3, a 8, a commits@11"
+}
+
+test "a holder's work counts a block until it's skipped, and again after an abort" {
+  bulk = "bulk 0 99: if g is present 2, set g 1 9, endif, work 3"
+  expect story([bulk, "gate 2 6: read g 1"])
+    == "bulk 2, bulk/gate 3, bulk commits@5, gate 1, gate commits@6"
+  expect story([bulk, "gate 1 9: read g 1"])
+    == "bulk 1, gate aborts bulk@1, gate 1, gate commits@2, bulk 2, bulk 3, bulk commits@7"
+}
+
 test "the clock moves by whole turns, up to its very end" {
   end = Int.max_value()
   expect story([
@@ -141,7 +155,7 @@ fn is_same_deed(what: Happening, deed: model.Deed, jobs: [job.Job]) -> Bool {
       and List.filled_by(waits.size, i => i).all(i => is_same_wait(turn.waits[i], waits[i], jobs))
     :aborted(conflict) => deed is :is_aborted(wait) and is_same_wait(conflict, wait, jobs)
     :committed(draft) =>
-      deed == :commits(draft.readings.map(seen => (copy seen.key, copy seen.value)))
+      deed == :commits(draft.remarks.map(remark => timeline.describe_remark(remark, jobs)))
     :missed => deed is :misses
     :failed(:not_a_number(key)) => deed == :fails_on_text(key)
     :failed(:out_of_range(key)) => deed == :fails_on_sum(key)

@@ -13,7 +13,9 @@ pub fn History.new() -> History { History {} }
 // Watches each key that these steps test with `is unchanged`.
 pub fn History.watch(edit self, steps: [Step]) {
   for step in steps {
-    if step.action is :expectation(key, :unchanged) { _ = @latest.get_or_insert(key, none) }
+    if step.action is :expectation(key, :unchanged) | :branch(key, :unchanged, _) {
+      _ = @latest.get_or_insert(key, none)
+    }
   }
 }
 

@@ -1,13 +1,14 @@
 // A transaction on its way through the engine: how far it has got, and how much time it has left.
 import ./draft { Draft }
 import ./history { History }
-import ./script { Action, Ticks, Transaction }
+import ./script { Action, Block, Ticks, Transaction }
 import ./store { Records }
 
 // A job's place when all are sorted by urgency, so the lower of two ids is the more urgent.
 pub type Id = Size
 
-// `remaining` is the work that's left, and `step_remaining` is the part of it in the current step.
+// `remaining` is the work that's not yet done or skipped, and `step_remaining` is the part of it in
+// the current step.
 pub type Job {
   pub readonly plan: Transaction,
   pub readonly draft: Draft = Draft {},
@@ -53,7 +54,13 @@ pub fn Job.work(edit self, ticks: Ticks, records: Records, history: History) {
   action = @plan.steps[@step_index].action
   @step_index += 1
   if @plan.steps.get(@step_index) is some(next) { @step_remaining = next.cost }
-  @draft.perform(action, records, history, @plan.arrival)
+  if @draft.perform(action, records, history, @plan.arrival) is some(block) { @skip(block) }
+}
+
+fn Job.skip(edit self, block: Block) {
+  @step_index += block.size
+  @remaining -= block.cost
+  @step_remaining = @plan.steps.get(@step_index)?.cost else 0
 }
 
 // Throws away its work, so that it begins again from its first step.

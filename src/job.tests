@@ -19,7 +19,7 @@ test "a step takes effect with its last tick" {
   job.work(1, Map(), History())
   expect job.draft.changes.has("gate") and job.step_index == 1
   job.work(2, Map(), History())
-  expect job.remaining == 0 and job.take_draft().readings.size == 1
+  expect job.remaining == 0 and job.take_draft().remarks.size == 1
 }
 
 test "a restart leaves nothing of the work so far" {

@@ -412,7 +412,7 @@ fn needs_of(steps: [Step]) -> Map<Text, Mode> {
 
 fn need_of(action: Action) -> (Str, Mode)? {
   match action {
-    :read(key) | :expectation(key, _) => (key, :reading)
+    :read(key) | :expectation(key, _) | :branch(key, _, _) => (key, :reading)
     :set(key, _) | :add(key, _) | :delete(key) => (key, :writing)
     :work => none
   }

@@ -2,11 +2,13 @@
 // engine.
 import ./script { Action, Test, Transaction }
 
-// `written` has the keys that it changed, once it has committed.
+// `done` counts the ticks that it has run, and `skipped` those that it has jumped over. `written`
+// has the keys that it changed, once it has committed.
 type Entry {
   plan: Transaction,
   is_over: Bool = false,
   done: Int = 0,
+  skipped: Int = 0,
   held: List<Text> = [],
   written: List<Text> = [],
 }
@@ -28,7 +30,7 @@ pub type Deed =
   | arrives
   | runs(lender: Text, waits: List<Wait>)  // For one tick.
   | is_aborted(Wait)
-  | commits(readings: List<(Text, Text?)>)
+  | commits(remarks: List<Text>)
   | misses
   | fails_on_text(key: Text)
   | fails_on_sum(key: Text)
@@ -159,13 +161,17 @@ fn Model.clash(self, a: Int, b: Int, key: Str) -> Bool {
 // Does all of the finished steps at once, on the records as they are now, which is what the locks
 // should make it look like. That only has an effect if one fails, or if there are no more.
 fn Model.try_to_end(edit self, i: Int) {
-  var data = copy @data, readings = List<(Text, Text?)>(), written = List<Text>(), total = 0
-  for step in @entries[i].plan.steps {
+  var data = copy @data, remarks = List<Text>(), written = List<Text>()
+  var total = 0, skip_until = 0
+  steps = @entries[i].plan.steps
+  @entries[i].skipped = 0
+  for at, step in steps {
+    if at < skip_until { continue }
     total += step.cost
     if total > @entries[i].done { return }
     if step.action is :set(key, _) | :add(key, _) | :delete(key) { written.push(key) }
     match step.action {
-      :read(key) => readings.push((key, data.get(key)))
+      :read(key) => remarks.push(reading(key, data))
       :set(key, value) => data[key] = value
       :add(key, amount) => {
         number = (data.get(key) else "0").to_int() else return @end(i, :fails_on_text(key))
@@ -177,12 +183,18 @@ fn Model.try_to_end(edit self, i: Int) {
       :expectation(key, test) => if @objection(i, key, test, data) is some(finding) {
         return @end(i, :fails_on_test(finding))
       }
+      :branch(key, test, block) => if @objection(i, key, test, data) is some(finding) {
+        skip_until = at + 1 + block.size
+        cost = steps[at + 1..skip_until].sum(skipped => skipped.cost)
+        @entries[i].skipped += cost
+        remarks.push("skipped {cost.with_noun("tick", "ticks")}, since {finding}")
+      }
     }
   }
 
   @data = data
   @entries[i].written = written
-  @end(i, :commits(readings))
+  @end(i, :commits(remarks))
 }
 
 // Says what job `i` finds, if the test is false.
@@ -242,7 +254,7 @@ fn Model.key_now(self, i: Int) -> Text? {
   var total = 0
   for step in @entries[i].plan.steps {
     total += step.cost
-    if total > @entries[i].done { return key_of(step.action) }
+    if total > @entries[i].done + @entries[i].skipped { return key_of(step.action) }
   }
 
   none
@@ -251,7 +263,7 @@ fn Model.key_now(self, i: Int) -> Text? {
 fn key_of(action: Action) -> Text? {
   match action {
     :read(key) | :set(key, _) | :add(key, _) | :delete(key) => key
-    :expectation(key, _) => key
+    :expectation(key, _) | :branch(key, _, _) => key
     :work => none
   }
 }
@@ -261,7 +273,7 @@ fn Model.rank(self, i: Int) -> (Int, Int, Int) {
 }
 
 fn Model.remaining(self, i: Int) -> Int {
-  @entries[i].plan.steps.sum(step => step.cost) - @entries[i].done
+  @entries[i].plan.steps.sum(step => step.cost) - @entries[i].done - @entries[i].skipped
 }
 
 fn Model.spare(self, i: Int) -> Int { @entries[i].plan.deadline - @now - @remaining(i) }

@@ -152,10 +152,13 @@ pub fn Roster.work(edit self, id: Id, ticks: Ticks, records: Records, history: H
   proved require @is_live(id) and @all_have_work() and 1 <= ticks <= @jobs[id].step_remaining
   claim never panics except [sorted.SortedMap.count_one_more]
 
-  latest_start = @jobs[id].latest_start()
-  _ = @by_latest_start.remove((latest_start, id))
-  _ = @by_latest_start.put((latest_start + ticks, id), ())
-  @jobs[id].work(ticks, records, history)
+  _ = @by_latest_start.remove((@jobs[id].latest_start(), id))
+  @jobs[id].work(ticks, records, history) catch reason {
+    _ = @by_latest_start.put((@jobs[id].latest_start(), id), ())
+    fail reason
+  }
+
+  _ = @by_latest_start.put((@jobs[id].latest_start(), id), ())
 }
 
 pub fn Roster.restart(edit self, id: Id) {

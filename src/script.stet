@@ -10,6 +10,9 @@ pub type Cost = Int where it >= 1
 // What a step can ask about a key.
 pub type Test = equals(Text) | differs(Text) | at_least(Int) | missing | present | unchanged
 
+// The steps that an `if` guards are the `size` that come after it, which together take `cost`.
+pub data Block { size: Size, cost: Ticks }
+
 pub type Action =
   | read(key: Text)
   | set(key: Text, value: Text)
@@ -17,6 +20,7 @@ pub type Action =
   | delete(key: Text)
   | work
   | expectation(key: Text, Test)
+  | branch(key: Text, Test, Block)
 
 pub data Step { action: Action, cost: Cost }
 
@@ -39,11 +43,15 @@ pub table Problem | message: Str {
   duplicate_name  | "an earlier transaction has this name"
   no_steps        | "this transaction has no steps"
   stray_step      | "a step has to come after a `transaction` line"
-  bad_step        | "expected `read KEY`, `set KEY VALUE`, `add KEY AMOUNT`, `delete KEY`, `work` or `expect TEST`"
+  bad_step        | "expected `read KEY`, `set KEY VALUE`, `add KEY AMOUNT`, `delete KEY`, `work`, `expect TEST` or `if TEST`"
   bad_cost        | "a step has to end with `cost TICKS`, a whole number from 1 to 2^63 - 1"
   bad_amount      | "an amount has to be a whole number that fits in 64 bits"
   bad_test        | "a test is a key, and then `= VALUE`, `!= VALUE`, `>= NUMBER`, `is missing`, `is present` or `is unchanged`"
   bad_number      | "`>=` needs a whole number that fits in 64 bits"
+  bad_endif       | "`endif` has a line to itself, with no cost"
+  stray_endif     | "this `endif` has no `if` to close"
+  empty_block     | "this `if` has no steps before its `endif`"
+  unclosed_if     | "this `if` has no `endif` in its transaction"
   total_too_large | "this transaction's costs add up to more than 2^63 - 1"
 }
 
@@ -52,26 +60,70 @@ pub data Mistake { line_number: Int, problem: Problem }
 // Returns the transactions in the order that they're written. Each has at least one step.
 pub fn parse(source: [u8]) -> List<Transaction> {
   var transactions = List<Transaction>(), names = Set<Text>()
-  var line_number = 0, header_line_number = 0
+  var line_number = 0, current: Unfinished? = none
   for bytes in (source.strip_prefix(byte_order_mark) else source).split('\n') {
     line_number += 1
     line = printable(bytes.trim()) else fail Mistake { line_number, problem: :not_text }
     if line.is_empty() or line.starts_with("#") { continue }
 
     if line.words().first() == "transaction" {
-      check_last_has_steps(transactions, header_line_number)
-      header_line_number = line_number
-      transaction = parse_header(line) catch problem { fail Mistake { line_number, problem } }
-      if not names.add(transaction.name) { fail Mistake { line_number, problem: :duplicate_name } }
-      transactions.push(transaction)
+      if current.take() is some(last) { transactions.push(last.finish()) }
+      plan = parse_header(line) catch problem { fail Mistake { line_number, problem } }
+      if not names.add(plan.name) { fail Mistake { line_number, problem: :duplicate_name } }
+      current = Unfinished { plan, line_number }
     } else {
-      edit current = transactions.last() else fail Mistake { line_number, problem: :stray_step }
-      current.add_step(parse_step(line)) catch problem { fail Mistake { line_number, problem } }
+      edit unfinished = current else fail Mistake { line_number, problem: :stray_step }
+      if line == "endif" {
+        unfinished.close_block(line_number)
+      } else {
+        unfinished.add_step(parse_step(line), line_number) catch problem {
+          fail Mistake { line_number, problem }
+        }
+      }
     }
   }
 
-  check_last_has_steps(transactions, header_line_number)
+  if current.take() is some(last) { transactions.push(last.finish()) }
   transactions
+}
+
+// An `if` whose block is still being read. `cost_so_far` is that of the steps up to its block.
+data OpenIf { step_index: Size, cost_so_far: Ticks, line_number: Int }
+
+// A transaction that's being read. `open` has the innermost `if` last.
+type Unfinished { plan: Transaction, line_number: Int, open: List<OpenIf> = [] }
+
+fn Unfinished.add_step(edit self, take step: Step, line_number: Int) {
+  opens_block = step.action is :branch(_, _, _)
+  step_index = @plan.steps.size
+  @plan.add_step(step)
+  if opens_block {
+    @open.push(OpenIf { step_index, cost_so_far: @plan.cost, line_number })
+  }
+}
+
+fn Unfinished.close_block(edit self, line_number: Int) {
+  start = @open.pop() else fail Mistake { line_number, problem: :stray_endif }
+  size = @plan.steps.size - start.step_index - 1
+  if size == 0 {
+    fail Mistake { line_number: start.line_number, problem: :empty_block }
+  }
+
+  if edit @plan.steps[start.step_index].action is :branch(_, _, block) {
+    block = Block { size, cost: @plan.cost - start.cost_so_far }
+  }
+}
+
+fn Unfinished.finish(take self) -> Transaction {
+  if @plan.steps.is_empty() {
+    fail Mistake { line_number: @line_number, problem: :no_steps }
+  }
+
+  if @open.first() is some(start) {
+    fail Mistake { line_number: start.line_number, problem: :unclosed_if }
+  }
+
+  @plan
 }
 
 const byte_order_mark: [u8] = [0xEF, 0xBB, 0xBF]
@@ -84,12 +136,6 @@ fn printable(bytes: [u8]) -> Str? {
   }
 
   line
-}
-
-fn check_last_has_steps(transactions: [Transaction], line_number: Int) {
-  if transactions.last() is some(last) and last.steps.is_empty() {
-    fail Mistake { line_number, problem: :no_steps }
-  }
 }
 
 fn parse_header(line: Str) -> Transaction {
@@ -112,6 +158,7 @@ fn Transaction.add_step(edit self, take step: Step) {
 
 fn parse_step(line: Str) -> Step {
   words = line.words().list()
+  if words.first() == "endif" { fail Problem.bad_endif }
   [.., "cost", ticks] = words else fail Problem.bad_cost
   number = ticks.to_int() else fail Problem.bad_cost
   cost = Cost.of(number) else fail Problem.bad_cost
@@ -129,6 +176,10 @@ fn parse_action(text: Str) -> Action {
     ["expect", ..] => {
       (key, test) = parse_test(text.trim_prefix("expect"))
       :expectation(key, test)
+    }
+    ["if", ..] => {
+      (key, test) = parse_test(text.trim_prefix("if"))
+      :branch(key, test, Block { size: 0, cost: 0 })  // Its `endif` fills this in.
     }
     else => fail Problem.bad_step
   }

@@ -11,10 +11,18 @@ const sample = """
     work cost 5
   transaction idle arrives 0 deadline 0
   work cost 1
+  transaction guarded arrives 0 deadline 99
+    if gate is unchanged cost 1
+      if seats >= 2 cost 2
+        expect note != full cost 4
+      endif
+      work cost 8
+    endif
+    work cost 16
   """
 
 test "reads each transaction and its steps" {
-  [rebook, idle] = parse(sample) else panic("expected two transactions")
+  [rebook, idle, guarded] = parse(sample) else panic("expected three transactions")
   expect (rebook.name, rebook.arrival, rebook.deadline, rebook.cost) == ("rebook", 3, 20, 15)
   expect rebook.steps == [
     Step { action: :read("gate/UA17"), cost: 1 },
@@ -24,6 +32,14 @@ test "reads each transaction and its steps" {
     Step { action: :work, cost: 5 },
   ]
   expect (idle.name, idle.deadline, idle.cost) == ("idle", 0, 1)
+  expect guarded.cost == 31
+    and guarded.steps.map(step => copy step.action) == [
+      :branch("gate", :unchanged, Block { size: 3, cost: 14 }),
+      :branch("seats", :at_least(2), Block { size: 1, cost: 4 }),
+      :expectation("note", :differs("full")),
+      :work,
+      :work,
+    ]
 }
 
 test "a script may be empty, or come from Windows" {
@@ -37,6 +53,7 @@ fn mistake_in(source: [u8]) -> (Int, Problem)? {
 }
 
 const header = "transaction a arrives 0 deadline 9\n"
+const opened = "transaction a arrives 0 deadline 9\nif a is missing cost 1\n"
 
 test parse_action {
   "expect note = low  cost 2 fare" => :expectation("note", :equals("low  cost 2 fare"))
@@ -69,6 +86,15 @@ test mistake_in {
   "{header}expect a is missing"                => (2, :bad_cost)
   "{header}expect a >= 1 2 cost 1"             => (2, :bad_number)
   "{header}expect a >= 9223372036854775808 cost 1" => (2, :bad_number)
+  "{header}if a cost 1\nwork cost 1\nendif"    => (2, :bad_test)
+  "endif"                                      => (1, :stray_step)
+  "{opened}work cost 1\nendif\nendif"          => (5, :stray_endif)
+  "{opened}work cost 1\nendif cost 1"          => (4, :bad_endif)
+  "{opened}# Nothing.\n\nendif"                => (2, :empty_block)
+  "{opened}if b = 1 cost 1\nendif\nendif"      => (3, :empty_block)
+  "{opened}"                                   => (2, :unclosed_if)
+  "{opened}if b = 1 cost 1\nwork cost 1"       => (2, :unclosed_if)
+  "{opened}work cost 1\ntransaction b arrives 0 deadline 9\nendif" => (2, :unclosed_if)
   "{header}work cost 9223372036854775807\nwork cost 1" => (3, :total_too_large)
   "{header}set a \u{1b}[2J cost 1"             => (2, :not_text)
   [0xFF]                                       => (1, :not_text)

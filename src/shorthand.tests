@@ -4,7 +4,7 @@ import ./script { Transaction }
 pub fn parse(transactions: [Text]) -> List<Transaction> { script.parse(to_script(transactions)) }
 
 // Spells out transactions that are written as "NAME ARRIVAL DEADLINE: STEP, STEP", where a step is
-// "ACTION COST".
+// "ACTION COST" or "endif".
 pub fn to_script(transactions: [Text]) -> Text {
   var source = ""
   for transaction in transactions {
@@ -12,6 +12,11 @@ pub fn to_script(transactions: [Text]) -> Text {
     [name, arrival, deadline] = header.words().list() else panic("expected three words")
     source.add("transaction {name} arrives {arrival} deadline {deadline}\n")
     for step in steps.split(',') {
+      if step.trim() == "endif" {
+        source.add("endif\n")
+        continue
+      }
+
       (action, some(cost)) = step.cut_last(' ') else panic("expected a cost")
       source.add("{action} cost {cost}\n")
     }
@@ -65,9 +70,18 @@ pub fn crowded(seed: u64, has_tests: Bool = false) -> Sample {
 }
 
 fn insert_tests(edit rng: random.Rng, edit steps: List<Text>, key_count: Int) {
-  for _ in 0..rng.below(3) {
+  for _ in 0..rng.below(4) {
     test = "k{rng.below(key_count)} {draw_test(edit rng)} {1 + rng.below(2)}"
-    steps.insert(rng.below(steps.size + 1), "expect {test}")
+    first = rng.below(steps.size)
+    last = first + rng.below(steps.size - first)
+
+    // An `if` just before an `endif`, or an `endif` just after an `if`, would make an empty block.
+    if rng.below(4) == 0 or steps[first] == "endif" or steps[last].starts_with("if ") {
+      steps.insert(rng.below(steps.size + 1), "expect {test}")
+    } else {
+      steps.insert(last + 1, "endif")
+      steps.insert(first, "if {test}")
+    }
   }
 }
 

@@ -1,5 +1,5 @@
 // Puts the engine's events into words, as they happen.
-import ./draft { Draft, Finding, StepError }
+import ./draft { Draft, Finding, Remark, StepError }
 import ./engine { Conflict, Event, Turn }
 import ./job { Id, Job }
 import ./locks { Obstacle }
@@ -28,7 +28,8 @@ pub fn Timeline.describe(edit self, event: Event, jobs: [Job]) -> Text {
       waiter = jobs[conflict.waiter].plan.name
       "{start}{waiter} aborts {plan.name} over {conflict.obstacle.key}: {grounds(conflict, jobs)}\n"
     }
-    :committed(draft) => "{start}{plan.name} commits\n{readings(draft, " ".repeat(start.size + 2))}"
+    :committed(draft) =>
+      "{start}{plan.name} commits\n{remarks(draft, " ".repeat(start.size + 2), jobs)}"
     :missed => "{start}{plan.name} is dropped: it can't commit by {plan.deadline}\n"
     :failed(reason) => "{start}{plan.name} fails: {explain(reason, jobs)}\n"
   }
@@ -71,10 +72,17 @@ pub fn grounds(conflict: Conflict, jobs: [Job]) -> Text {
   "{holder.name} has {ticks(conflict.holder_remaining)} left and {comparison}{why_now}"
 }
 
-fn readings(draft: Draft, indent: Str) -> Text {
+fn remarks(draft: Draft, indent: Str, jobs: [Job]) -> Text {
   var lines = ""
-  for reading in draft.readings { lines.add("{indent}{record(reading.key, reading.value)}\n") }
+  for remark in draft.remarks { lines.add("{indent}{describe_remark(remark, jobs)}\n") }
   lines
+}
+
+pub fn describe_remark(remark: Remark, jobs: [Job]) -> Text {
+  match remark {
+    :reading(reading) => record(reading.key, reading.value)
+    :skip(cost, finding) => "skipped {ticks(cost)}, since {describe_finding(finding, jobs)}"
+  }
 }
 
 pub fn record(key: Str, value: Str?) -> Text {

@@ -50,12 +50,9 @@ fn timeline(facts: [Fact]) -> List<Line> {
         start = "{time}  {wait.waiter.name} aborts {name} over"
         lines.push(wait.keys.map(key => "{start} {key}: {grounds(wait)}"))
       }
-      :commits(readings) => {
+      :commits(remarks) => {
         lines.push(["{time}  {name} commits"])
-        for (key, value) in readings {
-          reading = if value is some(text) { "= {text}" } else { "is missing" }
-          lines.push(["{" ".repeat(width + 4)}{key} {reading}"])
-        }
+        for remark in remarks { lines.push(["{" ".repeat(width + 4)}{remark}"]) }
       }
       :misses => lines.push(["{time}  {name} is dropped: it can't commit by {fact.plan.deadline}"])
       :fails_on_text(key) =>
