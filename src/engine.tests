@@ -156,7 +156,7 @@ fn is_same_deed(what: Happening, deed: model.Deed, jobs: [job.Job]) -> Bool {
     :aborted(conflict) => deed is :is_aborted(wait) and is_same_wait(conflict, wait, jobs)
     :committed(draft) =>
       deed == :commits(draft.remarks.map(remark => timeline.describe_remark(remark, jobs)))
-    :missed => deed is :misses
+    :missed => deed is :misses(_)
     :failed(:not_a_number(key)) => deed == :fails_on_text(key)
     :failed(:out_of_range(key)) => deed == :fails_on_sum(key)
     :failed(:unexpected(found)) => deed == :fails_on_test(timeline.describe_finding(found, jobs))

@@ -31,7 +31,7 @@ pub type Deed =
   | runs(lender: Text, waits: List<Wait>)  // For one tick.
   | is_aborted(Wait)
   | commits(remarks: List<Text>)
-  | misses
+  | misses(skipped: Int)
   | fails_on_text(key: Text)
   | fails_on_sum(key: Text)
   | fails_on_test(finding: Text)
@@ -53,7 +53,7 @@ fn Model.tick(edit self) {
 
   loop {
     for i in @live().sorted_by(i => (@spare(i), @rank(i))) {
-      if @spare(i) < 0 { @end(i, :misses) }
+      if @spare(i) < 0 { @end(i, :misses(@entries[i].skipped)) }
     }
 
     if not @abort_or_lock() { break }

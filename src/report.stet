@@ -93,8 +93,12 @@ fn Report.describe_miss(self, miss: Miss, jobs: [Job]) -> Text {
     return "{opening} {ticks(plan.cost)} of work, {-spare} too many to ever fit.\n"
   }
 
+  // Since it last began, each tick of its work has been run or skipped, or is still left.
+  skipped = plan.cost - miss.account.progress - jobs[miss.id].remaining
+  gain = if skipped > 0 { " gained {skipped} by skipping," } else { "" }
   losses = miss.account.losses
-  var lines = "{opening} {ticks(spare)} to spare, and lost {losses.sum(loss => loss.ticks)}:\n"
+  lost = losses.sum(loss => loss.ticks)
+  var lines = "{opening} {ticks(spare)} to spare,{gain} and lost {lost}:\n"
   for loss in losses {
     lines.add("  {ticks(loss.ticks)} {@describe_loss(loss, jobs)}")
   }

@@ -66,6 +66,14 @@ test "a wait for two readers of one key is traced to each in turn" {
     """)
 }
 
+test "a skip is a gain until an abort, and is never work undone" {
+  bulk = "bulk 0 14: if a is present 1, set a 1 4, endif, work 6"
+  expect report_on([bulk, "urgent 3 13: work 9"])
+    .contains("3 ticks to spare, gained 4 by skipping, and lost 8:\n")
+  expect report_on([bulk, "urgent 3 6: read a 2"])
+    .contains("3 ticks to spare, and lost 4:\n  3 ticks of work undone\n")
+}
+
 test "a long loss names its first stints and points to the rest" {
   urgent = List.filled_by(8, n => "u{n} 0 8: work 1")
   expect report_on(urgent + ["last 0 9: work 2"]).ends_with("""
@@ -81,12 +89,21 @@ test "a long loss names its first stints and points to the rest" {
 }
 
 test "a miss's causes add up to just more than its spare time" (seed: u64) {
-  var engine = Engine(shorthand.crowded(seed).plans()), report = Report()
+  sample = shorthand.crowded(seed, has_tests: each(false, true))
+  var engine = Engine(sample.plans()), report = Report()
   var runners = Map<Int, (Id, Id)>()
+
+  // The ticks that each job has skipped since it last began, and before its last abort.
+  var gained = List.filled(engine.roster.jobs.size, 0), given_back = copy gained
   while not engine.is_done() {
     for event in engine.advance(Map()) {
       report.note(event)
+      if event.what is :aborted(_) { given_back[event.id] = replace(edit gained[event.id], 0) }
       :ran(turn) = event.what else continue
+      gained[event.id] = engine.roster.jobs[event.id].draft.remarks.sum(remark => {
+        if remark is :skip(cost, _) { cost } else { 0 }
+      })
+
       for now in event.at..event.at + turn.ticks { runners[now] = (event.id, turn.lender) }
     }
   }
@@ -97,7 +114,7 @@ test "a miss's causes add up to just more than its spare time" (seed: u64) {
   expect report.describe(jobs).count(" missed its deadline") == report.misses.size
   for miss in report.misses {
     plan = jobs[miss.id].plan
-    spare = plan.deadline - plan.arrival - plan.cost
+    spare = plan.deadline - plan.arrival - plan.cost + gained[miss.id]
     last = miss.account.losses.last() else {
       expect spare < 0
       continue
@@ -106,7 +123,7 @@ test "a miss's causes add up to just more than its spare time" (seed: u64) {
     // It's dropped at the first tick that it can't afford, unless an abort cost it several at once.
     lost = miss.account.losses.sum(loss => loss.ticks)
     expect if last.cause is :undone(_) {
-      lost - last.ticks <= spare < lost
+      lost - last.ticks - given_back[miss.id] <= spare < lost
     } else {
       lost == spare + 1
     }

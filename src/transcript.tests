@@ -7,7 +7,7 @@ import ./script { Transaction }
 pub type Line = List<Text>
 
 pub fn expected_output(facts: [Fact]) -> List<Line> {
-  misses = facts.filter(fact => fact.deed is :misses)
+  misses = facts.filter(fact => fact.deed is :misses(_))
   commit_count = facts.count(fact => fact.deed is :commits(_))
   failure_count =
     facts.count(fact => fact.deed is :fails_on_text(_) | :fails_on_sum(_) | :fails_on_test(_))
@@ -17,7 +17,7 @@ pub fn expected_output(facts: [Fact]) -> List<Line> {
   lines.push(["{commit_count} committed, {misses.size} missed, {failure_count} failed"])
   for miss in misses {
     lines.push([""])
-    lines.append(trace_miss(miss.plan, miss.at, facts))
+    lines.append(trace_miss(miss, facts))
   }
 
   lines
@@ -54,7 +54,8 @@ fn timeline(facts: [Fact]) -> List<Line> {
         lines.push(["{time}  {name} commits"])
         for remark in remarks { lines.push(["{" ".repeat(width + 4)}{remark}"]) }
       }
-      :misses => lines.push(["{time}  {name} is dropped: it can't commit by {fact.plan.deadline}"])
+      :misses(_) =>
+        lines.push(["{time}  {name} is dropped: it can't commit by {fact.plan.deadline}"])
       :fails_on_text(key) =>
         lines.push(["{time}  {name} fails: {key} doesn't hold a 64-bit whole number"])
       :fails_on_sum(key) =>
@@ -106,7 +107,8 @@ fn Entry.label(self) -> Text {
   }
 }
 
-fn trace_miss(plan: Transaction, dropped_at: Int, facts: [Fact]) -> List<Line> {
+fn trace_miss(miss: Fact, facts: [Fact]) -> List<Line> {
+  (plan, dropped_at) = (miss.plan, miss.at)
   opening = "{plan.name} missed its deadline of {plan.deadline}. It arrived at {plan.arrival} with"
   work = work_of(plan)
   spare = plan.deadline - plan.arrival - work
@@ -138,7 +140,9 @@ fn trace_miss(plan: Transaction, dropped_at: Int, facts: [Fact]) -> List<Line> {
   }
 
   lost = dropped_at - plan.arrival - progress
-  lines.insert(0, ["{opening} {ticks(spare)} to spare, and lost {lost}:"])
+  var parts: List<Text> = ["{opening} {ticks(spare)} to spare"]
+  if miss.deed is :misses(skipped) and skipped != 0 { parts.push("gained {skipped} by skipping") }
+  lines.insert(0, ["{parts.join(", ")}, and lost {lost}:"])
   lines
 }
 
