@@ -344,6 +344,7 @@ fn Engine.run(edit self, id: Id, take turn: Turn, records: Records) -> List<Even
   }
 
   proof work_keeps_fit(old @roster, @roster, @locks, id)
+  @locks.move_to(id, @roster.jobs[id].step_index)
   if @roster.jobs[id].remaining > 0 { return [ran] }
   draft = retire(edit @roster, edit @locks, id)
   @history.note(Commit { id, at: @now }, draft.changes)

@@ -108,6 +108,12 @@ test "a holder's work counts a block until it's skipped, and again after an abor
     == "bulk 1, gate aborts bulk@1, gate 1, gate commits@2, bulk 2, bulk 3, bulk commits@7"
 }
 
+test "a block counts toward a deadlock until it's skipped" {
+  bulk = "b 0 99: if x is present 2, set y 1 1, endif, work 2"
+  expect story([bulk, "a 1 20: set y 2 1, set x 2 1"])
+    == "b 1, b/a 1, a 1, b/a 2, b commits@5, a 1, a commits@6"
+}
+
 test "the clock moves by whole turns, up to its very end" {
   end = Int.max_value()
   expect story([
@@ -171,7 +177,7 @@ fn is_same_wait(conflict: Conflict, wait: model.Wait, jobs: [job.Job]) -> Bool {
 }
 
 test "every tick, abort, reading and record matches the model" (seed: u64) {
-  _ = expect_model_agrees(shorthand.crowded(seed, has_tests: each(false, true)))
+  _ = expect_model_agrees(shorthand.samples(seed)[each(0..3)])
 }
 
 test "the scripts that are compared with the model reach the hard cases" {
@@ -194,6 +200,25 @@ test "the scripts that are compared with the model reach the hard cases" {
   expect waits.any(wait => wait.obstacle.is_early) and aborts.any(abort => abort.obstacle.is_early)
   expect waits.any(wait => wait.holder_remaining == wait.waiter_spare)
   expect aborts.any(abort => abort.holder_remaining == abort.waiter_spare + 1)
+}
+
+test "the scripts with tests that are compared with the model reach the hard cases" {
+  set_time_limit(120s)
+  var freed_count = 0
+  for seed in 0..600 {
+    events = expect_model_agrees(shorthand.crossed(u64(seed)))
+
+    // Counts the early waits that a skip ends, so that the waiter runs while the holder is live.
+    for at in 1..events.size {
+      if events[at - 1].what is :ran(turn) and events[at].what is :ran(_) {
+        freed_count += turn.waits.count(
+          wait => wait.obstacle.is_early and wait.waiter == events[at].id
+        )
+      }
+    }
+  }
+
+  expect freed_count >= 10
 }
 
 // A bulk edit that never gets past its third step while 5,000 others come and go. They abort it,

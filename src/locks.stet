@@ -3,11 +3,13 @@
 //
 // Every step is known in advance, so deadlocks are avoided and never have to be broken. A
 // transaction is *behind* each holder of a lock that it will need, since it can't finish before
-// they do. A lock isn't granted if that would put transactions behind each other in a circle.
+// they do. A lock isn't granted if that would put transactions behind each other in a circle. Steps
+// that have been skipped don't count.
 part locks_terms, locks_lemmas
 
 import ./access { touches, uses_key, writes_key }
 import ./job { Id }
+import ./reasons { Reason, Reasons }
 import ./script { Action, Step }
 
 pub type Mode = reading | writing
@@ -20,14 +22,22 @@ pub data Obstacle { holder: Id, key: Text, is_early: Bool = false }
 pub type Answer = clear | granted | blocked(Obstacle)
 
 // A key's lock. `mode` means nothing while there are no holders. `expected` has the members that
-// need it and don't have it yet.
+// have a step for it, even a skipped one, and don't hold it.
 type Lock { mode: Mode = :reading, holders: Set<Id> = Set(), expected: Map<Id, Mode> = Map() }
   claim @mode is :reading or @holders.size <= 1
 
-// A transaction that has asked for a lock. `needs` has every lock that it will ever ask for.
-// `held` has those that it's got, and `behind` has each member that it's behind, with a key that
-// shows why.
-type Member { needs: Map<Text, Mode>, held: List<Text> = [], behind: Map<Id, Text> }
+// `last_step` is the index of the last step on the key.
+data Need { mode: Mode, last_step: Size }
+
+// A transaction that has asked for a lock. `needs` has every lock that its steps call for, and
+// `held` has those that it's got. `behind` has each member that it would be behind if it skipped
+// nothing, and `step_index` tells which of them still count.
+type Member {
+  needs: Map<Text, Need>,
+  step_index: Size,
+  held: List<Text> = [],
+  behind: Map<Id, Reasons> = Map(),
+}
 
 pub type Locks { by_key: Map<Text, Lock> = Map(), members: Map<Id, Member> = Map() }
 
@@ -74,15 +84,15 @@ pub fn Locks.acquire(edit self, id: Id, steps: [Step], step_index: Size) -> Answ
   }
 
   (key, _) = need_of(steps[step_index].action) else return :clear
-  if not @members.has(id) { @enlist(id, steps) }
+  if not @members.has(id) { @enlist(id, steps, step_index) }
   if @lock(key).holders.has(id) { return :clear }
 
-  mode = @member(id).needs.get(key) else panic("a member's needs cover all of its steps")
+  mode = @member(id).need(key).mode
   if @lock(key).holders_against(mode).min() is some(holder) {
     return :blocked(Obstacle { holder, key })
   }
 
-  if @deadlock_obstacle(id, key, mode) is some(obstacle) { return :blocked(obstacle) }
+  if @deadlock_obstacle(id, steps, key, mode) is some(obstacle) { return :blocked(obstacle) }
   spec before = self
   @grant(id, key, mode)
   prove every ahead: List<Id> {
@@ -92,6 +102,12 @@ pub fn Locks.acquire(edit self, id: Id, steps: [Step], step_index: Size) -> Answ
   }
 
   :granted
+}
+
+// Notes the step that a transaction has come to. It no longer needs a key that only earlier steps
+// use.
+pub fn Locks.move_to(edit self, id: Id, step_index: Size) {
+  if edit @members.get(id) is some(member) { member.step_index = step_index }
 }
 
 // Takes back the locks of a transaction that's aborted. It stays a member, since it will need the
@@ -106,6 +122,7 @@ pub fn Locks.start_over(edit self, id: Id) {
   }
 
   if not @members.has(id) { return }
+  @member(id).step_index = 0
   held = replace(edit @member(id).held, [])
   for at, key in held {
     invariant @same_members(old self)
@@ -144,7 +161,7 @@ pub fn Locks.release_all(edit self, id: Id) {
   }
 
   member = @members.swap_remove(id) else return
-  for key, mode in member.needs {
+  for key, need in member.needs {
     invariant not @is_member(id) and @same_members_but(id, old self)
     invariant every k: Text { @mode_of(k) == (old self).mode_of(k) }
     invariant every other: Id, k: Text {
@@ -168,23 +185,29 @@ pub fn Locks.release_all(edit self, id: Id) {
       }
     }
 
-    if @lock(key).leave(id) { @take_from_behind(id, @lock(key).expected_against(mode)) }
+    if @lock(key).leave(id) {
+      @take_from_behind(id, @lock(key).expected_against(need.mode))
+    }
   }
 }
 
-fn Locks.enlist(edit self, id: Id, steps: [Step]) {
+fn Locks.enlist(edit self, id: Id, steps: [Step], step_index: Size) {
   proved require @is_sound() and @has_no_deadlock() and not @is_member(id)
   claim @has_no_deadlock() by { no_new_holder_no_deadlock(old self, self, id) }
   claim @is_sound() and @is_member(id) and @knows(id, steps) and @same_members_but(id, old self)
   claim every other: Id, key: Text { @holds(other, key) == (old self).holds(other, key) }
 
   needs = needs_of(steps)
-  var behind = Map<Id, Text>()
-  for key, mode in needs {
+  var behind = Map<Id, Reasons>()
+  for key, need in needs {
     invariant every other: Id, k: Text {
       @holds(other, k) == (old self).holds(other, k)
         and @expected(other, k)
-          == if other != id or _rest.has(k) { (old self).expected(other, k) } else { needs.get(k) }
+          == if other != id or _rest.has(k) {
+            (old self).expected(other, k)
+          } else {
+            needs.get(k)?.mode
+          }
     }
 
     invariant every k: Text {
@@ -192,8 +215,8 @@ fn Locks.enlist(edit self, id: Id, steps: [Step]) {
     }
 
     invariant every holder: Id {
-      if behind.get(holder) is some(k) {
-        (old self).holds(holder, k) and needs.has(k) and clash((old @by_key)[k].mode, needs[k])
+      if behind.get(holder)?.first.key is some(k) {
+        (old self).holds(holder, k) and needs.has(k) and clash((old @by_key)[k].mode, needs[k].mode)
       }
     }
 
@@ -201,17 +224,24 @@ fn Locks.enlist(edit self, id: Id, steps: [Step]) {
       if needs.has(k)
           and not _rest.has(k)
           and (old self).holds(holder, k)
-          and clash((old @by_key)[k].mode, needs[k]) {
+          and clash((old @by_key)[k].mode, needs[k].mode) {
         behind.has(holder)
       }
     }
 
     edit lock = @by_key.get_or_insert(key, Lock {})
-    lock.expect_later(id, mode)
-    add_reasons(edit behind, lock.holders_against(mode), key)
+    lock.expect_later(id, need.mode)
+    for holder in lock.holders_against(need.mode) {
+      add_reason(
+        edit behind,
+        holder,
+        Reason { last_step: need.last_step, key: proof_only(key) },
+        step_index,
+      )
+    }
   }
 
-  @members[id] = Member { needs, behind }
+  @members[id] = Member { needs, step_index, behind }
 }
 
 fn Locks.grant(edit self, id: Id, key: Str, mode: Mode) {
@@ -258,7 +288,9 @@ fn Locks.put_behind(edit self, holder: Id, rivals: [Id], key: Str) {
         }
     }
 
-    _ = @member(rival).behind.get_or_insert(holder, key)
+    edit member = @member(rival)
+    reason = Reason { last_step: member.need(key).last_step, key: proof_only(key) }
+    add_reason(edit member.behind, holder, reason, member.step_index)
   }
 }
 
@@ -286,19 +318,13 @@ fn Locks.take_from_behind(edit self, holder: Id, rivals: [Id]) {
   }
 }
 
-// A holder that's there already keeps the key that it has.
-fn add_reasons(edit behind: Map<Id, Text>, holders: [Id], key: Str) {
-  claim every id: Id {
-    behind.get(id)
-      == if holders.has(id) { some((old behind).get(id) else key) } else { (old behind).get(id) }
-  }
-
-  for holder in holders { _ = behind.get_or_insert(holder, key) }
+fn add_reason(edit behind: Map<Id, Reasons>, holder: Id, reason: Reason, step_index: Size) {
+  behind.get_or_insert(holder, Reasons(reason)).add(reason, step_index)
 }
 
 // Granting `key` puts its rivals behind `id`. That closes a circle if `id` is already behind one of
 // them, directly or not. Returns the most urgent holder through whom it is.
-fn Locks.deadlock_obstacle(self, id: Id, key: Str, mode: Mode) -> Obstacle? {
+fn Locks.deadlock_obstacle(self, id: Id, steps: [Step], key: Str, mode: Mode) -> Obstacle? {
   proved require @is_sound() and @need(id, key) is not none
   claim never panics
   claim if result is some(obstacle) {
@@ -316,26 +342,34 @@ fn Locks.deadlock_obstacle(self, id: Id, key: Str, mode: Mode) -> Obstacle? {
   }
 
   var seen = Set<Id>()
-  firsts = @member(id).behind.entry_list().sorted_by(entry => entry.key)
+  var firsts = List<Id>()
+  @push_holders_ahead_of(id, edit firsts)
+  firsts.sort()
   for at, first in firsts {
-    invariant every done in firsts[..at] { seen.has(done.key) }
+    invariant every done in firsts[..at] { seen.has(done) }
     invariant @is_searched(seen, [], key, mode)
 
-    var pending: List<Id> = [first.key]
-    proof leads_to_itself(self, first.key)
+    var pending: List<Id> = [first]
+    proof leads_to_itself(self, first)
     while pending.pop() is some(other) {
       decreases (Size.largest() - seen.size, pending.size)
-      invariant every done in firsts[..at] { seen.has(done.key) }
-      invariant seen.has(first.key) or pending.has(first.key)
+      invariant every done in firsts[..at] { seen.has(done) }
+      invariant seen.has(first) or pending.has(first)
       invariant @is_searched(seen, pending, key, mode)
-      invariant every next in pending { @is_member(next) and @leads_to(first.key, next) }
+      invariant every next in pending { @is_member(next) and @leads_to(first, next) }
 
       if not seen.add(other) { continue }
-      if @lock(key).expected.get(other) is some(rival_mode) and clash(mode, rival_mode) {
-        return Obstacle { holder: first.key, key: first.value, is_early: true }
+      if @lock(key).expected.get(other) is some(rival_mode)
+          and clash(mode, rival_mode)
+          and @member(other).still_needs(key) {
+        return Obstacle {
+          holder: first,
+          key: @member(id).key_held_by(first, steps),
+          is_early: true,
+        }
       }
 
-      proof leads_further(self, first.key, other)
+      proof leads_further(self, first, other)
       @push_holders_ahead_of(other, edit pending)
     }
   }
@@ -351,7 +385,10 @@ fn Locks.push_holders_ahead_of(self, id: Id, edit ids: List<Id>) {
     ids.has(other) == ((old ids).has(other) or @is_behind(id, other))
   }
 
-  for holder, _ in @member(id).behind { ids.push(holder) }
+  member = @member(id)
+  for holder, reasons in member.behind {
+    if reasons.at(member.step_index) is not none { ids.push(holder) }
+  }
 }
 
 fn Locks.lock(self, key: Str) -> edit Lock {
@@ -360,6 +397,19 @@ fn Locks.lock(self, key: Str) -> edit Lock {
 
 fn Locks.member(self, id: Id) -> edit Member {
   @members.get(id) else panic("only members are named in the table")
+}
+
+fn Member.need(self, key: Str) -> Need {
+  @needs.get(key) else panic("a member's needs cover all of its steps")
+}
+
+fn Member.still_needs(self, key: Str) -> Bool { @step_index <= @need(key).last_step }
+
+// Returns a key that `holder` has and that it still needs.
+fn Member.key_held_by(self, holder: Id, steps: [Step]) -> Text {
+  reason = @behind.get(holder)?.at(@step_index) else panic("it's behind this holder")
+  (key, _) = need_of(steps[reason.last_step].action) else panic("a reason is a step on a key")
+  key
 }
 
 // The holders who keep out a request in this mode.
@@ -398,13 +448,15 @@ fn clash(a: Mode, b: Mode) -> Bool { a is :writing or b is :writing }
 
 // A key that's read and later written is locked for writing from the start. Otherwise two
 // transactions could both read it, and then each wait for the other to let go.
-fn needs_of(steps: [Step]) -> Map<Text, Mode> {
-  claim every key: Text { result.get(key) == mode_for(steps, key) }
+fn needs_of(steps: [Step]) -> Map<Text, Need> {
+  claim every key: Text { result.get(key)?.mode == mode_for(steps, key) }
 
-  var needs = Map<Text, Mode>()
-  for step in steps {
+  var needs = Map<Text, Need>()
+  for at, step in steps {
     (key, mode) = need_of(step.action) else continue
-    if mode is :writing or not needs.has(key) { needs[key] = mode }
+    edit need = needs.get_or_insert(key, Need { mode, last_step: at })
+    if mode is :writing { need.mode = mode }
+    need.last_step = at
   }
 
   needs

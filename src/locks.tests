@@ -65,6 +65,30 @@ test "one that starts over holds nothing, and still meets a lock early" {
   expect t.ask(0, 1) is none
 }
 
+test "a skipped step makes no circle, until its transaction starts over" {
+  var t = Table { plans: ["B A", "A B C"] }
+  expect t.ask(1, 0) is none and t.ask(0, 0) is not none
+  t.locks.move_to(1, 2)
+  expect t.ask(0, 0) is none
+  t.locks.start_over(1)
+  expect t.ask(1, 0) == Obstacle { holder: 0, key: "b", is_early: true }
+}
+
+test "a holder is only met early over a key that's still needed" {
+  var t = Table { plans: ["x A C B", "A B C"] }
+  expect t.ask(0, 0) is none and t.ask(1, 0) is none and t.ask(1, 1) is none
+  t.locks.move_to(0, 2)
+  expect t.ask(0, 2) == Obstacle { holder: 1, key: "b", is_early: true }
+}
+
+test "a key that only a skipped step writes is still locked for writing" {
+  var t = Table { plans: ["a", "x A a"] }
+  expect t.ask(1, 0) is none
+  t.locks.move_to(1, 2)
+  expect t.ask(1, 2) is none
+  expect t.ask(0, 0) == Obstacle { holder: 1, key: "a" }
+}
+
 test "readers who cross aren't a deadlock" {
   var t = Table { plans: ["b A", "A b"] }
   expect t.ask(1, 0) is none and t.ask(0, 0) is none

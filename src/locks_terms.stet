@@ -15,7 +15,9 @@ pub spec fn Locks.has_lock_for(self, id: Id, action: Action) -> Bool {
 
 pub spec fn Locks.is_member(self, id: Id) -> Bool { @members.has(id) }
 
-pub spec fn Locks.need(self, id: Id, key: Text) -> Mode? { (try @members.get(id)).needs.get(key) }
+pub spec fn Locks.need(self, id: Id, key: Text) -> Mode? {
+  (try @members.get(id)).needs.get(key)?.mode
+}
 
 // If `id` is a member, the table has it down for just the locks that these steps call for.
 pub spec fn Locks.knows(self, id: Id, steps: [Step]) -> Bool {
@@ -47,7 +49,8 @@ spec fn Locks.mode_of(self, key: Text) -> Mode? { (try @by_key.get(key)).mode }
 spec fn Locks.expected(self, id: Id, key: Text) -> Mode? { (try @by_key.get(key)).expected.get(id) }
 
 spec fn Locks.reason_behind(self, id: Id, holder: Id) -> Text? {
-  (try @members.get(id)).behind.get(holder)
+  member = try @members.get(id)
+  (try member.behind.get(holder)).at(member.step_index)?.key
 }
 
 // The locks and the members agree about this transaction and this key.

@@ -124,7 +124,7 @@ fn expect_model_agrees(folder: Str, sample: Sample) -> Text {
 }
 
 test "the timeline, the report and the saved records match the model" (seed: u64) with scenarios {
-  sample = shorthand.crowded(seed, has_tests: each(false, true))
+  sample = shorthand.samples(seed)[each(0..3)]
   with_tool(() => _ = expect_model_agrees("db", sample))
 }
 
@@ -134,6 +134,12 @@ test "the runs that are compared with the model print every kind of line" with s
     var output = ""
     for seed in 0..200 {
       output.add(expect_model_agrees("db{seed}", shorthand.crowded(u64(seed))))
+    }
+
+    for seed in 0..50 {
+      for n, sample in shorthand.samples(u64(seed))[1..] {
+        output.add(expect_model_agrees("db{seed}-{n}", sample))
+      }
     }
 
     for words in [
@@ -147,6 +153,10 @@ test "the runs that are compared with the model print every kind of line" with s
       "of work undone",
       " ran with the urgency of ",
       "more ran, as the timeline shows",
+      "fails: it found that ",
+      "skipped 1 tick, since ",
+      " was changed by ",
+      " by skipping, and lost ",
     ] {
       expect output.contains(words)
     }

@@ -1,6 +1,6 @@
 // A slow scheduler that works everything out again at each tick. It shares no logic with the
 // engine.
-import ./script { Action, Test, Transaction }
+import ./script { Action, Step, Test, Transaction }
 
 // `done` counts the ticks that it has run, and `skipped` those that it has jumped over. `written`
 // has the keys that it changed, once it has committed.
@@ -150,12 +150,17 @@ fn Model.reaches(self, from: Int, to: Int) -> Bool {
   reached.has(to)
 }
 
-// Both use the key at some point, and at least one of them writes it.
+// Both hold the key or have a step left for it, and at least one of them has a step that writes it,
+// even a skipped one.
 fn Model.clash(self, a: Int, b: Int, key: Str) -> Bool {
   a_steps = @entries[a].plan.steps.filter(step => key_of(step.action) == key)
   b_steps = @entries[b].plan.steps.filter(step => key_of(step.action) == key)
-  if a == b or a_steps.is_empty() or b_steps.is_empty() { return false }
+  if a == b or not @wants(a, key) or not @wants(b, key) { return false }
   (a_steps + b_steps).any(step => step.action is :set(_, _) | :add(_, _) | :delete(_))
+}
+
+fn Model.wants(self, i: Int, key: Str) -> Bool {
+  @entries[i].held.has(key) or @steps_left(i).any(step => key_of(step.action) == key)
 }
 
 // Does all of the finished steps at once, on the records as they are now, which is what the locks
@@ -250,15 +255,18 @@ fn Model.live(self) -> List<Int> {
     .filter(i => @entries[i].plan.arrival <= @now and not @entries[i].is_over)
 }
 
-fn Model.key_now(self, i: Int) -> Text? {
+fn Model.steps_left(self, i: Int) -> [Step] {
   var total = 0
-  for step in @entries[i].plan.steps {
+  steps = @entries[i].plan.steps
+  for at, step in steps {
     total += step.cost
-    if total > @entries[i].done + @entries[i].skipped { return key_of(step.action) }
+    if total > @entries[i].done + @entries[i].skipped { return steps[at..] }
   }
 
-  none
+  []
 }
+
+fn Model.key_now(self, i: Int) -> Text? { key_of((try @steps_left(i).first()).action) }
 
 fn key_of(action: Action) -> Text? {
   match action {

@@ -69,6 +69,45 @@ pub fn crowded(seed: u64, has_tests: Bool = false) -> Sample {
   Sample { source: to_script(transactions), records }
 }
 
+// Long transactions that take the same keys in different orders, mostly in blocks that are often
+// skipped. So many locks are met early, and skips change which.
+pub fn crossed(seed: u64) -> Sample {
+  var rng = random.new(seed), transactions = List<Text>()
+  key_count = 4 + rng.below(5)
+  horizon = 30 + rng.below(80)
+  deadline_gap = 1 + rng.below(4)
+  for n in 0..2 + rng.below(4) {
+    pieces = List.filled_by(2 + rng.below(4), _ => {
+      steps = List
+        .filled_by(1 + rng.below(2), _ => {
+          key = "k{rng.below(key_count)}"
+          "{if rng.below(4) == 0 { "read {key}" } else { "add {key} 1" }} 1"
+        })
+        .join(", ")
+
+      test = "k{rng.below(key_count)} {["is present", ">= 2", "is unchanged"][rng.below(3)]}"
+      if rng.below(3) == 0 { steps } else { "if {test} {1 + rng.below(3)}, {steps}, endif" }
+    })
+
+    transactions.push(
+      "t{n} {3 * n + rng.below(3)} {horizon - deadline_gap * n}: {pieces.join(", ")}"
+    )
+  }
+
+  // A skip gains so much time that it takes a long interruption to miss a deadline after one.
+  if rng.below(3) == 0 {
+    (arrival, deadline) = (4 + rng.below(8), horizon - 4 * deadline_gap - 1)
+    transactions.push("hog {arrival} {deadline}: work {deadline - arrival}")
+  }
+
+  Sample { source: to_script(transactions), records: Map() }
+}
+
+// One of each kind.
+pub fn samples(seed: u64) -> List<Sample> {
+  [crowded(seed), crowded(seed, has_tests: true), crossed(seed)]
+}
+
 fn insert_tests(edit rng: random.Rng, edit steps: List<Text>, key_count: Int) {
   for _ in 0..rng.below(4) {
     test = "k{rng.below(key_count)} {draw_test(edit rng)} {1 + rng.below(2)}"
