@@ -45,3 +45,28 @@ timeout 60 "$PROGRAM" run replanned interrupted > out
 test "$(grep -c ' aborts replan over gate0' out)" = 5000
 grep -qx '5001 committed, 0 missed, 0 failed' out
 test "$("$PROGRAM" show replanned gate0)" = 'gate0 = A1'
+
+# A bulk edit that skips 300,000 steps, and is aborted after that, 5,000 times over.
+awk 'BEGIN {
+  print "transaction replan arrives 0 deadline 999999\nif plan is present cost 1"
+  for (i = 0; i < 300000; i++) print "set gate" i " A1 cost 1"
+  print "endif\nset stand A1 cost 20"
+  for (i = 0; i < 5000; i++) {
+    print "transaction change" i " arrives " 10 * i + 5 " deadline " 10 * i + 9
+    print "set stand B22 cost 1\nset gate0 B22 cost 1"
+  }
+}' > skipping
+timeout 60 "$PROGRAM" run skipped skipping > out
+test "$(grep -c ' aborts replan over stand' out)" = 5000
+grep -q ' skipped 300000 ticks, since plan is missing$' out
+test "$("$PROGRAM" show skipped)" = "$(printf 'gate0 = B22\nstand = A1')"
+
+# Blocks that nest 300,000 deep, of which the innermost is skipped.
+awk 'BEGIN {
+  print "transaction deep arrives 0 deadline 999999"
+  for (i = 0; i < 300000; i++) print "if n != 299999 cost 1\nadd n 1 cost 1"
+  for (i = 0; i < 300000; i++) print "endif"
+}' > deep
+timeout 60 "$PROGRAM" run nested deep > out
+grep -q ' skipped 1 tick, since n = 299999$' out
+test "$("$PROGRAM" show nested)" = 'n = 299999'
