@@ -27,6 +27,8 @@ pub fn Draft.perform(
   history: History,
   arrival: Ticks,
 ) -> Block? {
+  claim if succeeds and result is some(block) { action is :branch(_, _, own) and own == block }
+
   match action {
     :read(key) => @remarks.push(:reading(Reading { key, value: @value_of(key, records) }))
     :set(key, value) => @changes[key] = some(value)

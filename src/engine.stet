@@ -11,7 +11,7 @@ import ./conflict
 import ./draft { Draft, StepError }
 import ./history { Commit, History }
 import ./job { Id, Job }
-import ./locks { Locks, Obstacle, Trail, holders_can_share, mode_for }
+import ./locks { Locks, Obstacle, Trail, behind_has_key, holders_can_share, is_last_step, mode_for }
 import ./roster { Roster }
 import ./script { Ticks, Transaction }
 import ./store { Records }
@@ -186,7 +186,10 @@ pub fn Engine.advance(edit self, records: Records) -> List<Event> {
     first.at == old @now
       and @now == first.at + turn.ticks
       and turn.ticks >= 1
-      and @roster.jobs[first.id].remaining == (old @roster).jobs[first.id].remaining - turn.ticks
+      and @roster.jobs[first.id].remaining
+        == (old @roster).jobs[first.id].remaining
+          - turn.ticks
+          - @roster.jobs[first.id].skipped_since((old @roster).jobs[first.id])
   } else {
     @now == old @now or every id: Id { not (old @roster).is_live(id) }
   }
@@ -283,6 +286,7 @@ fn choose(roster: Roster, edit locks: Locks, lender: Id, now: Ticks) -> Choice {
     }
 
     holder = roster.jobs[obstacle.holder]
+    prove now + job.remaining <= job.plan.deadline
     met = Conflict {
       waiter: runner,
       obstacle,
@@ -292,6 +296,7 @@ fn choose(roster: Roster, edit locks: Locks, lender: Id, now: Ticks) -> Choice {
 
     prove locks_fit(roster, locks) and same_holders(locks, old locks)
     proof keeping_out_is_rivalry(roster, locks, obstacle.holder, runner, obstacle.key)
+    proof needing_is_using(roster, locks, runner, obstacle.key)
     prove not locks.has_lock_for(runner, job.action())
     prove is_real(roster, old locks, met, now)
     proof early_has_cause(roster, locks, old locks, met)
@@ -336,19 +341,38 @@ fn Engine.run(edit self, id: Id, take turn: Turn, records: Records) -> List<Even
   ran = Event { at: @now, id, what: :ran(turn) }
   @now += ticks
 
-  // allow(slow-guard): Checking that the job is live is one search of a sorted map.
-  @roster.work(id, ticks, records, @history) catch reason {
-    proof work_keeps_fit(old @roster, @roster, @locks, id)
+  work(edit @roster, edit @locks, id, ticks, records, @history) catch reason {
     _ = retire(edit @roster, edit @locks, id)
     return [ran, Event { at: @now, id, what: :failed(reason) }]
   }
 
-  proof work_keeps_fit(old @roster, @roster, @locks, id)
-  @locks.move_to(id, @roster.jobs[id].step_index)
   if @roster.jobs[id].remaining > 0 { return [ran] }
   draft = retire(edit @roster, edit @locks, id)
   @history.note(Commit { id, at: @now }, draft.changes)
   [ran, Event { at: @now, id, what: :committed(draft) }]
+}
+
+fn work(
+  edit roster: Roster,
+  edit locks: Locks,
+  id: Id,
+  ticks: Ticks,
+  records: Records,
+  history: History,
+) {
+  proved require locks_fit(roster, locks) and roster.all_have_work() and roster.is_live(id)
+  proved require locks.has_lock_for(id, roster.jobs[id].action())
+  proved require 1 <= ticks <= roster.jobs[id].step_remaining
+  claim never panics except [sorted.SortedMap.count_one_more]
+  claim locks_fit(roster, locks) and same_holders(locks, old locks)
+
+  // allow(slow-guard): Checking that the job is live is one search of a sorted map.
+  roster.work(id, ticks, records, history) catch reason {
+    locks.move_to(id, roster.jobs[id].step_index)
+    fail reason
+  }
+
+  locks.move_to(id, roster.jobs[id].step_index)
 }
 
 fn abort(edit roster: Roster, edit locks: Locks, id: Id) {

@@ -16,6 +16,13 @@ proof fn keeping_out_is_rivalry(roster: Roster, table: Locks, holder: Id, id: Id
   prove table.need(holder, key) == mode_for(roster.jobs[holder].plan.steps, key)
 }
 
+proof fn needing_is_using(roster: Roster, table: Locks, id: Id, key: Text) {
+  require locks_fit(roster, table) and table.is_member(id)
+  claim roster.is_live(id) and table.still_needs(id, key) == roster.jobs[id].will_use(key)
+
+  prove is_last_step(roster.jobs[id].plan.steps, key, table.last_step(id, key))
+}
+
 proof fn rivals_never_share(roster: Roster, table: Locks) {
   require locks_fit(roster, table)
   claim every a: Id, b: Id, key: Text {
@@ -28,13 +35,6 @@ proof fn rivals_never_share(roster: Roster, table: Locks) {
       table.need(id, key) == mode_for(roster.jobs[id].plan.steps, key)
     }
   }
-}
-
-proof fn work_keeps_fit(before: Roster, after: Roster, table: Locks, id: Id) {
-  require locks_fit(before, table) and before.is_live(id) and after.same_but(id, before)
-  require after.is_live(id) and table.has_lock_for(id, before.jobs[id].action())
-  require 0 <= after.jobs[id].step_index - before.jobs[id].step_index <= 1
-  claim locks_fit(after, table)
 }
 
 spec fn same_holders_but(id: Id, a: Locks, b: Locks) -> Bool {
@@ -85,6 +85,11 @@ proof fn held_up_is_behind(roster: Roster, table: Locks, id: Id, holder: Id) {
   claim if table.is_member(id) { table.is_behind(id, holder) }
 
   holders_can_share(table)
+  prove every key: Text {
+    if table.is_member(id) and roster.jobs[id].will_use(key) { table.still_needs(id, key) }
+  } by {
+    needing_is_using(roster, table, id, key)
+  }
 }
 
 proof fn never_deadlocked(roster: Roster, table: Locks, group: List<Id>) {
@@ -154,10 +159,13 @@ proof fn behind_is_held_up(roster: Roster, table: Locks, same: Locks, id: Id, ho
   require locks_fit(roster, table) and same_holders(table, same) and table.is_behind(id, holder)
   claim is_held_up(roster, same, id, holder)
 
-  prove any key: Text { table.keeps_out(holder, id, key) }
+  behind_has_key(table, id, holder)
   prove every key: Text {
-    if table.keeps_out(holder, id, key) { is_held_up(roster, same, id, holder) }
+    if table.keeps_out(holder, id, key) and table.still_needs(id, key) {
+      is_held_up(roster, same, id, holder)
+    }
   } by {
+    needing_is_using(roster, table, id, key)
     keeping_out_is_rivalry(roster, table, holder, id, key)
   }
 }
@@ -185,10 +193,13 @@ proof fn early_has_cause(roster: Roster, table: Locks, same: Locks, conflict: Co
 
   prove every rival: Id, key: Text {
     if table.need(waiter, key) is some(mode) and table.is_rival(rival, key, mode) {
-      are_rivals(roster, rival, waiter, key) and not same.holds(rival, key)
+      are_rivals(roster, rival, waiter, key)
+        and not same.holds(rival, key)
+        and roster.jobs[rival].will_use(key)
     }
   } by {
     prove table.is_member(rival) and table.is_member(waiter)
+    needing_is_using(roster, table, rival, key)
 
     // The table has both down for what their steps say.
     prove table.need(rival, key) == mode_for(roster.jobs[rival].plan.steps, key)

@@ -1,19 +1,21 @@
 // The terms that the engine's claims are written in. None of this runs.
 part of engine
 
-// Only live jobs have locks. Each has those for all the steps that it has finished, and none for a
-// step that it hasn't reached.
+// Only live jobs have locks. Each has those for all the steps that it has done, and none for a
+// step that it has skipped or hasn't reached.
 spec fn locks_fit(roster: Roster, table: Locks) -> Bool {
   opaque
   table.is_sound()
     and table.has_no_deadlock()
     and (every id: Id {
       if table.is_member(id) {
-        roster.is_live(id) and table.knows(id, roster.jobs[id].plan.steps)
+        roster.is_live(id)
+          and table.knows(id, roster.jobs[id].plan.steps)
+          and table.step_of(id) == roster.jobs[id].step_index
       }
     })
     and (every id: Id, at: Int {
-      if roster.is_live(id) and at < roster.jobs[id].step_index {
+      if roster.is_live(id) and roster.jobs[id].has_done(at) {
         table.has_lock_for(id, roster.jobs[id].action_at(at))
       }
     })
@@ -23,7 +25,9 @@ spec fn locks_fit(roster: Roster, table: Locks) -> Bool {
 }
 
 spec fn has_reached(job: Job, key: Text) -> Bool {
-  any at in 0..=job.step_index { touches(job.action_at(at), key) }
+  any at: Int {
+    (job.has_done(at) or at == job.step_index) and touches(job.action_at(at), key)
+  }
 }
 
 spec fn are_rivals(roster: Roster, a: Id, b: Id, key: Text) -> Bool {
@@ -32,14 +36,15 @@ spec fn are_rivals(roster: Roster, a: Id, b: Id, key: Text) -> Bool {
     and contend(roster.jobs[a].plan.steps, roster.jobs[b].plan.steps, key)
 }
 
-// The waiter lacks the lock for its step, and the holder has one that the waiter needs and can't
-// share. Both are live, and the numbers are theirs.
+// The waiter lacks the lock for its step, and the holder has one that the waiter still needs and
+// can't share. Both are live, and the numbers are theirs.
 spec fn is_real(roster: Roster, table: Locks, conflict: Conflict, now: Int) -> Bool {
   opaque
   (waiter, holder, key) = (conflict.waiter, conflict.obstacle.holder, conflict.obstacle.key)
   are_rivals(roster, waiter, holder, key)
     and table.holds(holder, key)
     and not table.holds(waiter, key)
+    and roster.jobs[waiter].will_use(key)
     and not table.has_lock_for(waiter, roster.jobs[waiter].action())
     and conflict.obstacle.is_early == not touches(roster.jobs[waiter].action(), key)
     and conflict.holder_remaining == roster.jobs[holder].remaining
@@ -163,7 +168,10 @@ spec fn can_wait_until(roster: Roster, waits: [Conflict], time: Int) -> Bool {
 // `id` can't finish until `holder` lets go of a lock.
 spec fn is_held_up(roster: Roster, table: Locks, id: Id, holder: Id) -> Bool {
   any key: Text {
-    are_rivals(roster, id, holder, key) and table.holds(holder, key) and not table.holds(id, key)
+    are_rivals(roster, id, holder, key)
+      and table.holds(holder, key)
+      and not table.holds(id, key)
+      and roster.jobs[id].will_use(key)
   }
 }
 
@@ -186,6 +194,7 @@ spec fn is_early_for_cause(roster: Roster, table: Locks, conflict: Conflict) -> 
         is_hold_up_trail(roster, table, trail, conflict.obstacle.holder, rival)
           and are_rivals(roster, rival, waiter, key)
           and not table.holds(rival, key)
+          and roster.jobs[rival].will_use(key)
       }
     }
   }

@@ -1,25 +1,28 @@
 // A transaction on its way through the engine: how far it has got, and how much time it has left.
+import ./access { touches }
 import ./draft { Draft }
 import ./history { History }
-import ./script { Action, Block, Ticks, Transaction }
+import ./script { Action, Ticks, Transaction, block_end }
 import ./store { Records }
 
 // A job's place when all are sorted by urgency, so the lower of two ids is the more urgent.
 pub type Id = Size
 
 // `remaining` is the work that's not yet done or skipped, and `step_remaining` is the part of it in
-// the current step.
+// the current step. `false_ifs` has the index of each `if` that it has found false since it began.
 pub type Job {
   pub readonly plan: Transaction,
   pub readonly draft: Draft = Draft {},
   pub readonly step_index: Size = 0,
   pub readonly step_remaining: Ticks,
   pub readonly remaining: Ticks,
+  pub readonly false_ifs: ProofOnly<List<Int>> = proof_only([]),
 }
   // The remaining work is what the rest of the script's steps cost.
   claim @step_index <= @plan.steps.size and @plan.steps.size > 0
   claim if @step_index < @plan.steps.size { 1 <= @step_remaining <= @remaining }
   claim @remaining == @plan.steps[@step_index..].sum(step => step.cost) - @step_progress()
+  claim every start in @false_ifs { block_end(@plan.steps, start) <= @step_index }
 
 spec fn Job.step_progress(self) -> Int {
   if @plan.steps.get(@step_index) is some(step) { step.cost - @step_remaining } else { 0 }
@@ -31,6 +34,35 @@ pub spec fn Job.action_at(self, index: Int) -> Action {
 }
 
 pub spec fn Job.action(self) -> Action { @action_at(@step_index) }
+
+pub spec fn Job.has_skipped(self, index: Int) -> Bool {
+  any start in @false_ifs { start < index < block_end(@plan.steps, start) }
+}
+
+pub spec fn Job.has_done(self, index: Int) -> Bool {
+  0 <= index < @step_index and not @has_skipped(index)
+}
+
+// It has a step on the key that's not yet done or skipped.
+pub spec fn Job.will_use(self, key: Text) -> Bool {
+  any at in @step_index..@plan.steps.size { touches(@action_at(at), key) }
+}
+
+// Since `before`, it has done at most the step that it was at, and has skipped only later ones.
+pub spec fn Job.follows(self, before: Job) -> Bool {
+  @step_index >= before.step_index and every at: Int {
+    @has_done(at) == (before.has_done(at) or at == before.step_index < @step_index)
+  }
+}
+
+// The cost of the block that it has jumped over, if it has gone past an `if` since `before`.
+pub spec fn Job.skipped_since(self, before: Job) -> Int {
+  if before.action() is :branch(_, _, block) and @has_skipped(before.step_index + 1) {
+    block.cost
+  } else {
+    0
+  }
+}
 
 pub fn Job.new(take plan: Transaction) -> Job {
   Job { step_remaining: plan.steps[0].cost, remaining: plan.cost, plan }
@@ -45,7 +77,10 @@ pub fn Job.spare(self, now: Ticks) -> Int { @plan.deadline - now - @remaining }
 // Gives the current step some of the ticks that it needs. It takes effect with its last tick.
 pub fn Job.work(edit self, ticks: Ticks, records: Records, history: History) {
   require 1 <= ticks <= @step_remaining and @step_index < @plan.steps.size
-  claim @remaining == old @remaining - ticks
+  claim @follows(old self)
+
+  // Any more that comes off its remaining work is the block of an `if` that has just ended.
+  claim @remaining == old @remaining - ticks - @skipped_since(old self)
 
   @remaining -= ticks
   @step_remaining -= ticks
@@ -54,10 +89,9 @@ pub fn Job.work(edit self, ticks: Ticks, records: Records, history: History) {
   action = @plan.steps[@step_index].action
   @step_index += 1
   if @plan.steps.get(@step_index) is some(next) { @step_remaining = next.cost }
-  if @draft.perform(action, records, history, @plan.arrival) is some(block) { @skip(block) }
-}
+  block = @draft.perform(action, records, history, @plan.arrival) else return
 
-fn Job.skip(edit self, block: Block) {
+  @false_ifs = proof_only(@false_ifs + [@step_index - 1])
   @step_index += block.size
   @remaining -= block.cost
   @step_remaining = @plan.steps.get(@step_index)?.cost else 0
@@ -66,6 +100,7 @@ fn Job.skip(edit self, block: Block) {
 // Throws away its work, so that it begins again from its first step.
 pub fn Job.restart(edit self) {
   @draft = Draft {}
+  @false_ifs = proof_only([])
   @step_index = 0
   @step_remaining = @plan.steps[0].cost
   @remaining = @plan.cost

@@ -27,5 +27,7 @@ test "a restart leaves nothing of the work so far" {
   job.work(3, Map(), History())
   job.work(1, Map(), History())
   job.restart()
-  expect job == rebooking()
+  fresh = rebooking()
+  expect job.plan == fresh.plan and job.draft == fresh.draft and job.step_index == fresh.step_index
+  expect job.step_remaining == fresh.step_remaining and job.remaining == fresh.remaining
 }

@@ -38,6 +38,11 @@ type Member {
   held: List<Text> = [],
   behind: Map<Id, Reasons> = Map(),
 }
+  claim every holder: Id {
+    if @behind.get(holder) is some(reasons) {
+      is_among(reasons.first, @needs) and is_among(reasons.last, @needs)
+    }
+  }
 
 pub type Locks { by_key: Map<Text, Lock> = Map(), members: Map<Id, Member> = Map() }
 
@@ -52,16 +57,18 @@ pub fn Locks.new() -> Locks {
 // holders, that's the most urgent.
 pub fn Locks.acquire(edit self, id: Id, steps: [Step], step_index: Size) -> Answer {
   proved require @is_sound() and @has_no_deadlock() and @knows(id, steps)
-  proved require step_index < steps.size
+  proved require step_index < steps.size and @is_at(id, step_index)
   claim never panics
   claim @has_no_deadlock()
   claim @is_sound() and @knows(id, steps) and @same_members_but(id, old self)
+  claim @is_at(id, step_index)
 
   // It's blocked just if it's left without the lock, and then the obstacle is real.
   claim (result is :blocked(_)) == not @has_lock_for(id, steps[step_index].action)
   claim (result is :clear) == (old self).has_lock_for(id, steps[step_index].action)
   claim if result is :blocked(obstacle) {
     @keeps_out(obstacle.holder, id, obstacle.key)
+      and @still_needs(id, obstacle.key)
       and obstacle.is_early == not touches(steps[step_index].action, obstacle.key)
   }
 
@@ -107,6 +114,13 @@ pub fn Locks.acquire(edit self, id: Id, steps: [Step], step_index: Size) -> Answ
 // Notes the step that a transaction has come to. It no longer needs a key that only earlier steps
 // use.
 pub fn Locks.move_to(edit self, id: Id, step_index: Size) {
+  proved require @is_sound() and @has_no_deadlock() and @step_of(id) <= step_index
+  claim never panics
+  claim @has_no_deadlock() by { no_new_wait_no_deadlock(old self, self) }
+  claim @is_sound() and @same_members_but(id, old self) and @same_needs(id, old self)
+  claim @is_at(id, step_index)
+  claim every other: Id, key: Text { @holds(other, key) == (old self).holds(other, key) }
+
   if edit @members.get(id) is some(member) { member.step_index = step_index }
 }
 
@@ -116,7 +130,8 @@ pub fn Locks.start_over(edit self, id: Id) {
   proved require @is_sound() and @has_no_deadlock()
   claim never panics
   claim @has_no_deadlock() by { no_new_holder_no_deadlock(old self, self, id) }
-  claim @is_sound() and @same_members(old self)
+  claim @is_sound() and @same_members_but(id, old self) and @same_needs(id, old self)
+  claim @is_at(id, 0)
   claim every other: Id, key: Text {
     @holds(other, key) == (other != id and (old self).holds(other, key))
   }
@@ -125,7 +140,7 @@ pub fn Locks.start_over(edit self, id: Id) {
   @member(id).step_index = 0
   held = replace(edit @member(id).held, [])
   for at, key in held {
-    invariant @same_members(old self)
+    invariant @same_members_but(id, old self) and @same_needs(id, old self) and @is_at(id, 0)
     invariant every k: Text { @mode_of(k) == (old self).mode_of(k) }
     invariant every other: Id, k: Text { @agrees(other, k) }
     invariant every other: Id, k: Text {
@@ -134,14 +149,15 @@ pub fn Locks.start_over(edit self, id: Id) {
 
     invariant every other: Id, holder: Id {
       if holder != id {
-        @reason_behind(other, holder) == (old self).reason_behind(other, holder)
+        @behind_until(other, holder) == (old self).behind_until(other, holder)
       }
     }
 
-    invariant every other: Id {
-      if @reason_behind(other, id) is some(k) { @keeps_out(id, other, k) }
+    invariant every other: Id, holder: Id, k: Text {
+      if @names(other, holder, k) { (old self).names(other, holder, k) and @holds(holder, k) }
     }
 
+    prove (old self).holds(id, key)
     if not @lock(key).holders.has(id) { continue }
     mode = @lock(key).mode
     _ = @lock(key).leave(id)
@@ -173,15 +189,15 @@ pub fn Locks.release_all(edit self, id: Id) {
       }
     }
 
-    invariant every other: Id, holder: Id {
-      if @reason_behind(other, holder) is some(k) {
-        (old self).reason_behind(other, holder) == k and (holder != id or _rest.has(k))
+    invariant every other: Id, holder: Id, k: Text {
+      if @names(other, holder, k) {
+        (old self).names(other, holder, k) and (holder != id or _rest.has(k))
       }
     }
 
     invariant every other: Id, holder: Id {
       if other != id and holder != id {
-        @is_behind(other, holder) == (old self).is_behind(other, holder)
+        @behind_until(other, holder) == (old self).behind_until(other, holder)
       }
     }
 
@@ -189,16 +205,19 @@ pub fn Locks.release_all(edit self, id: Id) {
       @take_from_behind(id, @lock(key).expected_against(need.mode))
     }
   }
+
+  prove every other: Id { not @is_behind(other, id) } by { unnamed_is_not_behind(self, other, id) }
 }
 
 fn Locks.enlist(edit self, id: Id, steps: [Step], step_index: Size) {
   proved require @is_sound() and @has_no_deadlock() and not @is_member(id)
   claim @has_no_deadlock() by { no_new_holder_no_deadlock(old self, self, id) }
   claim @is_sound() and @is_member(id) and @knows(id, steps) and @same_members_but(id, old self)
+  claim @is_at(id, step_index)
   claim every other: Id, key: Text { @holds(other, key) == (old self).holds(other, key) }
 
   needs = needs_of(steps)
-  var behind = Map<Id, Reasons>()
+  var member = Member { needs, step_index }
   for key, need in needs {
     invariant every other: Id, k: Text {
       @holds(other, k) == (old self).holds(other, k)
@@ -214,8 +233,9 @@ fn Locks.enlist(edit self, id: Id, steps: [Step], step_index: Size) {
       (old @by_key).has(k) == false or @mode_of(k) == (old self).mode_of(k)
     }
 
-    invariant every holder: Id {
-      if behind.get(holder)?.first.key is some(k) {
+    invariant identical(member.needs, needs) and member.step_index == step_index
+    invariant every holder: Id, k: Text {
+      if member.names(holder, k) {
         (old self).holds(holder, k) and needs.has(k) and clash((old @by_key)[k].mode, needs[k].mode)
       }
     }
@@ -225,23 +245,16 @@ fn Locks.enlist(edit self, id: Id, steps: [Step], step_index: Size) {
           and not _rest.has(k)
           and (old self).holds(holder, k)
           and clash((old @by_key)[k].mode, needs[k].mode) {
-        behind.has(holder)
+        needs[k].last_step <= member.behind_until(holder)
       }
     }
 
     edit lock = @by_key.get_or_insert(key, Lock {})
     lock.expect_later(id, need.mode)
-    for holder in lock.holders_against(need.mode) {
-      add_reason(
-        edit behind,
-        holder,
-        Reason { last_step: need.last_step, key: proof_only(key) },
-        step_index,
-      )
-    }
+    member.fall_behind_all(lock.holders_against(need.mode), key)
   }
 
-  @members[id] = Member { needs, step_index, behind }
+  @members[id] = member
 }
 
 fn Locks.grant(edit self, id: Id, key: Str, mode: Mode) {
@@ -254,7 +267,8 @@ fn Locks.grant(edit self, id: Id, key: Str, mode: Mode) {
     }
   }
 
-  claim @is_sound() and @same_members(old self)
+  claim @is_sound() and @same_members_but(id, old self) and @same_needs(id, old self)
+  claim @step_of(id) == (old self).step_of(id)
   claim every other: Id, k: Text {
     @holds(other, k) == ((old self).holds(other, k) or (other == id and k == key))
   }
@@ -265,32 +279,15 @@ fn Locks.grant(edit self, id: Id, key: Str, mode: Mode) {
 }
 
 fn Locks.put_behind(edit self, holder: Id, rivals: [Id], key: Str) {
-  proved require every rival in rivals { @is_member(rival) }
+  proved require every rival in rivals { @need(rival, key) is not none }
   claim never panics
   claim identical(@by_key, old @by_key) and @same_members(old self)
-  claim every id: Id, other: Id {
-    @reason_behind(id, other)
-      == if other == holder and rivals.has(id) {
-        some((old self).reason_behind(id, other) else key)
-      } else {
-        (old self).reason_behind(id, other)
-      }
-  }
+  claim @has_put_behind(holder, rivals, key, old self)
 
   for at, rival in rivals {
-    invariant @same_members(old self)
-    invariant every id: Id, other: Id {
-      @reason_behind(id, other)
-        == if other == holder and rivals[..at].has(id) {
-          some((old self).reason_behind(id, other) else key)
-        } else {
-          (old self).reason_behind(id, other)
-        }
-    }
+    invariant @same_members(old self) and @has_put_behind(holder, rivals[..at], key, old self)
 
-    edit member = @member(rival)
-    reason = Reason { last_step: member.need(key).last_step, key: proof_only(key) }
-    add_reason(edit member.behind, holder, reason, member.step_index)
+    @member(rival).fall_behind(holder, key)
   }
 }
 
@@ -298,37 +295,24 @@ fn Locks.take_from_behind(edit self, holder: Id, rivals: [Id]) {
   proved require every rival in rivals { @is_member(rival) }
   claim never panics
   claim identical(@by_key, old @by_key) and @same_members(old self)
-  claim every id: Id, other: Id {
-    @reason_behind(id, other)
-      == if other == holder and rivals.has(id) { none } else { (old self).reason_behind(id, other) }
-  }
+  claim @has_taken_from_behind(holder, rivals, old self)
 
   for at, rival in rivals {
-    invariant @same_members(old self)
-    invariant every id: Id, other: Id {
-      @reason_behind(id, other)
-        == if other == holder and rivals[..at].has(id) {
-          none
-        } else {
-          (old self).reason_behind(id, other)
-        }
-    }
+    invariant @same_members(old self) and @has_taken_from_behind(holder, rivals[..at], old self)
 
-    _ = @member(rival).behind.swap_remove(holder)
+    @member(rival).forget(holder)
   }
-}
-
-fn add_reason(edit behind: Map<Id, Reasons>, holder: Id, reason: Reason, step_index: Size) {
-  behind.get_or_insert(holder, Reasons(reason)).add(reason, step_index)
 }
 
 // Granting `key` puts its rivals behind `id`. That closes a circle if `id` is already behind one of
 // them, directly or not. Returns the most urgent holder through whom it is.
 fn Locks.deadlock_obstacle(self, id: Id, steps: [Step], key: Str, mode: Mode) -> Obstacle? {
-  proved require @is_sound() and @need(id, key) is not none
+  proved require @is_sound() and @knows(id, steps) and @need(id, key) is not none
   claim never panics
   claim if result is some(obstacle) {
-    obstacle.is_early and @reason_behind(id, obstacle.holder) == obstacle.key
+    obstacle.is_early
+      and @names(id, obstacle.holder, obstacle.key)
+      and @still_needs(id, obstacle.key)
   }
 
   claim if result is some(obstacle) {
@@ -341,8 +325,7 @@ fn Locks.deadlock_obstacle(self, id: Id, steps: [Step], key: Str, mode: Mode) ->
     any ahead: List<Id> { @is_clear_ahead(id, ahead, key, mode) }
   }
 
-  var seen = Set<Id>()
-  var firsts = List<Id>()
+  var seen = Set<Id>(), firsts = List<Id>()
   @push_holders_ahead_of(id, edit firsts)
   firsts.sort()
   for at, first in firsts {
@@ -359,14 +342,11 @@ fn Locks.deadlock_obstacle(self, id: Id, steps: [Step], key: Str, mode: Mode) ->
       invariant every next in pending { @is_member(next) and @leads_to(first, next) }
 
       if not seen.add(other) { continue }
+      prove @agrees(other, key)
       if @lock(key).expected.get(other) is some(rival_mode)
           and clash(mode, rival_mode)
           and @member(other).still_needs(key) {
-        return Obstacle {
-          holder: first,
-          key: @member(id).key_held_by(first, steps),
-          is_early: true,
-        }
+        return Obstacle { holder: first, key: @key_held_by(first, id, steps), is_early: true }
       }
 
       proof leads_further(self, first, other)
@@ -405,9 +385,38 @@ fn Member.need(self, key: Str) -> Need {
 
 fn Member.still_needs(self, key: Str) -> Bool { @step_index <= @need(key).last_step }
 
-// Returns a key that `holder` has and that it still needs.
-fn Member.key_held_by(self, holder: Id, steps: [Step]) -> Text {
-  reason = @behind.get(holder)?.at(@step_index) else panic("it's behind this holder")
+fn Member.fall_behind(edit self, holder: Id, key: Str) {
+  proved require @needs.has(key)
+  claim never panics
+  claim @has_fallen_behind([holder], key, old self)
+
+  reason = Reason { last_step: @need(key).last_step, key: proof_only(key) }
+  @behind.get_or_insert(holder, Reasons(reason)).add(reason, @step_index)
+}
+
+fn Member.fall_behind_all(edit self, holders: [Id], key: Str) {
+  proved require @needs.has(key)
+  claim never panics
+  claim @has_fallen_behind(holders, key, old self)
+
+  for at, holder in holders {
+    invariant @has_fallen_behind(holders[..at], key, old self)
+
+    @fall_behind(holder, key)
+  }
+}
+
+fn Member.forget(edit self, holder: Id) { _ = @behind.swap_remove(holder) }
+
+// Returns a key that `holder` has and that `id` still needs.
+fn Locks.key_held_by(self, holder: Id, id: Id, steps: [Step]) -> Text {
+  proved require @knows(id, steps) and @is_behind(id, holder)
+  claim never panics
+  claim @names(id, holder, result) and @still_needs(id, result)
+
+  member = @member(id)
+  reason = member.behind.get(holder)?.at(member.step_index) else panic("it's behind this holder")
+  prove is_last_step(steps, reason.key, reason.last_step)
   (key, _) = need_of(steps[reason.last_step].action) else panic("a reason is a step on a key")
   key
 }
@@ -450,9 +459,13 @@ fn clash(a: Mode, b: Mode) -> Bool { a is :writing or b is :writing }
 // transactions could both read it, and then each wait for the other to let go.
 fn needs_of(steps: [Step]) -> Map<Text, Need> {
   claim every key: Text { result.get(key)?.mode == mode_for(steps, key) }
+  claim every key: Text { is_last_step(steps, key, last_step_in(result, key)) }
 
   var needs = Map<Text, Need>()
   for at, step in steps {
+    invariant every key: Text { needs.get(key)?.mode == mode_for(steps[..at], key) }
+    invariant every key: Text { is_last_step(steps[..at], key, last_step_in(needs, key)) }
+
     (key, mode) = need_of(step.action) else continue
     edit need = needs.get_or_insert(key, Need { mode, last_step: at })
     if mode is :writing { need.mode = mode }

@@ -22,6 +22,84 @@ spec fn Locks.is_searched(self, seen: Set<Id>, pending: [Id], key: Text, mode: M
     }
 }
 
+// It's as it was `before`, but for having this key as a reason to be behind each of the holders.
+spec fn Member.has_fallen_behind(self, holders: [Id], key: Text, before: Member) -> Bool {
+  identical(@needs, before.needs)
+    and @step_index == before.step_index
+    and @held == before.held
+    and (every id: Id {
+      @behind_until(id)
+        == if holders.has(id) {
+          max(before.behind_until(id), last_step_in(@needs, key))
+        } else {
+          before.behind_until(id)
+        }
+    })
+    and every id: Id, k: Text {
+      if @names(id, k) { before.names(id, k) or (holders.has(id) and k == key) }
+    }
+}
+
+spec fn Locks.has_put_behind(self, holder: Id, rivals: [Id], key: Text, before: Locks) -> Bool {
+  (every id: Id, other: Id {
+    @behind_until(id, other)
+      == if other == holder and rivals.has(id) {
+        max(before.behind_until(id, other), before.last_step(id, key))
+      } else {
+        before.behind_until(id, other)
+      }
+  })
+    and every id: Id, other: Id, k: Text {
+      if @names(id, other, k) {
+        before.names(id, other, k) or (other == holder and rivals.has(id) and k == key)
+      }
+    }
+}
+
+spec fn Locks.has_taken_from_behind(self, holder: Id, rivals: [Id], before: Locks) -> Bool {
+  (every id: Id, other: Id {
+    @behind_until(id, other)
+      == if other == holder and rivals.has(id) { -1 } else { before.behind_until(id, other) }
+  })
+    and every id: Id, other: Id, k: Text {
+      if @names(id, other, k) {
+        before.names(id, other, k) and not (other == holder and rivals.has(id))
+      }
+    }
+}
+
+proof fn no_new_wait_no_deadlock(before: Locks, after: Locks) {
+  require before.has_no_deadlock() and every a: Id, b: Id {
+    if after.is_behind(a, b) { before.is_behind(a, b) }
+  }
+
+  claim after.has_no_deadlock()
+
+  prove every group: List<Id> { not after.is_deadlock(group) } by {
+    prove not before.is_deadlock(group)
+  }
+}
+
+proof fn unnamed_is_not_behind(locks: Locks, id: Id, holder: Id) {
+  require every key: Text { not locks.names(id, holder, key) }
+  claim not locks.is_behind(id, holder)
+
+  if locks.is_behind(id, holder) {
+    prove locks.names(id, holder, locks.members[id].behind[holder].last.key)
+  }
+}
+
+// Being behind a holder comes down to a key.
+pub proof fn behind_has_key(locks: Locks, id: Id, holder: Id) {
+  require locks.is_sound() and locks.is_behind(id, holder)
+  claim any key: Text {
+    locks.keeps_out(holder, id, key) and locks.still_needs(id, key)
+  }
+
+  key = locks.members[id].behind[holder].last.key
+  prove locks.names(id, holder, key) and locks.still_needs(id, key)
+}
+
 // A change to `id` alone makes no deadlock, if nobody is behind it afterward.
 proof fn no_new_holder_no_deadlock(before: Locks, after: Locks, id: Id) {
   require before.has_no_deadlock() and every other: Id { not after.is_behind(other, id) }

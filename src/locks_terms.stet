@@ -19,16 +19,47 @@ pub spec fn Locks.need(self, id: Id, key: Text) -> Mode? {
   (try @members.get(id)).needs.get(key)?.mode
 }
 
+// It's -1 if there's no such step.
+pub spec fn Locks.last_step(self, id: Id, key: Text) -> Int {
+  if @members.get(id) is some(member) { last_step_in(member.needs, key) } else { -1 }
+}
+
+spec fn last_step_in(needs: Map<Text, Need>, key: Text) -> Int {
+  if needs.get(key) is some(need) { need.last_step } else { -1 }
+}
+
+pub spec fn Locks.is_at(self, id: Id, step_index: Int) -> Bool {
+  not @is_member(id) or @step_of(id) == step_index
+}
+
+pub spec fn Locks.step_of(self, id: Id) -> Int {
+  if @members.get(id) is some(member) { member.step_index } else { 0 }
+}
+
+pub spec fn Locks.still_needs(self, id: Id, key: Text) -> Bool {
+  @step_of(id) <= @last_step(id, key)
+}
+
 // If `id` is a member, the table has it down for just the locks that these steps call for.
 pub spec fn Locks.knows(self, id: Id, steps: [Step]) -> Bool {
-  not @is_member(id) or every key: Text { @need(id, key) == mode_for(steps, key) }
+  not @is_member(id) or every key: Text {
+    @need(id, key) == mode_for(steps, key) and is_last_step(steps, key, @last_step(id, key))
+  }
+}
+
+pub spec fn is_last_step(steps: [Step], key: Text, last: Int) -> Bool {
+  opaque
+  (last == -1 or (0 <= last < steps.size and touches(steps[last].action, key)))
+    and every at in 0..steps.size {
+      if touches(steps[at].action, key) { at <= last }
+    }
 }
 
 pub spec fn mode_for(steps: [Step], key: Text) -> Mode? {
   if writes_key(steps, key) { :writing } else if uses_key(steps, key) { :reading } else { none }
 }
 
-// `holder` has a lock that `id` needs, and they can't share it.
+// `holder` has a lock that `id` needs unless it skips steps, and they can't share it.
 pub spec fn Locks.keeps_out(self, holder: Id, id: Id, key: Text) -> Bool {
   @holds(holder, key)
     and not @holds(id, key)
@@ -36,10 +67,24 @@ pub spec fn Locks.keeps_out(self, holder: Id, id: Id, key: Text) -> Bool {
     and (@need(id, key) == some(:writing) or @need(holder, key) == some(:writing))
 }
 
-// Apart from `id`, both have the same members, with the same needs.
+// Apart from `id`, both have the same members, with the same needs and at the same steps.
 pub spec fn Locks.same_members_but(self, id: Int, before: Locks) -> Bool {
-  (every other: Id { other == id or @is_member(other) == before.is_member(other) })
-    and every other: Id, key: Text { other == id or @need(other, key) == before.need(other, key) }
+  every other: Id {
+    other == id
+      or (@same_needs(other, before)
+        and @step_of(other) == before.step_of(other)
+        and @listed(other) == before.listed(other))
+  }
+}
+
+pub spec fn Locks.same_needs(self, id: Id, before: Locks) -> Bool {
+  @is_member(id) == before.is_member(id) and every key: Text {
+    @need(id, key) == before.need(id, key) and @last_step(id, key) == before.last_step(id, key)
+  }
+}
+
+spec fn Locks.listed(self, id: Id) -> [Text] {
+  if @members.get(id) is some(member) { member.held } else { [] }
 }
 
 spec fn Locks.same_members(self, before: Locks) -> Bool { @same_members_but(-1, before) }
@@ -48,9 +93,26 @@ spec fn Locks.mode_of(self, key: Text) -> Mode? { (try @by_key.get(key)).mode }
 
 spec fn Locks.expected(self, id: Id, key: Text) -> Mode? { (try @by_key.get(key)).expected.get(id) }
 
-spec fn Locks.reason_behind(self, id: Id, holder: Id) -> Text? {
-  member = try @members.get(id)
-  (try member.behind.get(holder)).at(member.step_index)?.key
+// The key is on record as a reason why it's behind the holder, or would be if it skipped nothing.
+spec fn Member.names(self, holder: Id, key: Text) -> Bool {
+  @behind.get(holder) is some(reasons) and (reasons.first.key == key or reasons.last.key == key)
+}
+
+// The last step at which it's behind the holder, or -1.
+spec fn Member.behind_until(self, holder: Id) -> Int {
+  if @behind.get(holder) is some(reasons) { reasons.last.last_step } else { -1 }
+}
+
+spec fn is_among(reason: Reason, needs: Map<Text, Need>) -> Bool {
+  last_step_in(needs, reason.key) == reason.last_step
+}
+
+spec fn Locks.names(self, id: Id, holder: Id, key: Text) -> Bool {
+  @members.get(id) is some(member) and member.names(holder, key)
+}
+
+spec fn Locks.behind_until(self, id: Id, holder: Id) -> Int {
+  if @members.get(id) is some(member) { member.behind_until(holder) } else { -1 }
 }
 
 // The locks and the members agree about this transaction and this key.
@@ -68,18 +130,17 @@ pub spec fn Locks.is_sound(self) -> Bool {
   (every id: Id {
     every key: Text { @agrees(id, key) }
   })
-    and every id: Id {
-      every holder: Id {
-        if @reason_behind(id, holder) is some(key) { @keeps_out(holder, id, key) }
-      }
-    }
+    and (every id: Id, key: Text { @holds(id, key) == @listed(id).has(key) })
+    and (every id: Id, holder: Id, key: Text {
+      if @names(id, holder, key) { @keeps_out(holder, id, key) }
+    })
     and every id: Id, holder: Id, key: Text {
-      if @keeps_out(holder, id, key) { @is_behind(id, holder) }
+      if @keeps_out(holder, id, key) { @last_step(id, key) <= @behind_until(id, holder) }
     }
 }
 
 pub spec fn Locks.is_behind(self, id: Id, holder: Id) -> Bool {
-  @reason_behind(id, holder) is not none
+  @step_of(id) <= @behind_until(id, holder)
 }
 
 // Each of the group is behind another, so none of them can ever finish.
@@ -111,7 +172,7 @@ pub spec fn Locks.leads_to(self, first: Id, last: Id) -> Bool {
 
 // It would be kept out if another got the lock on `key` in this mode.
 pub spec fn Locks.is_rival(self, id: Id, key: Text, mode: Mode) -> Bool {
-  @expected(id, key) is some(wanted) and clash(mode, wanted)
+  @expected(id, key) is some(wanted) and clash(mode, wanted) and @still_needs(id, key)
 }
 
 // Giving `id` the lock on `key` would put `holder` behind it, directly or not.

@@ -34,6 +34,26 @@ pub type Transaction {
 }
   claim @arrival <= @deadline
   claim @cost == @steps.sum(step => step.cost)
+  claim blocks_fit(@steps)
+
+// The index just past the step at `at`, and past its block if it has one.
+pub spec fn block_end(steps: [Step], at: Int) -> Int {
+  if steps.get(at) is some(step) and step.action is :branch(_, _, block) {
+    at + 1 + block.size
+  } else {
+    at + 1
+  }
+}
+
+// Each block is among the steps, and costs what its steps do.
+pub spec fn blocks_fit(steps: [Step]) -> Bool {
+  every at in 0..steps.size {
+    if steps[at].action is :branch(_, _, block) {
+      at + block.size < steps.size
+        and block.cost == steps[at + 1..at + 1 + block.size].sum(step => step.cost)
+    }
+  }
+}
 
 pub table Problem | message: Str {
   not_text        | "the line isn't UTF-8, or has a control character"
@@ -92,8 +112,14 @@ data OpenIf { step_index: Size, cost_so_far: Ticks, line_number: Int }
 
 // A transaction that's being read. `open` has the innermost `if` last.
 type Unfinished { plan: Transaction, line_number: Int, open: List<OpenIf> = [] }
+  claim every start in @open {
+    start.step_index < @plan.steps.size
+      and start.cost_so_far == @plan.steps[..start.step_index + 1].sum(step => step.cost)
+  }
 
 fn Unfinished.add_step(edit self, take step: Step, line_number: Int) {
+  proved require step.guards_nothing()
+
   opens_block = step.action is :branch(_, _, _)
   step_index = @plan.steps.size
   @plan.add_step(step)
@@ -151,12 +177,20 @@ fn parse_time(word: Str) -> Ticks {
   Ticks.of(number) else fail Problem.bad_time
 }
 
+spec fn Step.guards_nothing(self) -> Bool {
+  if @action is :branch(_, _, block) { block.size == 0 and block.cost == 0 } else { true }
+}
+
 fn Transaction.add_step(edit self, take step: Step) {
+  proved require step.guards_nothing()
+
   @cost = @cost.checked_add(step.cost) else fail Problem.total_too_large
   @steps.push(step)
 }
 
 fn parse_step(line: Str) -> Step {
+  claim if succeeds { result.guards_nothing() }
+
   words = line.words().list()
   if words.first() == "endif" { fail Problem.bad_endif }
   [.., "cost", ticks] = words else fail Problem.bad_cost
