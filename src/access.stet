@@ -9,14 +9,20 @@ pub spec fn touches(action: Action, key: Text) -> Bool {
   }
 }
 
+pub spec fn writes(action: Action, key: Text) -> Bool {
+  action is :set(named, _) | :add(named, _) | :delete(named) and named == key
+}
+
+pub spec fn tests_unchanged(action: Action, key: Text) -> Bool {
+  action is :expectation(named, :unchanged) | :branch(named, :unchanged, _) and named == key
+}
+
 pub spec fn uses_key(steps: [Step], key: Text) -> Bool {
   any step in steps { touches(step.action, key) }
 }
 
 pub spec fn writes_key(steps: [Step], key: Text) -> Bool {
-  any step in steps {
-    touches(step.action, key) and step.action is :set(_, _) | :add(_, _) | :delete(_)
-  }
+  any step in steps { writes(step.action, key) }
 }
 
 // Both use the key, and at least one of them writes it.

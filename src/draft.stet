@@ -1,5 +1,6 @@
 // What a transaction has read and changed so far. Nobody else sees it until it commits, so aborting
 // a transaction only takes throwing its draft away.
+import ./access { writes }
 import ./history { Commit, History }
 import ./script { Action, Block, Test, Ticks }
 import ./store { Changes, Records }
@@ -28,6 +29,17 @@ pub fn Draft.perform(
   arrival: Ticks,
 ) -> Block? {
   claim if succeeds and result is some(block) { action is :branch(_, _, own) and own == block }
+  claim if action is :expectation(key, test) {
+    succeeds == (old self).is_true(key, test, records, history, arrival)
+  }
+
+  claim if action is :branch(key, test, _) {
+    succeeds and (result is none) == (old self).is_true(key, test, records, history, arrival)
+  }
+
+  claim every key: Text {
+    if @changes.has(key) { (old @changes).has(key) or writes(action, key) }
+  }
 
   match action {
     :read(key) => @remarks.push(:reading(Reading { key, value: @value_of(key, records) }))
@@ -50,6 +62,30 @@ pub fn Draft.perform(
   }
 
   none
+}
+
+// The tests, in the words of their rules. Only claims use this.
+pub spec fn Draft.is_true(
+  self,
+  key: Text,
+  test: Test,
+  records: Records,
+  history: History,
+  arrival: Ticks,
+) -> Bool {
+  found = if @changes.has(key) { @changes[key] } else { records.get(key) }
+  match test {
+    :equals(text) => found is some(value) and value == text
+    :differs(text) => not (found is some(value) and value == text)
+    :at_least(least) => if found is some(value) {
+      value.to_int() is some(number) and number >= least
+    } else {
+      0 >= least
+    }
+    :missing => found is none
+    :present => found is not none
+    :unchanged => history.is_unchanged_since(arrival, key)
+  }
 }
 
 // Returns what makes the test false, or none if it's true.

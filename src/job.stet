@@ -1,5 +1,5 @@
 // A transaction on its way through the engine: how far it has got, and how much time it has left.
-import ./access { touches }
+import ./access { touches, writes }
 import ./draft { Draft }
 import ./history { History }
 import ./script { Action, Ticks, Transaction, block_end }
@@ -22,7 +22,10 @@ pub type Job {
   claim @step_index <= @plan.steps.size and @plan.steps.size > 0
   claim if @step_index < @plan.steps.size { 1 <= @step_remaining <= @remaining }
   claim @remaining == @plan.steps[@step_index..].sum(step => step.cost) - @step_progress()
+
+  // It's past the block of each false `if`, and only steps that it has done have changed keys.
   claim every start in @false_ifs { block_end(@plan.steps, start) <= @step_index }
+  claim every key, _ in @draft.changes { @has_written(key) }
 
 spec fn Job.step_progress(self) -> Int {
   if @plan.steps.get(@step_index) is some(step) { step.cost - @step_remaining } else { 0 }
@@ -41,6 +44,25 @@ pub spec fn Job.has_skipped(self, index: Int) -> Bool {
 
 pub spec fn Job.has_done(self, index: Int) -> Bool {
   0 <= index < @step_index and not @has_skipped(index)
+}
+
+// It has done the step, and didn't find it to be a false `if`.
+pub spec fn Job.has_passed(self, index: Int) -> Bool {
+  @has_done(index) and not @false_ifs.has(index)
+}
+
+pub spec fn Job.has_used(self, key: Text) -> Bool {
+  any at: Int { @has_done(at) and touches(@action_at(at), key) }
+}
+
+pub spec fn Job.has_written(self, key: Text) -> Bool {
+  any at, step in @plan.steps { writes(step.action, key) and @has_done(at) }
+}
+
+// Its step is a test, and would be false if it ended now.
+pub spec fn Job.is_at_false_test(self, records: Records, history: History) -> Bool {
+  @action() is :expectation(key, test) | :branch(key, test, _)
+    and not @draft.is_true(key, test, records, history, @plan.arrival)
 }
 
 // It has a step on the key that's not yet done or skipped.
@@ -64,6 +86,13 @@ pub spec fn Job.skipped_since(self, before: Job) -> Int {
   }
 }
 
+// A step is only done if every `if` around it was true.
+pub proof fn done_steps_passed_their_ifs(job: Job) {
+  claim every start: Int, at: Int {
+    if job.has_done(at) and start < at < block_end(job.plan.steps, start) { job.has_passed(start) }
+  }
+}
+
 pub fn Job.new(take plan: Transaction) -> Job {
   Job { step_remaining: plan.steps[0].cost, remaining: plan.cost, plan }
 }
@@ -78,6 +107,22 @@ pub fn Job.spare(self, now: Ticks) -> Int { @plan.deadline - now - @remaining }
 pub fn Job.work(edit self, ticks: Ticks, records: Records, history: History) {
   require 1 <= ticks <= @step_remaining and @step_index < @plan.steps.size
   claim @follows(old self)
+  claim every at in 0..old @step_index { @has_passed(at) == (old self).has_passed(at) }
+
+  // A test is decided as its step ends. A false `expect` fails, and a false `if` skips its block.
+  claim if ticks < old @step_remaining {
+    succeeds and @step_index == old @step_index and identical(@draft, old @draft)
+  } else if not (old self).is_at_false_test(records, history) {
+    @step_index == old @step_index + 1
+      and @has_passed(old @step_index)
+      and (succeeds or (old self).action() is :add(_, _))
+  } else if (old self).action() is :expectation(_, _) {
+    fails
+  } else {
+    succeeds
+      and @step_index == block_end(@plan.steps, old @step_index)
+      and not @has_passed(old @step_index)
+  }
 
   // Any more that comes off its remaining work is the block of an `if` that has just ended.
   claim @remaining == old @remaining - ticks - @skipped_since(old self)

@@ -34,7 +34,7 @@ pub type Transaction {
 }
   claim @arrival <= @deadline
   claim @cost == @steps.sum(step => step.cost)
-  claim blocks_fit(@steps)
+  claim blocks_fit(@steps) and blocks_nest(@steps)
 
 // The index just past the step at `at`, and past its block if it has one.
 pub spec fn block_end(steps: [Step], at: Int) -> Int {
@@ -51,6 +51,14 @@ pub spec fn blocks_fit(steps: [Step]) -> Bool {
     if steps[at].action is :branch(_, _, block) {
       at + block.size < steps.size
         and block.cost == steps[at + 1..at + 1 + block.size].sum(step => step.cost)
+    }
+  }
+}
+
+pub spec fn blocks_nest(steps: [Step]) -> Bool {
+  every outer: Int, inner: Int {
+    if outer < inner < block_end(steps, outer) {
+      block_end(steps, inner) <= block_end(steps, outer)
     }
   }
 }
@@ -115,6 +123,14 @@ type Unfinished { plan: Transaction, line_number: Int, open: List<OpenIf> = [] }
   claim every start in @open {
     start.step_index < @plan.steps.size
       and start.cost_so_far == @plan.steps[..start.step_index + 1].sum(step => step.cost)
+  }
+  claim every a in 0..@open.size, b in a + 1..@open.size {
+    @open[a].step_index < @open[b].step_index
+  }
+  claim every start in @open {
+    every at: Int {
+      if at < start.step_index { block_end(@plan.steps, at) <= start.step_index }
+    }
   }
 
 fn Unfinished.add_step(edit self, take step: Step, line_number: Int) {
