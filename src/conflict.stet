@@ -7,6 +7,9 @@ import ./script { Ticks }
 pub type Verdict = abort_holder | lend_urgency(review_at: Int?)
 
 pub fn settle(waiter: Job, holder: Job, now: Ticks) -> Verdict {
+  proved require now + waiter.remaining <= waiter.plan.deadline
+  claim never panics
+
   // The rule, in the spec's words.
   claim (result is :abort_holder)
     == (waiter.plan.deadline < holder.plan.deadline

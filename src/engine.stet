@@ -6,15 +6,18 @@
 part engine_terms, engine_lemmas
 
 import sorted
-import ./access { contend, touches }
+import ./access { contend, tests_unchanged, touches, uses_key, writes_key }
 import ./conflict
 import ./draft { Draft, StepError }
 import ./history { Commit, History }
 import ./job { Id, Job }
-import ./locks { Locks, Obstacle, Trail, behind_has_key, holders_can_share, is_last_step, mode_for }
+import ./locks {
+  Locks, Obstacle, Trail, behind_has_key, holders_can_share, is_last_step, max_list_size,
+  members_can_finish, mode_for,
+}
 import ./roster { Roster }
 import ./script { Ticks, Transaction }
-import ./store { Records }
+import ./store { Changes, Records }
 
 // A lock conflict, with the two numbers that settled it.
 pub data Conflict { waiter: Id, obstacle: Obstacle, waiter_spare: Int, holder_remaining: Ticks }
@@ -53,6 +56,9 @@ pub type Engine {
   // The clock never runs past an arrival.
   claim every id in @to_come { @now <= @roster.jobs[id].plan.arrival }
 
+  // A key that a live job has found unchanged still is.
+  claim watches_every_guard(@history, @roster) and guards_hold(@history, @roster)
+
 // `review_at` is the first time at which one of the turn's waits could become an abort.
 type Choice =
   | abort(Conflict)
@@ -74,9 +80,21 @@ pub fn Engine.new(take plans: List<Transaction>) -> Engine {
   to_come.sort_by(id => roster.jobs[id].plan.arrival)
   to_come.reverse()
 
-  var history = History()
-  for job in roster.jobs { history.watch(job.plan.steps) }
+  history = history_for(roster)
   Engine { roster, to_come, history }
+}
+
+fn history_for(roster: Roster) -> History {
+  claim watches_every_guard(result, roster)
+
+  var history = History()
+  for at, job in roster.jobs {
+    invariant every id in 0..at { watches_guards_of(history, roster.jobs[id]) }
+
+    history.watch(job.plan.steps)
+  }
+
+  history
 }
 
 pub fn Engine.is_done(self) -> Bool {
@@ -93,6 +111,29 @@ pub fn Engine.advance(edit self, records: Records) -> List<Event> {
     if event.what is :committed(_) {
       event.at == @now <= (old @roster).jobs[event.id].plan.deadline
         and @roster.jobs[event.id].remaining == 0
+    }
+  }
+
+  // A commit only changes keys that its steps which were done write, and that no other live
+  // transaction has tested, read or changed.
+  claim every event in result {
+    if event.what is :committed(draft) { may_commit(@roster, event.id, draft.changes) }
+  }
+
+  // If it found a key unchanged, then nobody has changed that key since it arrived.
+  claim every event in result {
+    if event.what is :committed(_) { guards_hold_for(old @history, @roster.jobs[event.id]) }
+  }
+
+  // That goes by a history which has the latest commit of every key that's tested in this way.
+  claim @has_noted(result, old self)
+
+  // A false `expect` fails its transaction in the turn that ends it.
+  claim every event in result {
+    if event.what is :ran(turn) and (old @roster).jobs[event.id].action() is :expectation(_, _) {
+      job = (old @roster).jobs[event.id]
+      (result.size == 2 and result[1].what is :failed(_))
+        == (turn.ticks == job.step_remaining and job.is_at_false_test(records, old @history))
     }
   }
 
@@ -186,10 +227,7 @@ pub fn Engine.advance(edit self, records: Records) -> List<Event> {
     first.at == old @now
       and @now == first.at + turn.ticks
       and turn.ticks >= 1
-      and @roster.jobs[first.id].remaining
-        == (old @roster).jobs[first.id].remaining
-          - turn.ticks
-          - @roster.jobs[first.id].skipped_since((old @roster).jobs[first.id])
+      and @roster.jobs[first.id].has_worked(turn.ticks, (old @roster).jobs[first.id])
   } else {
     @now == old @now or every id: Id { not (old @roster).is_live(id) }
   }
@@ -212,6 +250,7 @@ pub fn Engine.advance(edit self, records: Records) -> List<Event> {
 
   if @roster.hopeless(@now) is some(id) {
     _ = retire(edit @roster, edit @locks, id)
+    proof fresh_start_keeps_guards(@history, old @roster, @roster, id)
     return [Event { at: @now, id, what: :missed }]
   }
 
@@ -220,6 +259,7 @@ pub fn Engine.advance(edit self, records: Records) -> List<Event> {
     :abort(conflict) => {
       id = conflict.obstacle.holder
       abort(edit @roster, edit @locks, id)
+      proof fresh_start_keeps_guards(@history, old @roster, @roster, id)
       proof abort_counts(old @roster, @roster, old @locks, @locks, id)
       [Event { at: @now, id, what: :aborted(conflict) }]
     }
@@ -336,6 +376,25 @@ fn Engine.run(edit self, id: Id, take turn: Turn, records: Records) -> List<Even
   proved require every other in @to_come { @now + turn.ticks <= @roster.jobs[other].plan.arrival }
   proved require 1 <= turn.ticks <= @roster.jobs[id].step_remaining and @roster.all_have_time(@now)
   claim never panics except [sorted.SortedMap.count_one_more]
+  claim every event in result {
+    if event.what is :committed(draft) {
+      may_commit(@roster, event.id, draft.changes)
+        and guards_hold_for(old @history, @roster.jobs[event.id])
+    }
+  }
+
+  claim @has_noted(result, old self)
+  claim @roster.same_but(id, old @roster) and @now == old @now + (old turn).ticks
+  claim @roster.jobs[id].has_worked((old turn).ticks, (old @roster).jobs[id])
+  claim @is_nearer_done_than(old self)
+  claim 1 <= result.size <= 2 and result[0].id == id and result[0].at == old @now
+  claim result[0].what is :ran(own) and identical(own, old turn)
+  claim if result.size == 2 {
+    result[1].id == id
+      and result[1].at == @now
+      and (result[1].what is :failed(_)
+        or (result[1].what is :committed(_) and @roster.jobs[id].remaining == 0))
+  }
 
   ticks = turn.ticks
   ran = Event { at: @now, id, what: :ran(turn) }
@@ -347,8 +406,11 @@ fn Engine.run(edit self, id: Id, take turn: Turn, records: Records) -> List<Even
   }
 
   if @roster.jobs[id].remaining > 0 { return [ran] }
+  proof changes_are_its_own(@roster, @locks, id)
   draft = retire(edit @roster, edit @locks, id)
+  prove may_commit(@roster, id, draft.changes)
   @history.note(Commit { id, at: @now }, draft.changes)
+  proof commit_keeps_guards(@roster, old @history, @history, id, draft.changes)
   [ran, Event { at: @now, id, what: :committed(draft) }]
 }
 
@@ -364,7 +426,10 @@ fn work(
   proved require locks.has_lock_for(id, roster.jobs[id].action())
   proved require 1 <= ticks <= roster.jobs[id].step_remaining
   claim never panics except [sorted.SortedMap.count_one_more]
+  proved require guards_hold(history, roster)
   claim locks_fit(roster, locks) and same_holders(locks, old locks)
+  claim if succeeds { guards_hold(history, roster) }
+  claim roster.same_but(id, old roster) and roster.jobs[id].has_worked(ticks, (old roster).jobs[id])
 
   // allow(slow-guard): Checking that the job is live is one search of a sorted map.
   roster.work(id, ticks, records, history) catch reason {
@@ -379,7 +444,7 @@ fn abort(edit roster: Roster, edit locks: Locks, id: Id) {
   proved require locks_fit(roster, locks) and roster.all_have_work() and holds_any(locks, id)
   claim never panics except [sorted.SortedMap.count_one_more]
   claim locks_fit(roster, locks) and roster.all_have_work()
-  claim roster.same_but(id, old roster) and roster.is_live(id)
+  claim roster.same_but(id, old roster) and roster.is_live(id) and roster.jobs[id].step_index == 0
   claim roster.live_count() == (old roster).live_count()
   claim same_holders_but(id, old locks, locks) and not holds_any(locks, id)
 
@@ -393,10 +458,12 @@ fn abort(edit roster: Roster, edit locks: Locks, id: Id) {
 fn Engine.admit_next(edit self) -> Event {
   proved require not @to_come.is_empty()
   claim never panics except [sorted.SortedMap.count_one_more]
+  claim identical(@roster.jobs, (old @roster).jobs) and identical(@history, old @history)
 
   id = @to_come.pop() else panic("there's a next arrival")
   @now = max(@now, @roster.jobs[id].plan.arrival)
   @roster.admit(id)
+  proof fresh_start_keeps_guards(@history, old @roster, @roster, id)
   Event { at: @now, id, what: :arrived }
 }
 

@@ -93,21 +93,29 @@ proof fn held_up_is_behind(roster: Roster, table: Locks, id: Id, holder: Id) {
 }
 
 proof fn never_deadlocked(roster: Roster, table: Locks, group: List<Id>) {
-  require locks_fit(roster, table)
+  require locks_fit(roster, table) and group.size <= max_list_size
   claim not is_deadlock(roster, table, group)
 
   members = group.filter(id => table.is_member(id))
   prove every id: Id { members.has(id) == (group.has(id) and table.is_member(id)) }
 
-  // The lock table only rules out deadlocks among its members.
-  prove table.has_no_deadlock()
-  prove not table.is_deadlock(members)
+  members_can_finish(table, group)
   prove every id: Id, holder: Id {
     if is_held_up(roster, table, id, holder) {
       table.is_member(holder) and (not table.is_member(id) or table.is_behind(id, holder))
     }
   } by {
     held_up_is_behind(roster, table, id, holder)
+  }
+
+  if is_deadlock(roster, table, group) {
+    prove any holder in group { is_held_up(roster, table, group[0], holder) }
+    prove members.size > 0
+    prove every id in members {
+      any holder in members { table.is_behind(id, holder) }
+    } by {
+      prove any holder in group { is_held_up(roster, table, id, holder) }
+    }
   }
 }
 
@@ -122,7 +130,7 @@ proof fn chain_never_returns(
 ) {
   require locks_fit(roster, table) and must_all_wait(roster, table, waits, now)
   require every i in 1..waits.size { waits[i].waiter == waits[i - 1].obstacle.holder }
-  require 0 <= from <= to < waits.size
+  require 0 <= from <= to < waits.size <= max_list_size
   claim waits[from].waiter != waits[to].obstacle.holder
 
   if waits[from].waiter == waits[to].obstacle.holder {
@@ -145,10 +153,12 @@ proof fn chain_is_short(
   now: Int,
 ) {
   require locks_fit(roster, table) and must_all_wait(roster, table, waits, now)
-  require is_chain(waits, first, last)
+  require is_chain(waits, first, last) and waits.size <= max_list_size
   claim waits.size <= roster.jobs.size
 
+  prove every i in 1..waits.size { waits[i].waiter == waits[i - 1].obstacle.holder }
   prove every a in 0..waits.size, b in a + 1..waits.size { waits[a].waiter != waits[b].waiter } by {
+    prove waits[b].waiter == waits[b - 1].obstacle.holder
     chain_never_returns(roster, table, waits, a, b - 1, now)
   }
 
@@ -209,4 +219,46 @@ proof fn early_has_cause(roster: Roster, table: Locks, same: Locks, conflict: Co
 
 spec fn is_after(time: Int?, now: Int) -> Bool {
   if time is some(at) { now < at } else { true }
+}
+
+// It has a write lock on each key that it has changed, and anyone who had used one would hold it
+// too.
+proof fn changes_are_its_own(roster: Roster, table: Locks, id: Id) {
+  require locks_fit(roster, table) and roster.is_live(id)
+  claim may_commit(roster, id, roster.jobs[id].draft.changes)
+
+  rivals_never_share(roster, table)
+  prove every other: Id, key: Text {
+    if roster.is_live(other) and roster.jobs[other].has_used(key) {
+      table.holds(other, key) and uses_key(roster.jobs[other].plan.steps, key)
+    }
+  }
+
+  prove every key: Text {
+    if roster.jobs[id].has_written(key) {
+      roster.jobs[id].has_used(key) and writes_key(roster.jobs[id].plan.steps, key)
+    }
+  }
+}
+
+proof fn commit_keeps_guards(
+  roster: Roster,
+  before: History,
+  after: History,
+  id: Id,
+  changes: Changes,
+) {
+  require guards_hold(before, roster) and may_commit(roster, id, changes) and not roster.is_live(id)
+  require every key: Text {
+    changes.has(key) or after.last_change(key) == before.last_change(key)
+  }
+
+  claim guards_hold(after, roster)
+}
+
+// A job that's at its first step has found nothing yet.
+proof fn fresh_start_keeps_guards(history: History, before: Roster, after: Roster, id: Id) {
+  require guards_hold(history, before) and watches_every_guard(history, before)
+  require after.same_but(id, before) and (after.jobs[id].step_index == 0 or not after.is_live(id))
+  claim guards_hold(history, after) and watches_every_guard(history, after)
 }

@@ -167,6 +167,7 @@ spec fn can_wait_until(roster: Roster, waits: [Conflict], time: Int) -> Bool {
 
 // `id` can't finish until `holder` lets go of a lock.
 spec fn is_held_up(roster: Roster, table: Locks, id: Id, holder: Id) -> Bool {
+  opaque
   any key: Text {
     are_rivals(roster, id, holder, key)
       and table.holds(holder, key)
@@ -205,4 +206,57 @@ spec fn is_hold_up_trail(roster: Roster, table: Locks, trail: Trail, first: Id, 
     and trail.ids[0] == first
     and trail.ids[trail.ids.size - 1] == last
     and every i in 1..trail.ids.size { is_held_up(roster, table, trail.ids[i - 1], trail.ids[i]) }
+}
+
+// The job has written each of these keys, and no other live job has done a step on any of them.
+spec fn may_commit(roster: Roster, id: Id, changes: Changes) -> Bool {
+  opaque
+  id < roster.jobs.size and every key: Text {
+    if changes.has(key) {
+      roster.jobs[id].has_written(key) and every other in 0..roster.jobs.size {
+        if other != id and roster.is_live(other) { not roster.jobs[other].has_used(key) }
+      }
+    }
+  }
+}
+
+spec fn watches_guards_of(history: History, job: Job) -> Bool {
+  every key: Text {
+    if (any step in job.plan.steps { tests_unchanged(step.action, key) }) { history.watches(key) }
+  }
+}
+
+spec fn watches_every_guard(history: History, roster: Roster) -> Bool {
+  opaque
+  every job in roster.jobs { watches_guards_of(history, job) }
+}
+
+// Each key that the job has found unchanged was last changed no later than it arrived.
+spec fn guards_hold_for(history: History, job: Job) -> Bool {
+  every at: Int, key: Text {
+    if job.has_passed(at) and tests_unchanged(job.action_at(at), key) {
+      history.is_unchanged_since(job.plan.arrival, key)
+    }
+  }
+}
+
+spec fn guards_hold(history: History, roster: Roster) -> Bool {
+  opaque
+  every id, job in roster.jobs {
+    if roster.is_live(id) { guards_hold_for(history, job) }
+  }
+}
+
+// The history has taken in the commit among these events, if there is one, and nothing else.
+spec fn Engine.has_noted(self, events: [Event], before: Engine) -> Bool {
+  every key: Text {
+    if events.last() is some(event)
+        and event.what is :committed(draft)
+        and draft.changes.has(key)
+        and @history.watches(key) {
+      @history.last_change(key) is some(commit) and commit.id == event.id and commit.at == event.at
+    } else {
+      @history.last_change(key) == before.history.last_change(key)
+    }
+  }
 }

@@ -56,6 +56,7 @@ pub spec fn Job.has_used(self, key: Text) -> Bool {
 }
 
 pub spec fn Job.has_written(self, key: Text) -> Bool {
+  opaque
   any at, step in @plan.steps { writes(step.action, key) and @has_done(at) }
 }
 
@@ -77,13 +78,15 @@ pub spec fn Job.follows(self, before: Job) -> Bool {
   }
 }
 
-// The cost of the block that it has jumped over, if it has gone past an `if` since `before`.
-pub spec fn Job.skipped_since(self, before: Job) -> Int {
-  if before.action() is :branch(_, _, block) and @has_skipped(before.step_index + 1) {
+// Its remaining work has gone down by these ticks, and by the block of an `if` that it found false.
+pub spec fn Job.has_worked(self, ticks: Int, before: Job) -> Bool {
+  skipped = if before.action() is :branch(_, _, block) and @false_ifs.has(before.step_index) {
     block.cost
   } else {
     0
   }
+
+  @remaining == before.remaining - ticks - skipped
 }
 
 // A step is only done if every `if` around it was true.
@@ -106,7 +109,7 @@ pub fn Job.spare(self, now: Ticks) -> Int { @plan.deadline - now - @remaining }
 // Gives the current step some of the ticks that it needs. It takes effect with its last tick.
 pub fn Job.work(edit self, ticks: Ticks, records: Records, history: History) {
   require 1 <= ticks <= @step_remaining and @step_index < @plan.steps.size
-  claim @follows(old self)
+  claim @has_worked(ticks, old self) and @follows(old self)
   claim every at in 0..old @step_index { @has_passed(at) == (old self).has_passed(at) }
 
   // A test is decided as its step ends. A false `expect` fails, and a false `if` skips its block.
@@ -123,9 +126,6 @@ pub fn Job.work(edit self, ticks: Ticks, records: Records, history: History) {
       and @step_index == block_end(@plan.steps, old @step_index)
       and not @has_passed(old @step_index)
   }
-
-  // Any more that comes off its remaining work is the block of an `if` that has just ended.
-  claim @remaining == old @remaining - ticks - @skipped_since(old self)
 
   @remaining -= ticks
   @step_remaining -= ticks

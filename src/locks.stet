@@ -94,6 +94,7 @@ pub fn Locks.acquire(edit self, id: Id, steps: [Step], step_index: Size) -> Answ
   if not @members.has(id) { @enlist(id, steps, step_index) }
   if @lock(key).holders.has(id) { return :clear }
 
+  prove @need(id, key) is not none
   mode = @member(id).need(key).mode
   if @lock(key).holders_against(mode).min() is some(holder) {
     return :blocked(Obstacle { holder, key })
@@ -325,6 +326,7 @@ fn Locks.deadlock_obstacle(self, id: Id, steps: [Step], key: Str, mode: Mode) ->
     any ahead: List<Id> { @is_clear_ahead(id, ahead, key, mode) }
   }
 
+  proof holders_ahead_are_members(self)
   var seen = Set<Id>(), firsts = List<Id>()
   @push_holders_ahead_of(id, edit firsts)
   firsts.sort()
@@ -345,7 +347,7 @@ fn Locks.deadlock_obstacle(self, id: Id, steps: [Step], key: Str, mode: Mode) ->
       prove @agrees(other, key)
       if @lock(key).expected.get(other) is some(rival_mode)
           and clash(mode, rival_mode)
-          and @member(other).still_needs(key) {
+          and @member(other).step_index <= @member(other).need(key).last_step {
         return Obstacle { holder: first, key: @key_held_by(first, id, steps), is_early: true }
       }
 
@@ -380,10 +382,11 @@ fn Locks.member(self, id: Id) -> edit Member {
 }
 
 fn Member.need(self, key: Str) -> Need {
+  proved require @needs.has(key)
+  claim never panics
+
   @needs.get(key) else panic("a member's needs cover all of its steps")
 }
-
-fn Member.still_needs(self, key: Str) -> Bool { @step_index <= @need(key).last_step }
 
 fn Member.fall_behind(edit self, holder: Id, key: Str) {
   proved require @needs.has(key)

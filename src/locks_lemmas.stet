@@ -1,6 +1,9 @@
 // Lemmas for the lock table's claims.
 part of locks
 
+// A lemma's lists may be any size, but `every` only covers those that code can hold.
+pub const max_list_size = 1 << 48
+
 // `group` has everyone that `id` is behind, directly or not, and none of them is a rival for `key`.
 spec fn Locks.is_clear_ahead(self, id: Id, group: [Id], key: Text, mode: Mode) -> Bool {
   (every holder: Id {
@@ -139,6 +142,22 @@ proof fn clear_ahead_no_deadlock(
 
     prove if after.is_deadlock(group) and group.has(id) { before.is_deadlock(rest) }
   }
+}
+
+proof fn holders_ahead_are_members(locks: Locks) {
+  require locks.is_sound()
+  claim every id: Id, holder: Id {
+    if locks.is_behind(id, holder) { locks.is_member(holder) }
+  } by {
+    behind_has_key(locks, id, holder)
+    holders_can_share(locks)
+  }
+}
+
+// The lock table only rules out deadlocks among its members.
+pub proof fn members_can_finish(locks: Locks, group: List<Id>) {
+  require locks.has_no_deadlock() and group.size <= max_list_size
+  claim not locks.is_deadlock(group.filter(id => locks.is_member(id)))
 }
 
 // Only members hold locks, and only readers share one.

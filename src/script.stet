@@ -47,6 +47,7 @@ pub spec fn block_end(steps: [Step], at: Int) -> Int {
 
 // Each block is among the steps, and costs what its steps do.
 pub spec fn blocks_fit(steps: [Step]) -> Bool {
+  opaque
   every at in 0..steps.size {
     if steps[at].action is :branch(_, _, block) {
       at + block.size < steps.size
@@ -56,6 +57,7 @@ pub spec fn blocks_fit(steps: [Step]) -> Bool {
 }
 
 pub spec fn blocks_nest(steps: [Step]) -> Bool {
+  opaque
   every outer: Int, inner: Int {
     if outer < inner < block_end(steps, outer) {
       block_end(steps, inner) <= block_end(steps, outer)
