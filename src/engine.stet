@@ -88,11 +88,7 @@ fn history_for(roster: Roster) -> History {
   claim watches_every_guard(result, roster)
 
   var history = History()
-  for at, job in roster.jobs {
-    invariant every id in 0..at { watches_guards_of(history, roster.jobs[id]) }
-
-    history.watch(job.plan.steps)
-  }
+  for job in roster.jobs { history.watch(job.plan.steps) }
 
   history
 }
@@ -326,7 +322,6 @@ fn choose(roster: Roster, edit locks: Locks, lender: Id, now: Ticks) -> Choice {
     }
 
     holder = roster.jobs[obstacle.holder]
-    prove now + job.remaining <= job.plan.deadline
     met = Conflict {
       waiter: runner,
       obstacle,
@@ -376,6 +371,8 @@ fn Engine.run(edit self, id: Id, take turn: Turn, records: Records) -> List<Even
   proved require every other in @to_come { @now + turn.ticks <= @roster.jobs[other].plan.arrival }
   proved require 1 <= turn.ticks <= @roster.jobs[id].step_remaining and @roster.all_have_time(@now)
   claim never panics except [sorted.SortedMap.count_one_more]
+
+  // The rest are what the claims of `advance` need to know about a turn.
   claim every event in result {
     if event.what is :committed(draft) {
       may_commit(@roster, event.id, draft.changes)
@@ -387,6 +384,7 @@ fn Engine.run(edit self, id: Id, take turn: Turn, records: Records) -> List<Even
   claim @roster.same_but(id, old @roster) and @now == old @now + (old turn).ticks
   claim @roster.jobs[id].has_worked((old turn).ticks, (old @roster).jobs[id])
   claim @is_nearer_done_than(old self)
+    and every other: Id { @reports_stage(other, old self, result) }
   claim 1 <= result.size <= 2 and result[0].id == id and result[0].at == old @now
   claim result[0].what is :ran(own) and identical(own, old turn)
   claim if result.size == 2 {

@@ -96,9 +96,8 @@ proof fn never_deadlocked(roster: Roster, table: Locks, group: List<Id>) {
   require locks_fit(roster, table) and group.size <= max_list_size
   claim not is_deadlock(roster, table, group)
 
+  // The lock table only rules out deadlocks among its members.
   members = group.filter(id => table.is_member(id))
-  prove every id: Id { members.has(id) == (group.has(id) and table.is_member(id)) }
-
   members_can_finish(table, group)
   prove every id: Id, holder: Id {
     if is_held_up(roster, table, id, holder) {
@@ -109,12 +108,8 @@ proof fn never_deadlocked(roster: Roster, table: Locks, group: List<Id>) {
   }
 
   if is_deadlock(roster, table, group) {
-    prove any holder in group { is_held_up(roster, table, group[0], holder) }
-    prove members.size > 0
     prove every id in members {
       any holder in members { table.is_behind(id, holder) }
-    } by {
-      prove any holder in group { is_held_up(roster, table, id, holder) }
     }
   }
 }
@@ -156,9 +151,7 @@ proof fn chain_is_short(
   require is_chain(waits, first, last) and waits.size <= max_list_size
   claim waits.size <= roster.jobs.size
 
-  prove every i in 1..waits.size { waits[i].waiter == waits[i - 1].obstacle.holder }
   prove every a in 0..waits.size, b in a + 1..waits.size { waits[a].waiter != waits[b].waiter } by {
-    prove waits[b].waiter == waits[b - 1].obstacle.holder
     chain_never_returns(roster, table, waits, a, b - 1, now)
   }
 
@@ -208,7 +201,6 @@ proof fn early_has_cause(roster: Roster, table: Locks, same: Locks, conflict: Co
         and roster.jobs[rival].will_use(key)
     }
   } by {
-    prove table.is_member(rival) and table.is_member(waiter)
     needing_is_using(roster, table, rival, key)
 
     // The table has both down for what their steps say.

@@ -77,10 +77,6 @@ proof fn no_new_wait_no_deadlock(before: Locks, after: Locks) {
   }
 
   claim after.has_no_deadlock()
-
-  prove every group: List<Id> { not after.is_deadlock(group) } by {
-    prove not before.is_deadlock(group)
-  }
 }
 
 proof fn unnamed_is_not_behind(locks: Locks, id: Id, holder: Id) {
@@ -98,9 +94,6 @@ pub proof fn behind_has_key(locks: Locks, id: Id, holder: Id) {
   claim any key: Text {
     locks.keeps_out(holder, id, key) and locks.still_needs(id, key)
   }
-
-  key = locks.members[id].behind[holder].last.key
-  prove locks.names(id, holder, key) and locks.still_needs(id, key)
 }
 
 // A change to `id` alone makes no deadlock, if nobody is behind it afterward.
@@ -115,7 +108,6 @@ proof fn no_new_holder_no_deadlock(before: Locks, after: Locks, id: Id) {
   prove every group: List<Id> { not after.is_deadlock(group) } by {
     rest = group.filter(other => other != id)
     prove not before.is_deadlock(rest)
-    prove every other: Id { rest.has(other) == (group.has(other) and other != id) }
   }
 }
 
@@ -148,13 +140,9 @@ proof fn holders_ahead_are_members(locks: Locks) {
   require locks.is_sound()
   claim every id: Id, holder: Id {
     if locks.is_behind(id, holder) { locks.is_member(holder) }
-  } by {
-    behind_has_key(locks, id, holder)
-    holders_can_share(locks)
   }
 }
 
-// The lock table only rules out deadlocks among its members.
 pub proof fn members_can_finish(locks: Locks, group: List<Id>) {
   require locks.has_no_deadlock() and group.size <= max_list_size
   claim not locks.is_deadlock(group.filter(id => locks.is_member(id)))
