@@ -48,6 +48,47 @@ deadline, less the time now, less the remaining work. [NOTES.md](NOTES.md) has t
 Nothing marks a transaction's end, so the last one commits with only the steps that came. Write a
 generated script to a file, and run it once you know that it's whole.
 
+## Tests in a script
+
+`expect TEST cost N` fails its transaction if the test is false. `if TEST cost N` skips its block,
+which ends at a line `endif`. Blocks nest.
+
+| Test | True when |
+|-|-|
+| `KEY = VALUE`, `KEY != VALUE` | the text is, or isn't, exactly that. For a missing key, only `!=` is true |
+| `KEY >= NUMBER` | the key holds a 64-bit whole number that's at least that. A missing key counts as 0 |
+| `KEY is missing`, `KEY is present` | there isn't, or is, such a record |
+| `KEY is unchanged` | no other transaction has committed a `set`, `add` or `delete` of it since this one arrived |
+
+This bulk edit, [examples/guarded-replan.txt](examples/guarded-replan.txt), leaves a newer gate change
+alone, and the gate change would refuse a stand that's taken:
+
+    transaction replan arrives 0 deadline 40
+      work cost 3
+      if gate/UA17 is unchanged cost 1
+        set gate/UA17 C1 cost 2
+        set stand/C1 UA17 cost 2
+      endif
+      if gate/UA9 is unchanged cost 1
+        set gate/UA9 C2 cost 2
+        set stand/C2 UA9 cost 2
+      endif
+
+    transaction gate-change arrives 1 deadline 8
+      expect stand/B22 is missing cost 1
+      set stand/B22 UA17 cost 1
+      set gate/UA17 B22 cost 1
+
+UA17 keeps B22, UA9 moves to C2, and the timeline says why:
+
+     4  gate-change commits
+     4  replan runs
+    12  replan commits
+          skipped 4 ticks, since gate/UA17 was changed by gate-change at 4
+
+A test only guards the key that it names, and `is unchanged` only sees commits of the same run. A
+block counts as remaining work until it's skipped, so leave time in the deadline for all of it.
+
 ## Damage
 
 As a run ends, it notes the number of commits in the database's `commit-count` file. Every command
@@ -67,11 +108,19 @@ These hold for every script that's accepted. Most are claims on `Engine.advance`
 [src/engine.stet](src/engine.stet). A transaction is *live* from exactly its arrival time until it ends.
 
 - **Deadlines.** No transaction commits after its deadline, or with work left to do. One is dropped
-  only when it couldn't commit on time even with the processor to itself, and fails only at an `add`.
+  only when it couldn't commit on time even with the processor to itself, and fails only at an `add` or
+  a false `expect`. Its remaining work is the cost of the steps that it hasn't done or skipped.
+- **Tests** are decided as their step ends, as the table above says, on the records that the engine is
+  given and the transaction's own changes. A false `expect` fails its transaction at once, and a false
+  `if` skips just its block. A step is only done if every `if` around it was true, and a commit only
+  changes keys that the steps which were done write.
+- **A tested key stays as it was found.** No commit changes a key that another live transaction has
+  tested, read or changed since it last began. When a transaction commits, no other has committed a
+  change since its arrival to any key that it found unchanged.
 - **Conflicts are real.** In every wait and abort, both transactions are live, and the waiter lacks the
-  lock for its step. The holder has a lock on the named key, which the waiter's script uses and which
-  one of them writes. If that key is for a later step, taking the lock for this step would have
-  closed a circle.
+  lock for its step. The holder has a lock on the named key, which the waiter still has a step for,
+  and which a step of one of them would write. If that key is for a later step, taking the lock for
+  this step would have closed a circle, not counting skipped steps.
 - **Aborts.** A holder is aborted only for a waiter with an earlier deadline, and only when its
   remaining work exceeds that waiter's spare time. A transaction never redoes work for any other reason.
 - **Lent urgency.** Each turn goes to the live transaction with the earliest deadline, or to the end of
@@ -79,7 +128,8 @@ These hold for every script that's accepted. Most are claims on `Engine.advance`
   runner's way. The turn ends in time for the next arrival or drop, and before a wait in its chain
   should become an abort.
 - **Locks.** No two transactions hold a key that either of them writes. A live one has the locks for
-  all the steps that it has finished, and none for a key that it hasn't reached. There's never a deadlock.
+  all the steps that it has done, and none for steps that it has skipped or hasn't reached. There's
+  never a deadlock.
 - **Every run gets to its end.** The scheduler can't loop forever, or crash short of running out of
   memory or of 2^48 live transactions. When the report is printed, it has counted each of the script's
   transactions exactly once, as committed, missed or failed. Trouble with the disk or the output can
@@ -89,19 +139,20 @@ These hold for every script that's accepted. Most are claims on `Engine.advance`
   note the count as it ends, even if it stops for an error.
 - **The report's** account of a transaction counts each tick once, as progress or as a loss.
 
-The proofs of the schedule stop at the engine's events. Reading a script comes before them. Working
-out a transaction's changes, handing them to the store and putting the events into words are only
-tested.
+The proofs of the schedule stop at the engine's events. Reading a script comes before them, and
+that includes matching each `if` with its `endif`. Working out the values that a transaction writes,
+handing them to the store and putting the events into words are only tested.
 
 ## What's only tested
 
 - On generated scripts, the command's whole output and its saved records match a slow model's. The
-  scripts start from existing records, and include adds that fail. That covers what the proofs leave out:
+  scripts start from existing records, and include tests, nested blocks and adds that fail. That
+  covers what the proofs leave out:
   - Readings and records are as if the commits had run one at a time, and an `add` fails just when it
     should.
   - Ties go by arrival and then by the script's order, and a writer meets the most urgent reader first.
   - The report names the right holder and key for each wait and abort, and the right runner for each
-    stretch.
+    stretch, and has the right gain from skipping. Each skip and false `expect` says what it found.
 - A printed commit survives a kill, a power cut or a failing disk, and no transaction is saved in
   part. Commands on one database take turns. The write-ahead log is Stet's own library.
 - A damaged database is refused, within the limit under [Damage](#damage).
@@ -115,7 +166,8 @@ timeline's aren't proved free of overflow, which would stop the run, and are tes
 The records and the script are held in memory, and each commit is synced to disk. 100,000 mixed
 transactions took 6 s, most of it in syncs, and two transactions of a million steps each took 3 s and
 900 MB. An abort only takes time for the steps that it undoes, so a million steps and 1,000 early
-aborts took 3 s too.
+aborts took 3 s too. Nor does a skip take time for its block: skipping a million steps, and being
+aborted after that, 1,000 times over, took 1 s. Half a million guarded writes took under 2 s.
 
 It's slow when hundreds have begun on the same keys and not ended, which takes a series of arrivals
 that each outrank the last. Time grows with the square of their number, or worse:
