@@ -89,7 +89,6 @@ fn history_for(roster: Roster) -> History {
 
   var history = History()
   for job in roster.jobs { history.watch(job.plan.steps) }
-
   history
 }
 
@@ -412,6 +411,7 @@ fn Engine.run(edit self, id: Id, take turn: Turn, records: Records) -> List<Even
   [ran, Event { at: @now, id, what: :committed(draft) }]
 }
 
+// The lock table follows the job to its next step, past any that it skips.
 fn work(
   edit roster: Roster,
   edit locks: Locks,
@@ -423,8 +423,8 @@ fn work(
   proved require locks_fit(roster, locks) and roster.all_have_work() and roster.is_live(id)
   proved require locks.has_lock_for(id, roster.jobs[id].action())
   proved require 1 <= ticks <= roster.jobs[id].step_remaining
-  claim never panics except [sorted.SortedMap.count_one_more]
   proved require guards_hold(history, roster)
+  claim never panics except [sorted.SortedMap.count_one_more]
   claim locks_fit(roster, locks) and same_holders(locks, old locks)
   claim if succeeds { guards_hold(history, roster) }
   claim roster.same_but(id, old roster) and roster.jobs[id].has_worked(ticks, (old roster).jobs[id])

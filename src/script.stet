@@ -122,6 +122,7 @@ data OpenIf { step_index: Size, cost_so_far: Ticks, line_number: Int }
 
 // A transaction that's being read. `open` has the innermost `if` last.
 type Unfinished { plan: Transaction, line_number: Int, open: List<OpenIf> = [] }
+  // Each open `if` has the right cost, they're in order, and none is inside a closed block.
   claim every start in @open {
     start.step_index < @plan.steps.size
       and start.cost_so_far == @plan.steps[..start.step_index + 1].sum(step => step.cost)
