@@ -1,7 +1,11 @@
 # Notes
 
 ## Open questions about the spec
-None.
+1. Should `release` of a key that the transaction has changed or tested be a mistake in the script?
+   The ticket has `release` let go of any key, but for these that would break rules 5, 8 and 9: two
+   `add`s could lose one, and a tested key could change before the commit. The rules outrank the
+   ticket, so for now such a `release` only takes its time, prints nothing and keeps the lock. If it's
+   the last step, it does release, since the commit comes in the same tick.
 
 ## Rules that must always hold
 1. No transaction commits after its deadline.
@@ -17,6 +21,8 @@ None.
    and no other transaction changes a tested key between the test and the commit.
 9. A write guarded by `KEY is unchanged` never overwrites a change to KEY that another transaction
    committed after this one arrived.
+10. Once the timeline says that a transaction has released a key, nobody waits for it or aborts it
+    over that key, unless it begins again.
 
 ## Other rules
 - A commit exactly at the deadline is on time.
@@ -28,16 +34,23 @@ None.
   processor, but no right to abort others.
 - There's one processor, and a more urgent arrival takes it even in the middle of a step.
 - Equal deadlines go by arrival, and then by the script's order. Neither may abort the other.
-- Within a tick, a commit comes first, then arrivals, then drops, and then lock conflicts.
-  Arrivals go most urgent first, and drops go least spare time first.
+- Within a tick, a release comes first, then a commit, then arrivals, then drops, and then lock
+  conflicts. Arrivals go most urgent first, and drops go least spare time first.
 - Readers share a lock, and a test locks its key as `read` does. A key that any of a transaction's
   steps would change, even a skipped one, is locked for writing at its first use. Locks are kept until
-  the transaction ends or is aborted.
+  the transaction ends, is aborted or releases them.
+- A `release` takes no lock, and lets go as its step ends. Until then the key counts as held, in a
+  conflict and in avoiding deadlocks, and a conflict goes by all of the holder's remaining work.
+- A `release` of a key that isn't held only takes its time, and prints nothing. So does one of a key
+  that the transaction has changed or tested, unless it's the last step. Skipped steps have changed
+  and tested nothing, and a false `if` has tested its key.
+- If a holder releases the key that a lock was met early over, and has another in the waiter's way,
+  the timeline and the report show a new wait for that one.
 - A writer meets several readers one at a time, the most urgent first.
 - A conflict is settled when the waiter's turn comes, and again for as long as it waits, so a wait
   can turn into an abort once the spare time has shrunk.
-- An aborted transaction begins again with every step, tests afresh, and keeps its arrival and its
-  deadline. Aborts and commits take no time.
+- An aborted transaction begins again with every step, tests and locks afresh, and keeps its arrival
+  and its deadline. Aborts and commits take no time.
 - Remaining work is the cost of all that's not yet done or skipped. A transaction is dropped at the
   first tick at which that no longer fits before its deadline, even if a later skip would have saved it.
 - A test sees its transaction's own changes, and is decided as its step ends. Skipped steps take no
@@ -48,6 +61,7 @@ None.
 - An `add` on a value that isn't a 64-bit whole number, or whose sum isn't, fails its transaction,
   and so does a false `expect`. It changes nothing, isn't tried again, and doesn't count as a miss.
 - A transaction's readings and skips are printed when it commits, in step order, and not otherwise.
+  A reading is as it was when it was read, even if the key has been released and changed since.
 - In the report, undone work counts only ticks that really ran, and the gain from skipping counts only
   what was skipped since the transaction last began.
 - For each loss, the report names the first five stretches on the processor, and points to the
@@ -58,6 +72,8 @@ None.
 - A script is also refused for an unknown test, a bad number, an `endif` that's stray or has more on
   its line, an empty block, or an `if` that its transaction doesn't close. The last two name the line
   of the `if`, and of several that aren't closed, the first.
+- A script is refused at any step on a key that's written after a `release` of it in the same
+  transaction, even a second `release`, and even if a block might skip either.
 - A transaction needs no `end` line.
 - Each run's clock starts at 0, and the records carry over.
 - A run that's cut short isn't resumed. Its printed commits are saved, and perhaps one more, which
