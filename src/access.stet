@@ -1,11 +1,12 @@
 // What a script says about keys. Only claims use this, so it checks the lock table's own reading.
 import ./script { Action, Step }
 
+// The step needs the lock on the key, which a `release` doesn't.
 pub spec fn touches(action: Action, key: Text) -> Bool {
   match action {
     :read(named) | :set(named, _) | :add(named, _) | :delete(named) => named == key
     :expectation(named, _) | :branch(named, _, _) => named == key
-    :work => false
+    :work | :release(_) => false
   }
 }
 

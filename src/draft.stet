@@ -51,7 +51,7 @@ pub fn Draft.perform(
       sum = number.checked_add(amount) else fail StepError.out_of_range(key)
       @changes[key] = some("{sum}")
     }
-    :work => {}
+    :work | :release(_) => {}
     :expectation(key, test) => if @refute(key, test, records, history, arrival) is some(finding) {
       fail StepError.unexpected(finding)
     }

@@ -482,6 +482,6 @@ fn need_of(action: Action) -> (Str, Mode)? {
   match action {
     :read(key) | :expectation(key, _) | :branch(key, _, _) => (key, :reading)
     :set(key, _) | :add(key, _) | :delete(key) => (key, :writing)
-    :work => none
+    :work | :release(_) => none
   }
 }

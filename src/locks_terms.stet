@@ -9,7 +9,7 @@ pub spec fn Locks.has_lock_for(self, id: Id, action: Action) -> Bool {
   match action {
     :read(key) | :set(key, _) | :add(key, _) | :delete(key) => @holds(id, key)
     :expectation(key, _) | :branch(key, _, _) => @holds(id, key)
-    :work => true
+    :work | :release(_) => true
   }
 }
 

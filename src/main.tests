@@ -666,3 +666,18 @@ test "an if has to be closed in its own transaction" with scenarios {
     expect run_command("show db").exit_code == 1
   })
 }
+
+test "a step on a key that's been released is a mistake" with scenarios {
+  source = """
+    transaction briefing arrives 0 deadline 40
+      read gate/UA17 cost 1
+      release gate/UA17 cost 1
+      work cost 5
+      read gate/UA17 cost 1
+    """
+  with_tool(() => {
+    message = "deadlines: line 5: this step comes after a `release` of its key\n"
+    expect run_command("run db -", input: source) == CommandResult { exit_code: 2, stderr: message }
+    expect run_command("show db").exit_code == 1
+  })
+}

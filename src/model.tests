@@ -184,7 +184,7 @@ fn Model.try_to_end(edit self, i: Int) {
         data[key] = "{sum}"
       }
       :delete(key) => _ = data.swap_remove(key)
-      :work => {}
+      :work | :release(_) => {}
       :expectation(key, test) => if @objection(i, key, test, data) is some(finding) {
         return @end(i, :fails_on_test(finding))
       }
@@ -272,7 +272,7 @@ fn key_of(action: Action) -> Text? {
   match action {
     :read(key) | :set(key, _) | :add(key, _) | :delete(key) => key
     :expectation(key, _) | :branch(key, _, _) => key
-    :work => none
+    :work | :release(_) => none
   }
 }
 

@@ -21,6 +21,15 @@ pub type Action =
   | work
   | expectation(key: Text, Test)
   | branch(key: Text, Test, Block)
+  | release(key: Text)
+
+pub fn Action.key(self) -> Str? {
+  match self {
+    :read(key) | :set(key, _) | :add(key, _) | :delete(key) | :release(key) => key
+    :expectation(key, _) | :branch(key, _, _) => key
+    :work => none
+  }
+}
 
 pub data Step { action: Action, cost: Cost }
 
@@ -73,7 +82,7 @@ pub table Problem | message: Str {
   duplicate_name  | "an earlier transaction has this name"
   no_steps        | "this transaction has no steps"
   stray_step      | "a step has to come after a `transaction` line"
-  bad_step        | "expected `read KEY`, `set KEY VALUE`, `add KEY AMOUNT`, `delete KEY`, `work`, `expect TEST` or `if TEST`"
+  bad_step        | "expected `read KEY`, `set KEY VALUE`, `add KEY AMOUNT`, `delete KEY`, `release KEY`, `work`, `expect TEST` or `if TEST`"
   bad_cost        | "a step has to end with `cost TICKS`, a whole number from 1 to 2^63 - 1"
   bad_amount      | "an amount has to be a whole number that fits in 64 bits"
   bad_test        | "a test is a key, and then `= VALUE`, `!= VALUE`, `>= NUMBER`, `is missing`, `is present` or `is unchanged`"
@@ -82,6 +91,7 @@ pub table Problem | message: Str {
   stray_endif     | "this `endif` has no `if` to close"
   empty_block     | "this `if` has no steps before its `endif`"
   unclosed_if     | "this `if` has no `endif` in its transaction"
+  after_release   | "this step comes after a `release` of its key"
   total_too_large | "this transaction's costs add up to more than 2^63 - 1"
 }
 
@@ -120,8 +130,14 @@ pub fn parse(source: [u8]) -> List<Transaction> {
 // An `if` whose block is still being read. `cost_so_far` is that of the steps up to its block.
 data OpenIf { step_index: Size, cost_so_far: Ticks, line_number: Int }
 
-// A transaction that's being read. `open` has the innermost `if` last.
-type Unfinished { plan: Transaction, line_number: Int, open: List<OpenIf> = [] }
+// A transaction that's being read. `open` has the innermost `if` last, and `released` has the key
+// of each `release` so far.
+type Unfinished {
+  plan: Transaction,
+  line_number: Int,
+  open: List<OpenIf> = [],
+  released: Set<Text> = Set(),
+}
   // Each open `if` has the right cost, they're in order, and none is inside a closed block.
   claim every start in @open {
     start.step_index < @plan.steps.size
@@ -138,6 +154,9 @@ type Unfinished { plan: Transaction, line_number: Int, open: List<OpenIf> = [] }
 
 fn Unfinished.add_step(edit self, take step: Step, line_number: Int) {
   proved require step.guards_nothing()
+
+  if step.action.key() is some(key) and @released.has(key) { fail Problem.after_release }
+  if step.action is :release(key) { _ = @released.add(key) }
 
   opens_block = step.action is :branch(_, _, _)
   step_index = @plan.steps.size
@@ -225,6 +244,7 @@ fn parse_action(text: Str) -> Action {
     ["set", key, value] => :set(key, value)
     ["add", key, amount] => :add(key, amount.to_int() else fail Problem.bad_amount)
     ["delete", key] => :delete(key)
+    ["release", key] => :release(key)
     ["work"] => :work
     ["expect", ..] => {
       (key, test) = parse_test(text.trim_prefix("expect"))

@@ -9,6 +9,7 @@ const sample = """
     add seats -4 cost 3
     delete standby cost 4
     work cost 5
+    release gate/UA17 cost 6
   transaction idle arrives 0 deadline 0
   work cost 1
   transaction guarded arrives 0 deadline 99
@@ -23,13 +24,14 @@ const sample = """
 
 test "reads each transaction and its steps" {
   [rebook, idle, guarded] = parse(sample) else panic("expected three transactions")
-  expect (rebook.name, rebook.arrival, rebook.deadline, rebook.cost) == ("rebook", 3, 20, 15)
+  expect (rebook.name, rebook.arrival, rebook.deadline, rebook.cost) == ("rebook", 3, 20, 21)
   expect rebook.steps == [
     Step { action: :read("gate/UA17"), cost: 1 },
     Step { action: :set("note", "low  cost 2 fare"), cost: 2 },
     Step { action: :add("seats", -4), cost: 3 },
     Step { action: :delete("standby"), cost: 4 },
     Step { action: :work, cost: 5 },
+    Step { action: :release("gate/UA17"), cost: 6 },
   ]
   expect (idle.name, idle.deadline, idle.cost) == ("idle", 0, 1)
   expect guarded.cost == 31
@@ -75,6 +77,9 @@ test mistake_in {
   "work cost 1"                                => (1, :stray_step)
   "{header}set gate cost 1"                    => (2, :bad_step)
   "{header}read a b cost 1"                    => (2, :bad_step)
+  "{header}release cost 1"                     => (2, :bad_step)
+  "{header}release a b cost 1"                 => (2, :bad_step)
+  "{header}release a"                          => (2, :bad_cost)
   "{header}cost 1"                             => (2, :bad_step)
   "{header}work"                               => (2, :bad_cost)
   "{header}work cost 0"                        => (2, :bad_cost)
@@ -98,6 +103,20 @@ test mistake_in {
   "{header}work cost 9223372036854775807\nwork cost 1" => (3, :total_too_large)
   "{header}set a \u{1b}[2J cost 1"             => (2, :not_text)
   [0xFF]                                       => (1, :not_text)
+}
+
+test "no step on a key comes after its release, even if a block might skip either" {
+  step = each("read k", "set k 1", "add k 1", "delete k", "release k", "expect k = 1", "if k = 1")
+  expect mistake_in("{header}release k cost 1\nwork cost 1\n{step} cost 1") == (4, :after_release)
+  expect mistake_in("{opened}release k cost 1\nendif\n{step} cost 1") == (5, :after_release)
+  expect mistake_in("{header}release k cost 1\nif a = 1 cost 1\n{step} cost 1\nendif")
+    == (4, :after_release)
+}
+
+test "a release doesn't rule out other keys, or its key in other transactions" {
+  expect mistake_in("{header}release k cost 1\nset j k cost 1\nrelease j cost 1") is none
+  expect mistake_in("{header}release k cost 1\ntransaction b arrives 0 deadline 9\nread k cost 1")
+    is none
 }
 
 test "a damaged script is read or refused, and nothing worse" (position: u16, new_byte: u8?) {
