@@ -1,10 +1,11 @@
 // The lock table. A transaction locks each key at its first step on it, and keeps its locks until
-// it ends or is aborted. There are no queues: a waiter asks again whenever it's its turn.
+// it ends, is aborted or releases them. There are no queues: a waiter asks again whenever it's its
+// turn.
 //
 // Every step is known in advance, so deadlocks are avoided and never have to be broken. A
 // transaction is *behind* each holder of a lock that it will need, since it can't finish before
 // they do. A lock isn't granted if that would put transactions behind each other in a circle. Steps
-// that have been skipped don't count.
+// that have been skipped don't count, and nor do releases that are still to come.
 part locks_terms, locks_lemmas
 
 import ./access { touches, uses_key, writes_key }
@@ -30,8 +31,8 @@ type Lock { mode: Mode = :reading, holders: Set<Id> = Set(), expected: Map<Id, M
 data Need { mode: Mode, last_step: Size }
 
 // A transaction that has asked for a lock. `needs` has every lock that its steps call for, and
-// `held` has those that it's got. `behind` has each member that it would be behind if it skipped
-// nothing, and `step_index` tells which of them still count.
+// `held` has those that it's got, even if it has released them. `behind` has each member that it
+// would be behind if it skipped nothing, and `step_index` tells which of them still count.
 type Member {
   needs: Map<Text, Need>,
   step_index: Size,
@@ -44,7 +45,12 @@ type Member {
     }
   }
 
-pub type Locks { by_key: Map<Text, Lock> = Map(), members: Map<Id, Member> = Map() }
+// `releasers` has the members that have a `release` among their steps.
+pub type Locks {
+  by_key: Map<Text, Lock> = Map(),
+  members: Map<Id, Member> = Map(),
+  releasers: Set<Id> = Set(),
+}
 
 pub fn Locks.new() -> Locks {
   claim result.is_sound() and result.has_no_deadlock()
@@ -125,6 +131,18 @@ pub fn Locks.move_to(edit self, id: Id, step_index: Size) {
   if edit @members.get(id) is some(member) { member.step_index = step_index }
 }
 
+// Takes back one lock, and returns false if the transaction didn't hold it. It's expected again,
+// since it may yet be aborted.
+pub fn Locks.release(edit self, id: Id, key: Str) -> Bool {
+  lock = @by_key.get(key) else return false
+  if not lock.holders.has(id) { return false }
+  mode = lock.mode
+  _ = @lock(key).leave(id)
+  @excuse(id, @lock(key).expected_against(mode), key)
+  @lock(key).expect_later(id, mode)
+  true
+}
+
 // Takes back the locks of a transaction that's aborted. It stays a member, since it will need the
 // same locks again, so this only takes time for those that it held.
 pub fn Locks.start_over(edit self, id: Id) {
@@ -178,6 +196,7 @@ pub fn Locks.release_all(edit self, id: Id) {
   }
 
   member = @members.swap_remove(id) else return
+  _ = @releasers.swap_remove(id)
   for key, need in member.needs {
     invariant not @is_member(id) and @same_members_but(id, old self)
     invariant every k: Text { @mode_of(k) == (old self).mode_of(k) }
@@ -252,10 +271,11 @@ fn Locks.enlist(edit self, id: Id, steps: [Step], step_index: Size) {
 
     edit lock = @by_key.get_or_insert(key, Lock {})
     lock.expect_later(id, need.mode)
-    member.fall_behind_all(lock.holders_against(need.mode), key)
+    member.fall_behind_all(lock.holders_against(need.mode), key, @releasers)
   }
 
   @members[id] = member
+  if steps.any(step => step.action is :release(_)) { _ = @releasers.add(id) }
 }
 
 fn Locks.grant(edit self, id: Id, key: Str, mode: Mode) {
@@ -285,11 +305,17 @@ fn Locks.put_behind(edit self, holder: Id, rivals: [Id], key: Str) {
   claim identical(@by_key, old @by_key) and @same_members(old self)
   claim @has_put_behind(holder, rivals, key, old self)
 
+  holder_releases = @releasers.has(holder)
   for at, rival in rivals {
     invariant @same_members(old self) and @has_put_behind(holder, rivals[..at], key, old self)
 
-    @member(rival).fall_behind(holder, key)
+    @member(rival).fall_behind(holder, key, holder_releases)
   }
+}
+
+// The rivals are no longer behind the holder over this key, but may be over others.
+fn Locks.excuse(edit self, holder: Id, rivals: [Id], key: Str) {
+  for rival in rivals { @member(rival).forget_key(holder, key) }
 }
 
 fn Locks.take_from_behind(edit self, holder: Id, rivals: [Id]) {
@@ -388,16 +414,16 @@ fn Member.need(self, key: Str) -> Need {
   @needs.get(key) else panic("a member's needs cover all of its steps")
 }
 
-fn Member.fall_behind(edit self, holder: Id, key: Str) {
+fn Member.fall_behind(edit self, holder: Id, key: Str, holder_releases: Bool) {
   proved require @needs.has(key)
   claim never panics
   claim @has_fallen_behind([holder], key, old self)
 
   reason = Reason { last_step: @need(key).last_step, key: proof_only(key) }
-  @behind.get_or_insert(holder, Reasons(reason)).add(reason, @step_index)
+  @behind.get_or_insert(holder, Reasons(reason)).add(reason, @step_index, holder_releases)
 }
 
-fn Member.fall_behind_all(edit self, holders: [Id], key: Str) {
+fn Member.fall_behind_all(edit self, holders: [Id], key: Str, releasers: Set<Id>) {
   proved require @needs.has(key)
   claim never panics
   claim @has_fallen_behind(holders, key, old self)
@@ -405,11 +431,17 @@ fn Member.fall_behind_all(edit self, holders: [Id], key: Str) {
   for at, holder in holders {
     invariant @has_fallen_behind(holders[..at], key, old self)
 
-    @fall_behind(holder, key)
+    @fall_behind(holder, key, releasers.has(holder))
   }
 }
 
 fn Member.forget(edit self, holder: Id) { _ = @behind.swap_remove(holder) }
+
+fn Member.forget_key(edit self, holder: Id, key: Str) {
+  last_step = @need(key).last_step
+  edit reasons = @behind.get(holder) else panic("it's behind each holder that keeps it out")
+  if not reasons.remove(last_step) { @forget(holder) }
+}
 
 // Returns a key that `holder` has and that `id` still needs.
 fn Locks.key_held_by(self, holder: Id, id: Id, steps: [Step]) -> Text {

@@ -1,8 +1,10 @@
-// Transaction n's steps are `plans[n]`, in which "a" reads the key a, and "A" writes it.
+// Transaction n's steps are `plans[n]`, in which "a" reads the key a, "A" writes it, and "-a"
+// releases it.
 type Table { plans: List<Text>, locks: Locks = Locks {} }
 
 fn Table.steps(self, id: Id) -> List<Step> {
   @plans[id].words().map(word => {
+    if word.strip_prefix("-") is some(key) { return Step { action: :release(key), cost: 1 } }
     key = word.lower_ascii()
     Step { action: if word == key { :read(key) } else { :delete(key) }, cost: 1 }
   })
@@ -92,6 +94,37 @@ test "a key that only a skipped step writes is still locked for writing" {
 test "readers who cross aren't a deadlock" {
   var t = Table { plans: ["b A", "A b"] }
   expect t.ask(1, 0) is none and t.ask(0, 0) is none
+}
+
+test "a release frees one key, and other readers keep their locks" {
+  var t = Table { plans: ["A", "a b -a", "a", "B"] }
+  expect not t.locks.release(1, "a")
+  expect t.ask(1, 0) is none and t.ask(1, 1) is none and t.ask(2, 0) is none
+  expect t.locks.release(1, "a") and not t.locks.release(1, "a")
+  expect t.ask(0, 0) == Obstacle { holder: 2, key: "a" }
+  expect t.ask(3, 0) == Obstacle { holder: 1, key: "b" }
+}
+
+test "a holder is only met early over the keys that it hasn't released" {
+  var t = Table { plans: ["X A B C", "a b c -a -b -c X"] }
+  for step_index in 0..3 { expect t.ask(1, step_index) is none }
+  var held: List<Text> = ["a", "b", "c"]
+  while not held.is_empty() {
+    expect t.ask(0, 0) is some(met) and met.is_early and held.has(met.key)
+    expect t.locks.release(1, held.remove(each(0..held.size)))
+  }
+
+  expect t.ask(0, 0) is none
+}
+
+test "a released key makes no circle, until its transaction starts over" {
+  var t = Table { plans: ["A B", "b a -a c"] }
+  expect t.ask(1, 0) is none and t.ask(1, 1) is none
+  t.locks.move_to(1, 3)
+  expect t.locks.release(1, "a")
+  expect t.ask(0, 0) is none and t.ask(0, 1) == Obstacle { holder: 1, key: "b" }
+  t.locks.start_over(1)
+  expect t.ask(1, 0) == Obstacle { holder: 0, key: "a", is_early: true }
 }
 
 type Use = read_a | read_b | read_c | write_a | write_b | write_c
