@@ -29,6 +29,7 @@ pub data Turn { ticks: Ticks, lender: Id, waits: List<Conflict> }
 pub type Happening =
   | arrived
   | ran(Turn)
+  | released(key: Text)
   | aborted(Conflict)  // It begins again from its first step.
   | committed(Draft)
   | missed  // It can no longer meet its deadline, so it's dropped.
@@ -384,34 +385,38 @@ fn Engine.run(edit self, id: Id, take turn: Turn, records: Records) -> List<Even
   claim @roster.jobs[id].has_worked((old turn).ticks, (old @roster).jobs[id])
   claim @is_nearer_done_than(old self)
     and every other: Id { @reports_stage(other, old self, result) }
-  claim 1 <= result.size <= 2 and result[0].id == id and result[0].at == old @now
+  claim 1 <= result.size <= 3 and result[0].id == id and result[0].at == old @now
   claim result[0].what is :ran(own) and identical(own, old turn)
-  claim if result.size == 2 {
-    result[1].id == id
-      and result[1].at == @now
-      and (result[1].what is :failed(_)
-        or (result[1].what is :committed(_) and @roster.jobs[id].remaining == 0))
+  claim every event in result[1..] {
+    event.id == id
+      and event.at == @now
+      and (event.what is :released(_) | :failed(_)
+        or (event.what is :committed(_) and @roster.jobs[id].remaining == 0))
   }
 
   ticks = turn.ticks
-  ran = Event { at: @now, id, what: :ran(turn) }
+  var events: List<Event> = [Event { at: @now, id, what: :ran(turn) }]
   @now += ticks
 
-  work(edit @roster, edit @locks, id, ticks, records, @history) catch reason {
+  released = work(edit @roster, edit @locks, id, ticks, records, @history) catch reason {
     _ = retire(edit @roster, edit @locks, id)
-    return [ran, Event { at: @now, id, what: :failed(reason) }]
+    events.push(Event { at: @now, id, what: :failed(reason) })
+    return events
   }
 
-  if @roster.jobs[id].remaining > 0 { return [ran] }
+  if take released is some(key) { events.push(Event { at: @now, id, what: :released(key) }) }
+  if @roster.jobs[id].remaining > 0 { return events }
   proof changes_are_its_own(@roster, @locks, id)
   draft = retire(edit @roster, edit @locks, id)
   prove may_commit(@roster, id, draft.changes)
   @history.note(Commit { id, at: @now }, draft.changes)
   proof commit_keeps_guards(@roster, old @history, @history, id, draft.changes)
-  [ran, Event { at: @now, id, what: :committed(draft) }]
+  events.push(Event { at: @now, id, what: :committed(draft) })
+  events
 }
 
-// The lock table follows the job to its next step, past any that it skips.
+// The lock table follows the job to its next step, past any that it skips. Returns the key that it
+// released, if it did.
 fn work(
   edit roster: Roster,
   edit locks: Locks,
@@ -419,7 +424,7 @@ fn work(
   ticks: Ticks,
   records: Records,
   history: History,
-) {
+) -> Text? {
   proved require locks_fit(roster, locks) and roster.all_have_work() and roster.is_live(id)
   proved require locks.has_lock_for(id, roster.jobs[id].action())
   proved require 1 <= ticks <= roster.jobs[id].step_remaining
@@ -429,13 +434,22 @@ fn work(
   claim if succeeds { guards_hold(history, roster) }
   claim roster.same_but(id, old roster) and roster.jobs[id].has_worked(ticks, (old roster).jobs[id])
 
+  step_index = roster.jobs[id].step_index
+
   // allow(slow-guard): Checking that the job is live is one search of a sorted map.
   roster.work(id, ticks, records, history) catch reason {
     locks.move_to(id, roster.jobs[id].step_index)
     fail reason
   }
 
-  locks.move_to(id, roster.jobs[id].step_index)
+  job = roster.jobs[id]
+  locks.move_to(id, job.step_index)
+  if job.step_index == step_index { return none }
+  :release(key) = job.plan.steps[step_index].action else return none
+
+  // After its last step, even a key that it has to keep is let go in this tick, by its commit.
+  is_released = if job.must_keep(key) { job.remaining == 0 } else { locks.release(id, key) }
+  if is_released { key } else { none }
 }
 
 fn abort(edit roster: Roster, edit locks: Locks, id: Id) {

@@ -10,6 +10,7 @@ pub type Id = Size
 
 // `remaining` is the work that's not yet done or skipped, and `step_remaining` is the part of it in
 // the current step. `false_ifs` has the index of each `if` that it has found false since it began.
+// `pinned` has the keys that it has tested or changed since then, but only if `has_release`.
 pub type Job {
   pub readonly plan: Transaction,
   pub readonly draft: Draft = Draft {},
@@ -17,6 +18,8 @@ pub type Job {
   pub readonly step_remaining: Ticks,
   pub readonly remaining: Ticks,
   pub readonly false_ifs: ProofOnly<List<Int>> = proof_only([]),
+  has_release: Bool,
+  pinned: Set<Text> = Set(),
 }
   // The remaining work is what the rest of the script's steps cost.
   claim @step_index <= @plan.steps.size and @plan.steps.size > 0
@@ -97,7 +100,8 @@ pub proof fn done_steps_passed_their_ifs(job: Job) {
 }
 
 pub fn Job.new(take plan: Transaction) -> Job {
-  Job { step_remaining: plan.steps[0].cost, remaining: plan.cost, plan }
+  has_release = plan.steps.any(step => step.action is :release(_))
+  Job { step_remaining: plan.steps[0].cost, remaining: plan.cost, has_release, plan }
 }
 
 // The last time at which it could take up its remaining work and still commit on time.
@@ -105,6 +109,11 @@ pub fn Job.latest_start(self) -> Int { @plan.deadline - @remaining }
 
 // How long it can go without the processor. Below 0, it can no longer meet its deadline.
 pub fn Job.spare(self, now: Ticks) -> Int { @plan.deadline - now - @remaining }
+
+// A key that it has tested or changed stays locked until it commits, even if it has a `release` for
+// it. Otherwise another could change the key in between, and one of them would commit on stale
+// data.
+pub fn Job.must_keep(self, key: Str) -> Bool { @pinned.has(key) }
 
 // Gives the current step some of the ticks that it needs. It takes effect with its last tick.
 pub fn Job.work(edit self, ticks: Ticks, records: Records, history: History) {
@@ -132,6 +141,10 @@ pub fn Job.work(edit self, ticks: Ticks, records: Records, history: History) {
   if @step_remaining > 0 { return }
 
   action = @plan.steps[@step_index].action
+  if @has_release and action is not :read(_) | :release(_) and action.key() is some(key) {
+    _ = @pinned.add(key)
+  }
+
   @step_index += 1
   if @plan.steps.get(@step_index) is some(next) { @step_remaining = next.cost }
   block = @draft.perform(action, records, history, @plan.arrival) else return
@@ -146,6 +159,7 @@ pub fn Job.work(edit self, ticks: Ticks, records: Records, history: History) {
 pub fn Job.restart(edit self) {
   @draft = Draft {}
   @false_ifs = proof_only([])
+  @pinned = Set()
   @step_index = 0
   @step_remaining = @plan.steps[0].cost
   @remaining = @plan.cost

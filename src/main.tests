@@ -681,3 +681,53 @@ test "a step on a key that's been released is a mistake" with scenarios {
     expect run_command("show db").exit_code == 1
   })
 }
+
+test "a released key can be changed, and its reading stays as it was" with scenarios {
+  source = """
+    transaction setup arrives 0 deadline 2
+      set gate/UA17 A4 cost 1
+    transaction briefing arrives 1 deadline 18
+      read gate/UA17 cost 1
+      release gate/UA17 cost 1
+      work cost 10
+    transaction gate-change arrives 8 deadline 12
+      set gate/UA17 B22 cost 2
+    """
+  output = """
+     0  setup arrives with 1 tick of work, due at 2
+     0  setup runs
+     1  setup commits
+     1  briefing arrives with 12 ticks of work, due at 18
+     1  briefing runs
+     3  briefing releases gate/UA17
+     8  gate-change arrives with 2 ticks of work, due at 12
+     8  gate-change runs
+    10  gate-change commits
+    10  briefing runs
+    15  briefing commits
+          gate/UA17 = A4
+
+    3 committed, 0 missed, 0 failed
+
+    """
+  with_tool(() => {
+    expect_run(source, output)
+    expect run_command("show db") == CommandResult { stdout: "gate/UA17 = B22\n" }
+  })
+}
+
+test "a release loses no update, and lets no guarded write overwrite a newer one" with scenarios {
+  source = shorthand.to_script([
+    "count 0 99: add seats 1 1, release seats 1, work 5",
+    "recount 3 20: add seats 1 1",
+    "replan 100 199: expect gate is unchanged 1, set gate C1 1, release gate 1, work 5",
+    "change 104 120: set gate B22 1",
+    "assign 200 299: expect stand is missing 1, release stand 1, work 5, set UA17 stand 1",
+    "close 203 220: expect UA17 is missing 1, set stand closed 1",
+  ])
+  with_tool(() => {
+    output = run_command("run db -", input: source).stdout
+    expect not output.contains("releases") and output.ends_with("5 committed, 0 missed, 1 failed\n")
+    expect run_command("show db").stdout == "UA17 = stand\ngate = B22\nseats = 2\n"
+  })
+}

@@ -3,7 +3,8 @@
 import ./script { Action, Step, Test, Transaction }
 
 // `done` counts the ticks that it has run, and `skipped` those that it has jumped over. `written`
-// has the keys that it changed, once it has committed.
+// has the keys that it changed, once it has committed. `released` has the keys that it has let go,
+// and `seen` has what each `read` found as it ended, by its step.
 type Entry {
   plan: Transaction,
   is_over: Bool = false,
@@ -11,6 +12,8 @@ type Entry {
   skipped: Int = 0,
   held: List<Text> = [],
   written: List<Text> = [],
+  released: List<Text> = [],
+  seen: Map<Int, Text> = Map(),
 }
 
 type Model { entries: List<Entry>, data: Map<Text, Text>, now: Int = 0, facts: List<Fact> = [] }
@@ -29,6 +32,7 @@ pub data Wait {
 pub type Deed =
   | arrives
   | runs(lender: Text, waits: List<Wait>)  // For one tick.
+  | releases(key: Text)
   | is_aborted(Wait)
   | commits(remarks: List<Text>)
   | misses(skipped: Int)
@@ -164,9 +168,10 @@ fn Model.wants(self, i: Int, key: Str) -> Bool {
 }
 
 // Does all of the finished steps at once, on the records as they are now, which is what the locks
-// should make it look like. That only has an effect if one fails, or if there are no more.
+// should make it look like. That only has an effect if one fails or has just released a key, or if
+// there are no more. Only a reading of a key that's been released is from the records as they were.
 fn Model.try_to_end(edit self, i: Int) {
-  var data = copy @data, remarks = List<Text>(), written = List<Text>()
+  var data = copy @data, remarks = List<Text>(), written = List<Text>(), tested = List<Text>()
   var total = 0, skip_until = 0
   steps = @entries[i].plan.steps
   @entries[i].skipped = 0
@@ -175,8 +180,18 @@ fn Model.try_to_end(edit self, i: Int) {
     total += step.cost
     if total > @entries[i].done { return }
     if step.action is :set(key, _) | :add(key, _) | :delete(key) { written.push(key) }
+    if step.action is :expectation(key, _) | :branch(key, _, _) { tested.push(key) }
+    has_just_ended = total == @entries[i].done
     match step.action {
-      :read(key) => remarks.push(reading(key, data))
+      :read(key) => {
+        edit entry = @entries[i]
+        if has_just_ended { entry.seen[at] = reading(key, data) }
+        remarks.push(if entry.released.has(key) { copy entry.seen[at] } else { reading(key, data) })
+      }
+      :release(key) => {
+        commit_relies_on_it = written.has(key) or tested.has(key)
+        if has_just_ended and (at == steps.size - 1 or not commit_relies_on_it) { @release(i, key) }
+      }
       :set(key, value) => data[key] = value
       :add(key, amount) => {
         number = (data.get(key) else "0").to_int() else return @end(i, :fails_on_text(key))
@@ -184,7 +199,7 @@ fn Model.try_to_end(edit self, i: Int) {
         data[key] = "{sum}"
       }
       :delete(key) => _ = data.swap_remove(key)
-      :work | :release(_) => {}
+      :work => {}
       :expectation(key, test) => if @objection(i, key, test, data) is some(finding) {
         return @end(i, :fails_on_test(finding))
       }
@@ -200,6 +215,13 @@ fn Model.try_to_end(edit self, i: Int) {
   @data = data
   @entries[i].written = written
   @end(i, :commits(remarks))
+}
+
+fn Model.release(edit self, i: Int, key: Str) {
+  if not @entries[i].held.has(key) { return }
+  @entries[i].held.retain(held => held != key)
+  @entries[i].released.push(key)
+  @note(i, :releases(key))
 }
 
 // Says what job `i` finds, if the test is false.

@@ -46,6 +46,7 @@ fn timeline(facts: [Fact]) -> List<Line> {
         last_run = run
         last_waits = waits.map(identity_of)
       }
+      :releases(key) => lines.push(["{time}  {name} releases {key}"])
       :is_aborted(wait) => {
         start = "{time}  {wait.waiter.name} aborts {name} over"
         lines.push(wait.keys.map(key => "{start} {key}: {grounds(wait)}"))
