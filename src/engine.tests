@@ -197,7 +197,7 @@ fn is_same_wait(conflict: Conflict, wait: model.Wait, jobs: [job.Job]) -> Bool {
 }
 
 test "every tick, abort, reading and record matches the model" (seed: u64) {
-  _ = expect_model_agrees(shorthand.samples(seed)[each(0..3)])
+  _ = expect_model_agrees(shorthand.samples(seed)[each(0..4)])
 }
 
 test "the scripts that are compared with the model reach the hard cases" {
@@ -239,6 +239,34 @@ test "the scripts with tests that are compared with the model reach the hard cas
   }
 
   expect freed_count >= 10
+}
+
+test "the scripts with releases that are compared with the model reach the hard cases" {
+  set_time_limit(120s)
+  var freed = List<Conflict>(), renamed_count = 0, undone_count = 0
+  for seed in 0..600 {
+    events = expect_model_agrees(shorthand.briefed(u64(seed)))
+    for at in 1..events.size - 1 {
+      (:ran(turn), :released(key)) = (events[at - 1].what, events[at].what) else continue
+      if events[at..].any(event => event.id == events[at].id and event.what is :aborted(_)) {
+        undone_count += 1
+      }
+
+      wait = turn.waits.last() else continue
+      :ran(next) = events[at + 1].what else continue
+      if wait.obstacle.key != key { continue }
+      if events[at + 1].id == wait.waiter { freed.push(wait) }
+
+      // The waiter still meets the same holder early, over another key.
+      if next.waits.last() is some(again) and again.obstacle.holder == wait.obstacle.holder {
+        renamed_count += Int(again.waiter == wait.waiter and again.obstacle.is_early)
+      }
+    }
+  }
+
+  expect freed.count(wait => wait.obstacle.is_early) >= 10
+  expect freed.count(wait => not wait.obstacle.is_early) >= 10
+  expect renamed_count >= 10 and undone_count >= 10
 }
 
 // A bulk edit that never gets past its third step while 5,000 others come and go. They abort it,

@@ -112,7 +112,7 @@ fn expect_model_agrees(folder: Str, sample: Sample) -> Text {
   expect result.exit_code == 0 and result.stderr == ""
 
   lines = result.stdout.lines()
-  expected = transcript.expected_output(outcome.facts)
+  expected = transcript.expected_output(outcome.facts, lines)
   expect lines.size == expected.size
   for index, choices in expected { expect choices.has(lines[index]) }
 
@@ -124,8 +124,29 @@ fn expect_model_agrees(folder: Str, sample: Sample) -> Text {
 }
 
 test "the timeline, the report and the saved records match the model" (seed: u64) with scenarios {
-  sample = shorthand.samples(seed)[each(0..3)]
+  sample = shorthand.samples(seed)[each(0..4)]
   with_tool(() => _ = expect_model_agrees("db", sample))
+}
+
+test "an early wait is told again just when its key is released" with scenarios {
+  reads = "read a 1, read b 1, read c 1"
+  source = shorthand.to_script([
+    "briefing 0 99: {reads}, release b 1, release a 1, release c 1, set x 1 1",
+    "change 3 20: set x 2 1, set a 2 1, set b 2 1, set c 2 1",
+  ])
+  with_tool(() => {
+    lines = expect_model_agrees("db", Sample { source, records: Map() }).lines()
+    expect lines[3..11].map(line => copy line.cut(':').0) == [
+      " 3  change waits for a",
+      " 3  briefing runs with the urgency of change",
+      " 4  briefing releases b",
+      " 5  briefing releases a",
+      " 5  change waits for c",
+      " 5  briefing runs with the urgency of change",
+      " 6  briefing releases c",
+      " 6  change runs",
+    ]
+  })
 }
 
 test "the runs that are compared with the model print every kind of line" with scenarios {
@@ -157,6 +178,7 @@ test "the runs that are compared with the model print every kind of line" with s
       "skipped 1 tick, since ",
       " was changed by ",
       " by skipping, and lost ",
+      " releases ",
     ] {
       expect output.contains(words)
     }

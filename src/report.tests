@@ -89,7 +89,7 @@ test "a long loss names its first stints and points to the rest" {
 }
 
 test "a miss's causes add up to just more than its spare time" (seed: u64) {
-  sample = shorthand.samples(seed)[each(0..3)]
+  sample = shorthand.samples(seed)[each(0..4)]
   var engine = Engine(sample.plans()), report = Report()
   var runners = Map<Int, (Id, Id)>()
 

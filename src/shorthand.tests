@@ -103,9 +103,50 @@ pub fn crossed(seed: u64) -> Sample {
   Sample { source: to_script(transactions), records: Map() }
 }
 
+// Transactions that read several keys, change a few, and release most of them, in any order. Some
+// releases are in blocks, and some are of keys that they've tested or never used.
+pub fn briefed(seed: u64) -> Sample {
+  var rng = random.new(seed), transactions = List<Text>()
+  key_count = 3 + rng.below(4)
+  horizon = 30 + rng.below(80)
+  deadline_gap = 1 + rng.below(12)
+  for n in 0..2 + rng.below(4) {
+    // Many also add to a log, which a briefing does last and the others first. So they often meet
+    // a briefing's locks early.
+    is_briefing = n == 0 or rng.below(3) == 0
+    var steps = List.filled_by(2 + rng.below(4), _ => {
+      key = "k{rng.below(key_count)}"
+      if is_briefing == (rng.below(6) != 0) { "read {key} 1" } else { "add {key} 1 1" }
+    })
+
+    if rng.below(3) == 0 { insert_tests(edit rng, edit steps, key_count) }
+    if rng.below(2) == 0 { steps.push("work {1 + rng.below(9)}") }
+    for k in 0..key_count {
+      if rng.below(3) != 0 { insert_release(edit rng, edit steps, "k{k}") }
+    }
+
+    if rng.below(4) != 0 {
+      steps.insert(if is_briefing { steps.size } else { 0 }, "add log 1 1")
+    }
+
+    arrival = 3 * n + rng.below(3)
+    deadline = max(arrival, horizon - deadline_gap * n)
+    transactions.push("t{n} {arrival} {deadline}: {steps.join(", ")}")
+  }
+
+  Sample { source: to_script(transactions), records: Map() }
+}
+
 // One of each kind.
 pub fn samples(seed: u64) -> List<Sample> {
-  [crowded(seed), crowded(seed, has_tests: true), crossed(seed)]
+  [crowded(seed), crowded(seed, has_tests: true), crossed(seed), briefed(seed)]
+}
+
+// It goes after the last step on the key, and more often soon after.
+fn insert_release(edit rng: random.Rng, edit steps: List<Text>, key: Str) {
+  first = (steps.find_last_where(step => step.words().get(1) == key) else -1) + 1
+  at = first + rng.below(1 + rng.below(1 + steps.size - first))
+  steps.insert(at, "release {key} {1 + rng.below(2)}")
 }
 
 fn insert_tests(edit rng: random.Rng, edit steps: List<Text>, key_count: Int) {

@@ -6,13 +6,14 @@ import ./script { Transaction }
 // A line may be any one of these. There's only a choice in the key of a lock that's met early.
 pub type Line = List<Text>
 
-pub fn expected_output(facts: [Fact]) -> List<Line> {
+// `printed` is only used to see which key each wait begins with, where there's a choice.
+pub fn expected_output(take facts: List<Fact>, printed: [Str]) -> List<Line> {
+  var lines = timeline(edit facts, printed)
   misses = facts.filter(fact => fact.deed is :misses(_))
   commit_count = facts.count(fact => fact.deed is :commits(_))
   failure_count =
     facts.count(fact => fact.deed is :fails_on_text(_) | :fails_on_sum(_) | :fails_on_test(_))
 
-  var lines = timeline(facts)
   lines.push([""])
   lines.push(["{commit_count} committed, {misses.size} missed, {failure_count} failed"])
   for miss in misses {
@@ -23,25 +24,35 @@ pub fn expected_output(facts: [Fact]) -> List<Line> {
   lines
 }
 
-fn timeline(facts: [Fact]) -> List<Line> {
+// Leaves each wait with just the key that it names. It keeps that key until the holder releases it.
+fn timeline(edit facts: List<Fact>, printed: [Str]) -> List<Line> {
   width = facts.map(fact => "{fact.plan.deadline}".size).max() else 0
   var lines = List<Line>(), last_run = "", last_waits = List<Text>()
-  for fact in facts {
+  for edit fact in facts {
     time = "{fact.at}".pad_start(width)
     name = fact.plan.name
-    match fact.deed {
+    match edit fact.deed {
       :arrives => {
         work = ticks(work_of(fact.plan))
         lines.push(["{time}  {name} arrives with {work} of work, due at {fact.plan.deadline}"])
       }
       :runs(lender, waits) => {
         run = "{name} runs{urgency(name, lender)}"
-        if run == last_run and waits.map(identity_of) == last_waits { continue }
-        for wait in waits.filter(wait => not last_waits.has(identity_of(wait))) {
+        for edit wait in waits {
+          if wait.keys.first_where(key => last_waits.has(identity_over(key, wait))) is some(key) {
+            wait.keys = [key]
+            continue
+          }
+
           start = "{time}  {wait.waiter.name} waits for"
-          lines.push(wait.keys.map(key => "{start} {key}: {grounds(wait)}"))
+          choices = wait.keys.map(key => "{start} {key}: {grounds(wait)}")
+          wait.keys = [
+            wait.keys[choices.find_where(line => printed.get(lines.size) == line) else 0],
+          ]
+          lines.push(choices)
         }
 
+        if run == last_run and waits.map(identity_of) == last_waits { continue }
         lines.push(["{time}  {run}"])
         last_run = run
         last_waits = waits.map(identity_of)
@@ -164,8 +175,10 @@ fn stretches(loss: [Entry]) -> List<Line> {
 }
 
 // This stays the same for as long as a wait lasts.
-fn identity_of(wait: Wait) -> Text {
-  "{wait.waiter.name} on {wait.holder.name} {if wait.is_early { "early" } else { "for {wait.keys[0]}" }}"
+fn identity_of(wait: Wait) -> Text { identity_over(wait.keys[0], wait) }
+
+fn identity_over(key: Str, wait: Wait) -> Text {
+  "{wait.waiter.name} on {wait.holder.name} for {key}{if wait.is_early { ", early" } else { "" }}"
 }
 
 fn grounds(wait: Wait) -> Text {
