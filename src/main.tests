@@ -753,3 +753,164 @@ test "a release loses no update, and lets no guarded write overwrite a newer one
     expect run_command("show db").stdout == "UA17 = stand\ngate = B22\nseats = 2\n"
   })
 }
+
+test "a release ends a wait in the same tick" with scenarios {
+  source = """
+    transaction briefing arrives 0 deadline 40
+      read gate/UA17 cost 3
+      release gate/UA17 cost 2
+      work cost 4
+    transaction gate-change arrives 1 deadline 20
+      set gate/UA17 B22 cost 2
+    """
+  output = """
+     0  briefing arrives with 9 ticks of work, due at 40
+     0  briefing runs
+     1  gate-change arrives with 2 ticks of work, due at 20
+     1  gate-change waits for gate/UA17: briefing has 8 ticks left and gate-change has 17 to spare
+     1  briefing runs with the urgency of gate-change
+     5  briefing releases gate/UA17
+     5  gate-change runs
+     7  gate-change commits
+     7  briefing runs
+    11  briefing commits
+          gate/UA17 is missing
+
+    2 committed, 0 missed, 0 failed
+
+    """
+  with_tool(() => expect_run(source, output))
+}
+
+test "a conflict during a release goes by all of the holder's work" with scenarios {
+  source = """
+    transaction briefing arrives 0 deadline 40
+      read gate/UA17 cost 1
+      release gate/UA17 cost 2
+      work cost 10
+    transaction gate-change arrives 2 deadline 8
+      set gate/UA17 B22 cost 2
+    """
+  output = """
+     0  briefing arrives with 13 ticks of work, due at 40
+     0  briefing runs
+     2  gate-change arrives with 2 ticks of work, due at 8
+     2  gate-change aborts briefing over gate/UA17: briefing has 11 ticks left and gate-change has 4 to spare
+     2  gate-change runs
+     4  gate-change commits
+     4  briefing runs
+     7  briefing releases gate/UA17
+    17  briefing commits
+          gate/UA17 = B22
+
+    2 committed, 0 missed, 0 failed
+
+    """
+  with_tool(() => expect_run(source, output))
+}
+
+test "a release that's skipped, or of a key that isn't held, frees nothing" with scenarios {
+  source = """
+    transaction briefing arrives 0 deadline 40
+      read gate/UA17 cost 1
+      release gate/UA9 cost 1
+      if crew/UA17 is present cost 1
+        release gate/UA17 cost 1
+      endif
+      work cost 8
+    transaction gate-change arrives 5 deadline 9
+      set gate/UA17 B22 cost 2
+    """
+  output = """
+     0  briefing arrives with 12 ticks of work, due at 40
+     0  briefing runs
+     5  gate-change arrives with 2 ticks of work, due at 9
+     5  gate-change aborts briefing over gate/UA17: briefing has 6 ticks left and gate-change has 2 to spare
+     5  gate-change runs
+     7  gate-change commits
+     7  briefing runs
+    18  briefing commits
+          gate/UA17 = B22
+          skipped 1 tick, since crew/UA17 is missing
+
+    2 committed, 0 missed, 0 failed
+
+    """
+  with_tool(() => expect_run(source, output))
+}
+
+test "other readers keep their locks, and a release comes first in its tick" with scenarios {
+  source = """
+    transaction board arrives 0 deadline 60
+      read gate/UA17 cost 1
+      work cost 9
+      release gate/UA17 cost 1
+    transaction briefing arrives 2 deadline 40
+      read gate/UA17 cost 1
+      release gate/UA17 cost 1
+      work cost 8
+    transaction gate-change arrives 4 deadline 8
+      set gate/UA17 B22 cost 2
+    """
+  output = """
+     0  board arrives with 11 ticks of work, due at 60
+     0  board runs
+     2  briefing arrives with 10 ticks of work, due at 40
+     2  briefing runs
+     4  briefing releases gate/UA17
+     4  gate-change arrives with 2 ticks of work, due at 8
+     4  gate-change aborts board over gate/UA17: board has 9 ticks left and gate-change has 2 to spare
+     4  gate-change runs
+     6  gate-change commits
+     6  briefing runs
+    14  briefing commits
+          gate/UA17 is missing
+    14  board runs
+    25  board releases gate/UA17
+    25  board commits
+          gate/UA17 = B22
+
+    3 committed, 0 missed, 0 failed
+
+    """
+  with_tool(() => expect_run(source, output))
+}
+
+test "a wait that a release ended is traced like any other" with scenarios {
+  source = """
+    transaction briefing arrives 0 deadline 40
+      read gate/UA17 cost 3
+      release gate/UA17 cost 1
+      work cost 2
+    transaction gate-change arrives 1 deadline 10
+      set gate/UA17 B22 cost 3
+    transaction diversion arrives 5 deadline 9
+      work cost 4
+    """
+  output = """
+     0  briefing arrives with 6 ticks of work, due at 40
+     0  briefing runs
+     1  gate-change arrives with 3 ticks of work, due at 10
+     1  gate-change waits for gate/UA17: briefing has 5 ticks left and gate-change has 6 to spare
+     1  briefing runs with the urgency of gate-change
+     4  briefing releases gate/UA17
+     4  gate-change runs
+     5  diversion arrives with 4 ticks of work, due at 9
+     5  diversion runs
+     9  diversion commits
+     9  gate-change is dropped: it can't commit by 10
+     9  briefing runs
+    11  briefing commits
+          gate/UA17 is missing
+
+    2 committed, 1 missed, 0 failed
+
+    gate-change missed its deadline of 10. It arrived at 1 with 6 ticks to spare, and lost 7:
+      3 ticks waiting for gate/UA17, held by briefing
+        from 1 to 4, briefing ran with the urgency of gate-change
+      4 ticks behind more urgent work
+        from 5 to 9, diversion ran
+
+    """
+  with_tool(() => expect_run(source, output))
+}

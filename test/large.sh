@@ -70,3 +70,21 @@ awk 'BEGIN {
 timeout 60 "$PROGRAM" run nested deep > out
 grep -q ' skipped 1 tick, since n = 299999$' out
 test "$("$PROGRAM" show nested)" = 'n = 299999'
+
+# A briefing that reads 200,000 gates and releases them, in either order, while a bulk edit of them
+# all meets its locks early.
+for backward in 0 1; do
+  awk -v backward=$backward 'BEGIN {
+    n = 200000
+    print "transaction briefing arrives 0 deadline 9999999"
+    for (i = 0; i < n; i++) print "read gate" i " cost 1"
+    for (i = 0; i < n; i++) print "release gate" (backward ? n - 1 - i : i) " cost 1"
+    print "add log 1 cost 1\ntransaction replan arrives 1 deadline 999999\nset log 10 cost 1"
+    for (i = 0; i < n; i++) print "set gate" i " A1 cost 1"
+  }' > releasing
+  timeout 60 "$PROGRAM" run released$backward releasing > out
+  test "$(grep -c ' briefing releases gate' out)" = 200000
+  test "$(grep -c ' gate[0-9]* is missing$' out)" = 200000
+  grep -q '^ 400000  replan runs$' out
+  test "$("$PROGRAM" show released$backward log)" = 'log = 11'
+done
