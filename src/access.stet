@@ -14,6 +14,28 @@ pub spec fn writes(action: Action, key: Text) -> Bool {
   action is :set(named, _) | :add(named, _) | :delete(named) and named == key
 }
 
+pub spec fn tests(action: Action, key: Text) -> Bool {
+  action is :expectation(named, _) | :branch(named, _, _) and named == key
+}
+
+pub spec fn releases(action: Action, key: Text) -> Bool {
+  action is :release(named) and named == key
+}
+
+pub spec fn releases_any(steps: [Step]) -> Bool {
+  any step in steps { step.action is :release(_) }
+}
+
+// No step on a key comes after a `release` of it.
+pub spec fn releases_come_last(steps: [Step]) -> Bool {
+  opaque
+  every at in 0..steps.size, later in at + 1..steps.size {
+    if steps[at].action is :release(key) {
+      not touches(steps[later].action, key) and not releases(steps[later].action, key)
+    }
+  }
+}
+
 pub spec fn tests_unchanged(action: Action, key: Text) -> Bool {
   action is :expectation(named, :unchanged) | :branch(named, :unchanged, _) and named == key
 }

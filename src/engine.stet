@@ -6,11 +6,11 @@
 part engine_terms, engine_lemmas
 
 import sorted
-import ./access { contend, tests_unchanged, touches, uses_key, writes_key }
+import ./access { contend, releases, releases_any, tests_unchanged, touches, uses_key, writes_key }
 import ./conflict
 import ./draft { Draft, StepError }
 import ./history { Commit, History }
-import ./job { Id, Job }
+import ./job { Id, Job, released_keys_are_done_with }
 import ./locks {
   Locks, Obstacle, Trail, behind_has_key, holders_can_share, is_last_step, max_list_size,
   members_can_finish, mode_for,
@@ -111,7 +111,7 @@ pub fn Engine.advance(edit self, records: Records) -> List<Event> {
   }
 
   // A commit only changes keys that its steps which were done write, and that no other live
-  // transaction has tested, read or changed.
+  // transaction has tested or changed, or has read and not released.
   claim every event in result {
     if event.what is :committed(draft) { may_commit(@roster, event.id, draft.changes) }
   }
@@ -130,6 +130,33 @@ pub fn Engine.advance(edit self, records: Records) -> List<Event> {
       job = (old @roster).jobs[event.id]
       (result.size == 2 and result[1].what is :failed(_))
         == (turn.ticks == job.step_remaining and job.is_at_false_test(records, old @history))
+    }
+  }
+
+  // A `release` is told straight after the turn that ends it, just if it lets go of its key.
+  claim every event in result {
+    if event.what is :ran(turn) {
+      every key: Text {
+        tells_release(result, key) == lets_go(old @roster, old @locks, event.id, turn.ticks, key)
+      }
+    }
+  }
+
+  // No other is told. From then on the job has ended, or has released the key until it's aborted.
+  // No wait or abort is over such a key, since they're all real.
+  claim every event in result {
+    if event.what is :released(key) {
+      result[0].what is :ran(_)
+        and result[0].id == event.id
+        and tells_release(result, key)
+        and event.at == @now
+        and (@roster.jobs[event.id].has_released(key) or not @roster.is_live(event.id))
+    }
+  }
+
+  claim every id in 0..(old @roster).jobs.size, key: Text {
+    if (old @roster).jobs[id].has_released(key) and not @roster.jobs[id].has_released(key) {
+      result.size == 1 and result[0].id == id and result[0].what is :aborted(_)
     }
   }
 
@@ -270,7 +297,7 @@ pub fn Engine.advance(edit self, records: Records) -> List<Event> {
 fn choose(roster: Roster, edit locks: Locks, lender: Id, now: Ticks) -> Choice {
   proved require locks_fit(roster, locks) and roster.is_live(lender)
   proved require roster.all_have_time(now) and roster.all_have_work()
-  claim never panics
+  claim never panics except [sorted.SortedMap.count_one_more]
   claim locks_fit(roster, locks)
   claim if result is :abort(met) {
     is_real(roster, old locks, met, now) and may_abort(roster, met.waiter, met.obstacle.holder, now)
@@ -333,6 +360,7 @@ fn choose(roster: Roster, edit locks: Locks, lender: Id, now: Ticks) -> Choice {
     proof keeping_out_is_rivalry(roster, locks, obstacle.holder, runner, obstacle.key)
     proof needing_is_using(roster, locks, runner, obstacle.key)
     prove not locks.has_lock_for(runner, job.action())
+    proof released_keys_are_done_with(job)
     prove is_real(roster, old locks, met, now)
     proof early_has_cause(roster, locks, old locks, met)
 
@@ -385,6 +413,17 @@ fn Engine.run(edit self, id: Id, take turn: Turn, records: Records) -> List<Even
   claim @roster.jobs[id].has_worked((old turn).ticks, (old @roster).jobs[id])
   claim @is_nearer_done_than(old self)
     and every other: Id { @reports_stage(other, old self, result) }
+  claim every key: Text {
+    tells_release(result, key) == lets_go(old @roster, old @locks, id, (old turn).ticks, key)
+      and (not (old @roster).jobs[id].has_released(key) or @roster.jobs[id].has_released(key))
+  }
+
+  claim every event in result {
+    if event.what is :released(key) {
+      tells_release(result, key) and (@roster.jobs[id].has_released(key) or not @roster.is_live(id))
+    }
+  }
+
   claim 1 <= result.size <= 3 and result[0].id == id and result[0].at == old @now
   claim result[0].what is :ran(own) and identical(own, old turn)
   claim every event in result[1..] {
@@ -430,7 +469,19 @@ fn work(
   proved require 1 <= ticks <= roster.jobs[id].step_remaining
   proved require guards_hold(history, roster)
   claim never panics except [sorted.SortedMap.count_one_more]
-  claim locks_fit(roster, locks) and same_holders(locks, old locks)
+  claim locks_fit(roster, locks) and same_holders_but(id, locks, old locks)
+  claim every key: Text {
+    (succeeds and result == key) == lets_go(old roster, old locks, id, ticks, key)
+  }
+
+  claim if succeeds and result is some(key) {
+    roster.jobs[id].has_released(key) or roster.jobs[id].remaining == 0
+  }
+
+  claim every key: Text {
+    if (old roster).jobs[id].has_released(key) { roster.jobs[id].has_released(key) }
+  }
+
   claim if succeeds { guards_hold(history, roster) }
   claim roster.same_but(id, old roster) and roster.jobs[id].has_worked(ticks, (old roster).jobs[id])
 

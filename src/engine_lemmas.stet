@@ -213,8 +213,8 @@ spec fn is_after(time: Int?, now: Int) -> Bool {
   if time is some(at) { now < at } else { true }
 }
 
-// It has a write lock on each key that it has changed, and anyone who had used one would hold it
-// too.
+// It has a write lock on each key that it has changed, and anyone who had used one and not
+// released it would hold it too.
 proof fn changes_are_its_own(roster: Roster, table: Locks, id: Id) {
   require locks_fit(roster, table) and roster.is_live(id)
   claim may_commit(roster, id, roster.jobs[id].draft.changes)
@@ -222,13 +222,19 @@ proof fn changes_are_its_own(roster: Roster, table: Locks, id: Id) {
   rivals_never_share(roster, table)
   prove every other: Id, key: Text {
     if roster.is_live(other) and roster.jobs[other].has_used(key) {
-      table.holds(other, key) and uses_key(roster.jobs[other].plan.steps, key)
+      uses_key(roster.jobs[other].plan.steps, key)
+    }
+  }
+
+  prove every other: Id, key: Text {
+    if roster.is_live(other) and roster.jobs[other].relies_on(key) {
+      roster.jobs[other].has_used(key) and not roster.jobs[other].has_released(key)
     }
   }
 
   prove every key: Text {
     if roster.jobs[id].has_written(key) {
-      roster.jobs[id].has_used(key) and writes_key(roster.jobs[id].plan.steps, key)
+      roster.jobs[id].relies_on(key) and writes_key(roster.jobs[id].plan.steps, key)
     }
   }
 }

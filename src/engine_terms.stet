@@ -1,8 +1,8 @@
 // The terms that the engine's claims are written in. None of this runs.
 part of engine
 
-// Only live jobs have locks. Each has those for all the steps that it has done, and none for a
-// step that it has skipped or hasn't reached.
+// Only live jobs have locks. Each has those for all the steps that it has done, apart from the keys
+// that it has released. It has none for those, or for a step that it has skipped or hasn't reached.
 spec fn locks_fit(roster: Roster, table: Locks) -> Bool {
   opaque
   table.is_sound()
@@ -14,13 +14,17 @@ spec fn locks_fit(roster: Roster, table: Locks) -> Bool {
           and table.step_of(id) == roster.jobs[id].step_index
       }
     })
-    and (every id: Id, at: Int {
-      if roster.is_live(id) and roster.jobs[id].has_done(at) {
-        table.has_lock_for(id, roster.jobs[id].action_at(at))
+    and (every id: Id, key: Text {
+      if roster.is_live(id) and roster.jobs[id].has_used(key) {
+        table.holds(id, key) or roster.jobs[id].has_released(key)
       }
     })
     and every id: Id, key: Text {
-      if table.holds(id, key) { roster.is_live(id) and has_reached(roster.jobs[id], key) }
+      if table.holds(id, key) {
+        roster.is_live(id)
+          and has_reached(roster.jobs[id], key)
+          and not roster.jobs[id].has_released(key)
+      }
     }
 }
 
@@ -37,7 +41,7 @@ spec fn are_rivals(roster: Roster, a: Id, b: Id, key: Text) -> Bool {
 }
 
 // The waiter lacks the lock for its step, and the holder has one that the waiter still needs and
-// can't share. Both are live, and the numbers are theirs.
+// can't share. Both are live, neither has released the key, and the numbers are theirs.
 spec fn is_real(roster: Roster, table: Locks, conflict: Conflict, now: Int) -> Bool {
   opaque
   (waiter, holder, key) = (conflict.waiter, conflict.obstacle.holder, conflict.obstacle.key)
@@ -45,6 +49,8 @@ spec fn is_real(roster: Roster, table: Locks, conflict: Conflict, now: Int) -> B
     and table.holds(holder, key)
     and not table.holds(waiter, key)
     and roster.jobs[waiter].will_use(key)
+    and not roster.jobs[holder].has_released(key)
+    and not roster.jobs[waiter].has_released(key)
     and not table.has_lock_for(waiter, roster.jobs[waiter].action())
     and conflict.obstacle.is_early == not touches(roster.jobs[waiter].action(), key)
     and conflict.holder_remaining == roster.jobs[holder].remaining
@@ -208,13 +214,33 @@ spec fn is_hold_up_trail(roster: Roster, table: Locks, trail: Trail, first: Id, 
     and every i in 1..trail.ids.size { is_held_up(roster, table, trail.ids[i - 1], trail.ids[i]) }
 }
 
-// The job has written each of these keys, and no other live job has done a step on any of them.
+// These ticks end a `release` of the key, which the job holds. It has only read the key, or else it
+// has no more steps.
+spec fn lets_go(roster: Roster, table: Locks, id: Id, ticks: Int, key: Text) -> Bool {
+  id < roster.jobs.size
+    and releases(roster.jobs[id].action(), key)
+    and ticks == roster.jobs[id].step_remaining
+    and table.holds(id, key)
+    and (not roster.jobs[id].relies_on(key)
+      or roster.jobs[id].step_index == roster.jobs[id].plan.steps.size - 1)
+}
+
+// The first event after the turn is the release of this key.
+spec fn tells_release(events: [Event], key: Text) -> Bool {
+  events.get(1) is some(event) and event.what is :released(named) and named == key
+}
+
+// The job has written each of these keys. No other live job has tested or changed any of them, or
+// has read one and not released it.
 spec fn may_commit(roster: Roster, id: Id, changes: Changes) -> Bool {
   opaque
   id < roster.jobs.size and every key: Text {
     if changes.has(key) {
       roster.jobs[id].has_written(key) and every other in 0..roster.jobs.size {
-        if other != id and roster.is_live(other) { not roster.jobs[other].has_used(key) }
+        if other != id and roster.is_live(other) {
+          not roster.jobs[other].relies_on(key)
+            and (not roster.jobs[other].has_used(key) or roster.jobs[other].has_released(key))
+        }
       }
     }
   }

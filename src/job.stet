@@ -1,5 +1,5 @@
 // A transaction on its way through the engine: how far it has got, and how much time it has left.
-import ./access { touches, writes }
+import ./access { releases, releases_any, tests, touches, writes }
 import ./draft { Draft }
 import ./history { History }
 import ./script { Action, Ticks, Transaction, block_end }
@@ -29,6 +29,9 @@ pub type Job {
   // It's past the block of each false `if`, and only steps that it has done have changed keys.
   claim every start in @false_ifs { block_end(@plan.steps, start) <= @step_index }
   claim every key, _ in @draft.changes { @has_written(key) }
+
+  claim @has_release == releases_any(@plan.steps)
+  claim every key: Text { @pinned.has(key) == (@has_release and @relies_on(key)) }
 
 spec fn Job.step_progress(self) -> Int {
   if @plan.steps.get(@step_index) is some(step) { step.cost - @step_remaining } else { 0 }
@@ -61,6 +64,21 @@ pub spec fn Job.has_used(self, key: Text) -> Bool {
 pub spec fn Job.has_written(self, key: Text) -> Bool {
   opaque
   any at, step in @plan.steps { writes(step.action, key) and @has_done(at) }
+}
+
+// It has tested or changed the key since it began.
+pub spec fn Job.relies_on(self, key: Text) -> Bool {
+  opaque
+  any at, step in @plan.steps {
+    (tests(step.action, key) or writes(step.action, key)) and @has_done(at)
+  }
+}
+
+// It has done a `release` of the key since it began, and had at most read it.
+pub spec fn Job.has_released(self, key: Text) -> Bool {
+  opaque
+  not @relies_on(key)
+    and any at, step in @plan.steps { releases(step.action, key) and @has_done(at) }
 }
 
 // Its step is a test, and would be false if it ended now.
@@ -99,6 +117,19 @@ pub proof fn done_steps_passed_their_ifs(job: Job) {
   }
 }
 
+// It has no step left on a key that it has released, and hadn't tested or changed it.
+pub proof fn released_keys_are_done_with(job: Job) {
+  claim every key: Text {
+    if job.has_released(key) {
+      not job.will_use(key)
+        and not touches(job.action(), key)
+        and not releases(job.action(), key)
+        and not job.relies_on(key)
+        and job.step_index > 0
+    }
+  }
+}
+
 pub fn Job.new(take plan: Transaction) -> Job {
   has_release = plan.steps.any(step => step.action is :release(_))
   Job { step_remaining: plan.steps[0].cost, remaining: plan.cost, has_release, plan }
@@ -113,13 +144,30 @@ pub fn Job.spare(self, now: Ticks) -> Int { @plan.deadline - now - @remaining }
 // A key that it has tested or changed stays locked until it commits, even if it has a `release` for
 // it. Otherwise another could change the key in between, and one of them would commit on stale
 // data.
-pub fn Job.must_keep(self, key: Str) -> Bool { @pinned.has(key) }
+pub fn Job.must_keep(self, key: Str) -> Bool {
+  claim if releases_any(@plan.steps) { result == @relies_on(key) }
+
+  @pinned.has(key)
+}
 
 // Gives the current step some of the ticks that it needs. It takes effect with its last tick.
 pub fn Job.work(edit self, ticks: Ticks, records: Records, history: History) {
   require 1 <= ticks <= @step_remaining and @step_index < @plan.steps.size
   claim @has_worked(ticks, old self) and @follows(old self)
   claim every at in 0..old @step_index { @has_passed(at) == (old self).has_passed(at) }
+
+  // A key is released as its `release` ends, and stays so.
+  claim every key: Text {
+    @has_released(key)
+      == ((old self).has_released(key)
+        or (releases((old self).action(), key)
+          and ticks == old @step_remaining
+          and not @relies_on(key)))
+  }
+
+  claim every key: Text {
+    if releases((old self).action(), key) { @relies_on(key) == (old self).relies_on(key) }
+  }
 
   // A test is decided as its step ends. A false `expect` fails, and a false `if` skips its block.
   claim if ticks < old @step_remaining {

@@ -8,7 +8,8 @@
 // that have been skipped don't count, and nor do releases that are still to come.
 part locks_terms, locks_lemmas
 
-import ./access { touches, uses_key, writes_key }
+import sorted
+import ./access { releases_any, touches, uses_key, writes_key }
 import ./job { Id }
 import ./reasons { Reason, Reasons }
 import ./script { Action, Step }
@@ -44,6 +45,12 @@ type Member {
       is_among(reasons.first, @needs) and is_among(reasons.last, @needs)
     }
   }
+  claim every holder: Id, step: Int {
+    if @behind.get(holder) is some(reasons) and reasons.get(step) is some(reason) {
+      is_among(reason, @needs)
+    }
+  }
+  claim have_distinct_steps(@needs)
 
 // `releasers` has the members that have a `release` among their steps.
 pub type Locks {
@@ -64,7 +71,7 @@ pub fn Locks.new() -> Locks {
 pub fn Locks.acquire(edit self, id: Id, steps: [Step], step_index: Size) -> Answer {
   proved require @is_sound() and @has_no_deadlock() and @knows(id, steps)
   proved require step_index < steps.size and @is_at(id, step_index)
-  claim never panics
+  claim never panics except [sorted.SortedMap.count_one_more]
   claim @has_no_deadlock()
   claim @is_sound() and @knows(id, steps) and @same_members_but(id, old self)
   claim @is_at(id, step_index)
@@ -134,12 +141,23 @@ pub fn Locks.move_to(edit self, id: Id, step_index: Size) {
 // Takes back one lock, and returns false if the transaction didn't hold it. It's expected again,
 // since it may yet be aborted.
 pub fn Locks.release(edit self, id: Id, key: Str) -> Bool {
+  proved require @is_sound() and @has_no_deadlock() and (@may_release(id) or not @is_member(id))
+  claim never panics
+  claim @has_no_deadlock() by { no_new_wait_no_deadlock(old self, self) }
+  claim @is_sound() and @same_members_but(-1, old self)
+  claim result == (old self).holds(id, key)
+  claim every other: Id, k: Text {
+    @holds(other, k) == ((old self).holds(other, k) and not (other == id and k == key))
+  }
+
+  proof holders_can_share(self)
   lock = @by_key.get(key) else return false
   if not lock.holders.has(id) { return false }
   mode = lock.mode
   _ = @lock(key).leave(id)
   @excuse(id, @lock(key).expected_against(mode), key)
   @lock(key).expect_later(id, mode)
+  proof retained_is_behind(self)
   true
 }
 
@@ -176,13 +194,57 @@ pub fn Locks.start_over(edit self, id: Id) {
       if @names(other, holder, k) { (old self).names(other, holder, k) and @holds(holder, k) }
     }
 
-    prove (old self).holds(id, key)
-    if not @lock(key).holders.has(id) { continue }
-    mode = @lock(key).mode
-    _ = @lock(key).leave(id)
-    @take_from_behind(id, @lock(key).expected_against(mode))
-    @lock(key).expect_later(id, mode)
+    invariant every other: Id, holder: Id, k: Text {
+      if holder != id {
+        @retains(other, holder, k) == (old self).retains(other, holder, k)
+      }
+    }
+
+    prove (old self).listed(id).has(key)
+    if @lock(key).holders.has(id) { @take_back(id, key) }
   }
+
+  prove every key: Text { not @holds(id, key) }
+  prove every other: Id { not @is_behind(other, id) } by { unnamed_is_not_behind(self, other, id) }
+  prove every other: Id, holder: Id, key: Text {
+    @keeps_out(holder, other, key) == (holder != id and (old self).keeps_out(holder, other, key))
+  } by {
+    holders_can_share(old self)
+  }
+}
+
+// The key's rivals forget all their reasons to be behind `id`, since its other locks are going too.
+fn Locks.take_back(edit self, id: Id, key: Str) {
+  proved require @holds(id, key) and every other: Id, k: Text { @agrees(other, k) }
+  claim never panics
+  claim @same_members(old self)
+  claim every k: Text { @mode_of(k) == (old self).mode_of(k) }
+  claim every other: Id, k: Text {
+    @agrees(other, k)
+      and @holds(other, k) == ((old self).holds(other, k) and not (other == id and k == key))
+  }
+
+  claim every other: Id, holder: Id {
+    holder == id or @behind_until(other, holder) == (old self).behind_until(other, holder)
+  }
+
+  claim every other: Id, holder: Id, k: Text {
+    holder == id or @retains(other, holder, k) == (old self).retains(other, holder, k)
+  }
+
+  claim every other: Id, holder: Id, k: Text {
+    if @names(other, holder, k) { (old self).names(other, holder, k) }
+  }
+
+  claim every other: Id {
+    if (old self).keeps_out(id, other, key) { not @names(other, id, key) }
+  }
+
+  prove @agrees(id, key)
+  mode = @lock(key).mode
+  _ = @lock(key).leave(id)
+  @take_from_behind(id, @lock(key).expected_against(mode))
+  @lock(key).expect_later(id, mode)
 }
 
 // Forgets a transaction that has ended.
@@ -198,7 +260,7 @@ pub fn Locks.release_all(edit self, id: Id) {
   member = @members.swap_remove(id) else return
   _ = @releasers.swap_remove(id)
   for key, need in member.needs {
-    invariant not @is_member(id) and @same_members_but(id, old self)
+    invariant not @is_member(id) and not @may_release(id) and @same_members_but(id, old self)
     invariant every k: Text { @mode_of(k) == (old self).mode_of(k) }
     invariant every other: Id, k: Text {
       if other != id or _rest.has(k) {
@@ -218,6 +280,12 @@ pub fn Locks.release_all(edit self, id: Id) {
     invariant every other: Id, holder: Id {
       if other != id and holder != id {
         @behind_until(other, holder) == (old self).behind_until(other, holder)
+      }
+    }
+
+    invariant every other: Id, holder: Id, k: Text {
+      if other != id and holder != id {
+        @retains(other, holder, k) == (old self).retains(other, holder, k)
       }
     }
 
@@ -266,6 +334,7 @@ fn Locks.enlist(edit self, id: Id, steps: [Step], step_index: Size) {
           and (old self).holds(holder, k)
           and clash((old @by_key)[k].mode, needs[k].mode) {
         needs[k].last_step <= member.behind_until(holder)
+          and (not @may_release(holder) or member.retains(holder, k))
       }
     }
 
@@ -281,7 +350,7 @@ fn Locks.enlist(edit self, id: Id, steps: [Step], step_index: Size) {
 fn Locks.grant(edit self, id: Id, key: Str, mode: Mode) {
   proved require @is_sound() and @need(id, key) == mode and not @holds(id, key)
   proved require every other: Id { not @keeps_out(other, id, key) }
-  claim never panics
+  claim never panics except [sorted.SortedMap.count_one_more]
   claim every a: Id, b: Id {
     if @is_behind(a, b) {
       (old self).is_behind(a, b) or (b == id and a != id and (old self).is_rival(a, key, mode))
@@ -294,14 +363,45 @@ fn Locks.grant(edit self, id: Id, key: Str, mode: Mode) {
     @holds(other, k) == ((old self).holds(other, k) or (other == id and k == key))
   }
 
+  prove @agrees(id, key)
+  prove every other: Id {
+    if @holds(other, key) { @agrees(other, key) and not @keeps_out(other, id, key) }
+  }
+
   @lock(key).join(id, mode)
   @member(id).held.push(key)
+  prove every other: Id, k: Text {
+    @holds(other, k) == ((old self).holds(other, k) or (other == id and k == key))
+  }
+
+  prove every a: Id, b: Id, k: Text {
+    @names(a, b, k) == (old self).names(a, b, k)
+      and @retains(a, b, k) == (old self).retains(a, b, k)
+  }
+
+  prove every other: Id, k: Text { @agrees(other, k) }
   @put_behind(id, @lock(key).expected_against(mode), key)
+  prove every other: Id, k: Text { @agrees(other, k) }
+  prove every other: Id, k: Text {
+    if @holds(other, k) { @listed(other).has(k) }
+  }
+
+  prove every a: Id, b: Id, k: Text {
+    if @names(a, b, k) { @keeps_out(b, a, k) }
+  }
+
+  prove every a: Id, b: Id, k: Text {
+    if @keeps_out(b, a, k) and @may_release(b) { @retains(a, b, k) }
+  }
+
+  prove every a: Id, b: Id, k: Text {
+    if @keeps_out(b, a, k) { @last_step(a, k) <= @behind_until(a, b) }
+  }
 }
 
 fn Locks.put_behind(edit self, holder: Id, rivals: [Id], key: Str) {
   proved require every rival in rivals { @need(rival, key) is not none }
-  claim never panics
+  claim never panics except [sorted.SortedMap.count_one_more]
   claim identical(@by_key, old @by_key) and @same_members(old self)
   claim @has_put_behind(holder, rivals, key, old self)
 
@@ -315,7 +415,20 @@ fn Locks.put_behind(edit self, holder: Id, rivals: [Id], key: Str) {
 
 // The rivals are no longer behind the holder over this key, but may be over others.
 fn Locks.excuse(edit self, holder: Id, rivals: [Id], key: Str) {
-  for rival in rivals { @member(rival).forget_key(holder, key) }
+  proved require every rival in rivals { @need(rival, key) is not none }
+  proved require every id: Id, k: Text {
+    if @names(id, holder, k) { @retains(id, holder, k) }
+  }
+
+  claim never panics
+  claim identical(@by_key, old @by_key) and @same_members(old self)
+  claim @has_excused(holder, rivals, key, old self)
+
+  for at, rival in rivals {
+    invariant @same_members(old self) and @has_excused(holder, rivals[..at], key, old self)
+
+    @member(rival).forget_key(holder, key)
+  }
 }
 
 fn Locks.take_from_behind(edit self, holder: Id, rivals: [Id]) {
@@ -416,8 +529,12 @@ fn Member.need(self, key: Str) -> Need {
 
 fn Member.fall_behind(edit self, holder: Id, key: Str, holder_releases: Bool) {
   proved require @needs.has(key)
-  claim never panics
+  claim never panics except [sorted.SortedMap.count_one_more]
   claim @has_fallen_behind([holder], key, old self)
+  claim if holder_releases { @retains(holder, key) }
+  claim every id: Id, k: Text {
+    if (old self).retains(id, k) and (id != holder or holder_releases) { @retains(id, k) }
+  }
 
   reason = Reason { last_step: @need(key).last_step, key: proof_only(key) }
   @behind.get_or_insert(holder, Reasons(reason)).add(reason, @step_index, holder_releases)
@@ -425,11 +542,13 @@ fn Member.fall_behind(edit self, holder: Id, key: Str, holder_releases: Bool) {
 
 fn Member.fall_behind_all(edit self, holders: [Id], key: Str, releasers: Set<Id>) {
   proved require @needs.has(key)
-  claim never panics
+  claim never panics except [sorted.SortedMap.count_one_more]
   claim @has_fallen_behind(holders, key, old self)
+  claim @has_retained(holders, key, releasers, old self)
 
   for at, holder in holders {
     invariant @has_fallen_behind(holders[..at], key, old self)
+    invariant @has_retained(holders[..at], key, releasers, old self)
 
     @fall_behind(holder, key, releasers.has(holder))
   }
@@ -438,9 +557,35 @@ fn Member.fall_behind_all(edit self, holders: [Id], key: Str, releasers: Set<Id>
 fn Member.forget(edit self, holder: Id) { _ = @behind.swap_remove(holder) }
 
 fn Member.forget_key(edit self, holder: Id, key: Str) {
+  proved require @needs.has(key)
+  proved require every k: Text {
+    if @names(holder, k) { @retains(holder, k) }
+  }
+
+  claim never panics
+  claim identical(@needs, old @needs) and @step_index == old @step_index and @held == old @held
+  claim every id: Id, k: Text {
+    is_forgotten = id == holder and k == key
+    @names(id, k) == ((old self).names(id, k) and not is_forgotten)
+      and @retains(id, k) == ((old self).retains(id, k) and not is_forgotten)
+  }
+
+  claim every id: Id {
+    @behind_until(id) <= (old self).behind_until(id)
+      and (id == holder or @behind_until(id) == (old self).behind_until(id))
+  }
+
   last_step = @need(key).last_step
-  edit reasons = @behind.get(holder) else panic("it's behind each holder that keeps it out")
-  if not reasons.remove(last_step) { @forget(holder) }
+  edit reasons = @behind.get(holder) else return
+  spec before = reasons
+  prove (old self).names(holder, reasons.first.key)
+  prove every k: Text {
+    if before.get(last_step) is some(reason) and reason.key == k { k == key }
+  }
+
+  if not reasons.remove(last_step) { return @forget(holder) }
+  prove identical(before.get(reasons.first.last_step), some(reasons.first))
+  prove identical(before.get(reasons.last.last_step), some(reasons.last))
 }
 
 // Returns a key that `holder` has and that `id` still needs.
@@ -495,6 +640,7 @@ fn clash(a: Mode, b: Mode) -> Bool { a is :writing or b is :writing }
 fn needs_of(steps: [Step]) -> Map<Text, Need> {
   claim every key: Text { result.get(key)?.mode == mode_for(steps, key) }
   claim every key: Text { is_last_step(steps, key, last_step_in(result, key)) }
+  claim have_distinct_steps(result)
 
   var needs = Map<Text, Need>()
   for at, step in steps {

@@ -43,15 +43,36 @@ spec fn Member.has_fallen_behind(self, holders: [Id], key: Text, before: Member)
     }
 }
 
+// For each of the releasers, it retains what it did `before`, and this key too if that's a holder.
+spec fn Member.has_retained(
+  self,
+  holders: [Id],
+  key: Text,
+  releasers: Set<Id>,
+  before: Member,
+) -> Bool {
+  every id: Id, k: Text {
+    if releasers.has(id) and (before.retains(id, k) or (holders.has(id) and k == key)) {
+      @retains(id, k)
+    }
+  }
+}
+
 spec fn Locks.has_put_behind(self, holder: Id, rivals: [Id], key: Text, before: Locks) -> Bool {
-  (every id: Id, other: Id {
-    @behind_until(id, other)
-      == if other == holder and rivals.has(id) {
-        max(before.behind_until(id, other), before.last_step(id, key))
-      } else {
-        before.behind_until(id, other)
-      }
+  (every id: Id, other: Id, k: Text {
+    if before.may_release(other)
+        and (before.retains(id, other, k) or (other == holder and rivals.has(id) and k == key)) {
+      @retains(id, other, k)
+    }
   })
+    and (every id: Id, other: Id {
+      @behind_until(id, other)
+        == if other == holder and rivals.has(id) {
+          max(before.behind_until(id, other), before.last_step(id, key))
+        } else {
+          before.behind_until(id, other)
+        }
+    })
     and every id: Id, other: Id, k: Text {
       if @names(id, other, k) {
         before.names(id, other, k) or (other == holder and rivals.has(id) and k == key)
@@ -59,11 +80,27 @@ spec fn Locks.has_put_behind(self, holder: Id, rivals: [Id], key: Text, before: 
     }
 }
 
-spec fn Locks.has_taken_from_behind(self, holder: Id, rivals: [Id], before: Locks) -> Bool {
-  (every id: Id, other: Id {
-    @behind_until(id, other)
-      == if other == holder and rivals.has(id) { -1 } else { before.behind_until(id, other) }
+// The rivals have forgotten this one reason to be behind the holder, and no other.
+spec fn Locks.has_excused(self, holder: Id, rivals: [Id], key: Text, before: Locks) -> Bool {
+  (every id: Id, other: Id, k: Text {
+    is_excused = other == holder and rivals.has(id) and k == key
+    @names(id, other, k) == (before.names(id, other, k) and not is_excused)
+      and @retains(id, other, k) == (before.retains(id, other, k) and not is_excused)
   })
+    and every id: Id, other: Id {
+      @behind_until(id, other) <= before.behind_until(id, other)
+        and (other == holder or @behind_until(id, other) == before.behind_until(id, other))
+    }
+}
+
+spec fn Locks.has_taken_from_behind(self, holder: Id, rivals: [Id], before: Locks) -> Bool {
+  (every id: Id, other: Id, k: Text {
+    if other != holder { @retains(id, other, k) == before.retains(id, other, k) }
+  })
+    and (every id: Id, other: Id {
+      @behind_until(id, other)
+        == if other == holder and rivals.has(id) { -1 } else { before.behind_until(id, other) }
+    })
     and every id: Id, other: Id, k: Text {
       if @names(id, other, k) {
         before.names(id, other, k) and not (other == holder and rivals.has(id))
@@ -77,6 +114,12 @@ proof fn no_new_wait_no_deadlock(before: Locks, after: Locks) {
   }
 
   claim after.has_no_deadlock()
+}
+
+proof fn retained_is_behind(locks: Locks) {
+  claim every id: Id, holder: Id, key: Text {
+    if locks.retains(id, holder, key) { locks.last_step(id, key) <= locks.behind_until(id, holder) }
+  }
 }
 
 proof fn unnamed_is_not_behind(locks: Locks, id: Id, holder: Id) {

@@ -42,10 +42,13 @@ pub spec fn Locks.still_needs(self, id: Id, key: Text) -> Bool {
 
 // If `id` is a member, the table has it down for just the locks that these steps call for.
 pub spec fn Locks.knows(self, id: Id, steps: [Step]) -> Bool {
-  not @is_member(id) or every key: Text {
-    @need(id, key) == mode_for(steps, key) and is_last_step(steps, key, @last_step(id, key))
-  }
+  not @is_member(id)
+    or (@may_release(id) == releases_any(steps) and every key: Text {
+      @need(id, key) == mode_for(steps, key) and is_last_step(steps, key, @last_step(id, key))
+    })
 }
+
+pub spec fn Locks.may_release(self, id: Id) -> Bool { @releasers.has(id) }
 
 pub spec fn is_last_step(steps: [Step], key: Text, last: Int) -> Bool {
   opaque
@@ -78,9 +81,11 @@ pub spec fn Locks.same_members_but(self, id: Int, before: Locks) -> Bool {
 }
 
 pub spec fn Locks.same_needs(self, id: Id, before: Locks) -> Bool {
-  @is_member(id) == before.is_member(id) and every key: Text {
-    @need(id, key) == before.need(id, key) and @last_step(id, key) == before.last_step(id, key)
-  }
+  @is_member(id) == before.is_member(id)
+    and @may_release(id) == before.may_release(id)
+    and every key: Text {
+      @need(id, key) == before.need(id, key) and @last_step(id, key) == before.last_step(id, key)
+    }
 }
 
 spec fn Locks.listed(self, id: Id) -> [Text] {
@@ -95,7 +100,14 @@ spec fn Locks.expected(self, id: Id, key: Text) -> Mode? { (try @by_key.get(key)
 
 // The key is on record as a reason why it's behind the holder, or would be if it skipped nothing.
 spec fn Member.names(self, holder: Id, key: Text) -> Bool {
-  @behind.get(holder) is some(reasons) and (reasons.first.key == key or reasons.last.key == key)
+  @behind.get(holder) is some(reasons) and (reasons.first.key == key or @retains(holder, key))
+}
+
+// It's on record in a way that outlasts the release of any other key.
+spec fn Member.retains(self, holder: Id, key: Text) -> Bool {
+  @behind.get(holder) is some(reasons)
+    and reasons.get(last_step_in(@needs, key)) is some(reason)
+    and reason.key == key
 }
 
 // The last step at which it's behind the holder, or -1.
@@ -105,6 +117,17 @@ spec fn Member.behind_until(self, holder: Id) -> Int {
 
 spec fn is_among(reason: Reason, needs: Map<Text, Need>) -> Bool {
   last_step_in(needs, reason.key) == reason.last_step
+}
+
+spec fn have_distinct_steps(needs: Map<Text, Need>) -> Bool {
+  opaque
+  every a: Text, b: Text {
+    if needs.has(a) and last_step_in(needs, a) == last_step_in(needs, b) { a == b }
+  }
+}
+
+spec fn Locks.retains(self, id: Id, holder: Id, key: Text) -> Bool {
+  @members.get(id) is some(member) and member.retains(holder, key)
 }
 
 spec fn Locks.names(self, id: Id, holder: Id, key: Text) -> Bool {
@@ -130,7 +153,18 @@ pub spec fn Locks.is_sound(self) -> Bool {
   (every id: Id {
     every key: Text { @agrees(id, key) }
   })
-    and (every id: Id, key: Text { @holds(id, key) == @listed(id).has(key) })
+    and (every id: Id, key: Text {
+      if @holds(id, key) { @listed(id).has(key) }
+    })
+    and (every id: Id, key: Text {
+      if @listed(id).has(key) { @need(id, key) is not none }
+    })
+    and (every id: Id {
+      if @may_release(id) { @is_member(id) }
+    })
+    and (every id: Id, holder: Id, key: Text {
+      if @keeps_out(holder, id, key) and @may_release(holder) { @retains(id, holder, key) }
+    })
     and (every id: Id, holder: Id, key: Text {
       if @names(id, holder, key) { @keeps_out(holder, id, key) }
     })

@@ -2,6 +2,7 @@
 //
 //     transaction gate-change arrives 3 deadline 10
 //       set gate/UA17 B22 cost 2
+import ./access { releases_come_last }
 
 // A time or a length of time on the made-up clock, which starts at 0.
 pub type Ticks = Int where it >= 0
@@ -44,6 +45,7 @@ pub type Transaction {
   claim @arrival <= @deadline
   claim @cost == @steps.sum(step => step.cost)
   claim blocks_fit(@steps) and blocks_nest(@steps)
+  claim releases_come_last(@steps)
 
 // The index just past the step at `at`, and past its block if it has one.
 pub spec fn block_end(steps: [Step], at: Int) -> Int {
@@ -138,6 +140,10 @@ type Unfinished {
   open: List<OpenIf> = [],
   released: Set<Text> = Set(),
 }
+  claim every step in @plan.steps {
+    if step.action is :release(key) { @released.has(key) }
+  }
+
   // Each open `if` has the right cost, they're in order, and none is inside a closed block.
   claim every start in @open {
     start.step_index < @plan.steps.size
@@ -221,6 +227,9 @@ spec fn Step.guards_nothing(self) -> Bool {
 
 fn Transaction.add_step(edit self, take step: Step) {
   proved require step.guards_nothing()
+  proved require every earlier in @steps {
+    if earlier.action is :release(key) { step.action.key() != key }
+  }
 
   @cost = @cost.checked_add(step.cost) else fail Problem.total_too_large
   @steps.push(step)
