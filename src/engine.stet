@@ -335,7 +335,6 @@ fn choose(roster: Roster, edit locks: Locks, lender: Id, now: Ticks) -> Choice {
     // Until `review_at`, no wait but the last can become an abort.
     invariant is_safe_before(roster, waits, review_at)
     invariant if waits.last() is some(last) { is_reviewed_by(roster, last, last_review_at) }
-    invariant waits.is_empty() or holds_any(old locks, runner)
     invariant is_chain(waits, lender, runner) and must_all_wait(roster, old locks, waits, now)
 
     job = roster.jobs[runner]
@@ -359,8 +358,9 @@ fn choose(roster: Roster, edit locks: Locks, lender: Id, now: Ticks) -> Choice {
     prove locks_fit(roster, locks) and same_holders(locks, old locks)
     proof keeping_out_is_rivalry(roster, locks, obstacle.holder, runner, obstacle.key)
     proof needing_is_using(roster, locks, runner, obstacle.key)
-    prove not locks.has_lock_for(runner, job.action())
     proof released_keys_are_done_with(job)
+
+    // The steps above add up to this, which is what the claims need of each conflict.
     prove is_real(roster, old locks, met, now)
     proof early_has_cause(roster, locks, old locks, met)
 

@@ -97,7 +97,6 @@ proof fn never_deadlocked(roster: Roster, table: Locks, group: List<Id>) {
   claim not is_deadlock(roster, table, group)
 
   // The lock table only rules out deadlocks among its members.
-  members = group.filter(id => table.is_member(id))
   members_can_finish(table, group)
   prove every id: Id, holder: Id {
     if is_held_up(roster, table, id, holder) {
@@ -105,12 +104,6 @@ proof fn never_deadlocked(roster: Roster, table: Locks, group: List<Id>) {
     }
   } by {
     held_up_is_behind(roster, table, id, holder)
-  }
-
-  if is_deadlock(roster, table, group) {
-    prove every id in members {
-      any holder in members { table.is_behind(id, holder) }
-    }
   }
 }
 
@@ -229,12 +222,6 @@ proof fn changes_are_its_own(roster: Roster, table: Locks, id: Id) {
   prove every other: Id, key: Text {
     if roster.is_live(other) and roster.jobs[other].relies_on(key) {
       roster.jobs[other].has_used(key) and not roster.jobs[other].has_released(key)
-    }
-  }
-
-  prove every key: Text {
-    if roster.jobs[id].has_written(key) {
-      roster.jobs[id].relies_on(key) and writes_key(roster.jobs[id].plan.steps, key)
     }
   }
 }

@@ -158,6 +158,22 @@ pub fn Locks.release(edit self, id: Id, key: Str) -> Bool {
   @excuse(id, @lock(key).expected_against(mode), key)
   @lock(key).expect_later(id, mode)
   proof retained_is_behind(self)
+
+  // The locks and the members still agree.
+  prove every other: Id, k: Text { @agrees(other, k) }
+
+  // Any other holders are readers like it, so all that changes is whom it keeps out of this key.
+  prove every other: Id, holder: Id, k: Text {
+    @keeps_out(holder, other, k)
+      == ((old self).keeps_out(holder, other, k) and not (holder == id and k == key))
+  }
+
+  // So the reasons that are left are real, and none is missing.
+  prove every other: Id, holder: Id, k: Text {
+    (if @names(other, holder, k) { @keeps_out(holder, other, k) })
+      and if @keeps_out(holder, other, k) and @may_release(holder) { @retains(other, holder, k) }
+  }
+
   true
 }
 
@@ -548,7 +564,6 @@ fn Member.fall_behind_all(edit self, holders: [Id], key: Str, releasers: Set<Id>
 
   for at, holder in holders {
     invariant @has_fallen_behind(holders[..at], key, old self)
-    invariant @has_retained(holders[..at], key, releasers, old self)
 
     @fall_behind(holder, key, releasers.has(holder))
   }

@@ -125,10 +125,6 @@ proof fn retained_is_behind(locks: Locks) {
 proof fn unnamed_is_not_behind(locks: Locks, id: Id, holder: Id) {
   require every key: Text { not locks.names(id, holder, key) }
   claim not locks.is_behind(id, holder)
-
-  if locks.is_behind(id, holder) {
-    prove locks.names(id, holder, locks.members[id].behind[holder].last.key)
-  }
 }
 
 // Being behind a holder comes down to a key.
