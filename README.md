@@ -38,6 +38,8 @@ mistake in the command or the script, in which case nothing runs, and 3 if outpu
       set notice/UA17 Now boarding at B22 cost 2
       add changes/today 1 cost 1
       delete standby/UA17 cost 1
+      read crew/UA17 cost 1
+      release crew/UA17 cost 1
       work cost 3
 
 Times and costs are whole ticks, and a step costs at least 1. Names and keys are single words, and a
@@ -89,6 +91,35 @@ UA17 keeps B22, UA9 moves to C2, and the timeline says why:
 A test only guards the key that it names, and `is unchanged` only sees commits of the same run. A
 block counts as remaining work until it's skipped, so leave time in the deadline for all of it.
 
+## Releasing a key
+
+A transaction keeps its locks until it ends. `release KEY cost N` lets go of one sooner, as the step
+ends, and whoever waited for it can go ahead in that tick. In
+[examples/briefing.txt](examples/briefing.txt), that saves the briefing from an abort:
+
+    transaction briefing arrives 0 deadline 18
+      read gate/UA17 cost 1
+      release gate/UA17 cost 1
+      work cost 10
+
+    transaction gate-change arrives 8 deadline 12
+      set gate/UA17 B22 cost 2
+
+Its timeline includes:
+
+     2  briefing releases gate/UA17
+    10  gate-change commits
+    14  briefing commits
+          gate/UA17 is missing
+
+A reading is printed as it was when it was read. So it may be out of date by the commit, and may not
+match what's read after the release. Any later step on the key is a mistake in the script, even a
+second `release`. A `release` of a key that isn't held only takes its time.
+
+**A key that the transaction has changed or tested stays locked until it commits.** Otherwise an
+update could be lost, or a test could stop being true. A `release` of such a key only takes its time
+and prints nothing, unless it's the last step, when the commit comes in the same tick.
+
 ## Damage
 
 As a run ends, it notes the number of commits in the database's `commit-count` file. Every command
@@ -115,8 +146,12 @@ These hold for every script that's accepted. Most are claims on `Engine.advance`
   `if` skips just its block. A step is only done if every `if` around it was true, and a commit only
   changes keys that the steps which were done write.
 - **A tested key stays as it was found.** No commit changes a key that another live transaction has
-  tested, read or changed since it last began. When a transaction commits, no other has committed a
-  change since its arrival to any key that it found unchanged.
+  tested or changed since it last began, or has read and not released. When a transaction commits, no
+  other has committed a change since its arrival to any key that it found unchanged.
+- **Releases.** A release is an event of the tick in which its step ends, before any other, and comes
+  just if the transaction holds the key and has only read it, or has no more steps. From then on it's
+  in no wait or abort over that key, on either side, unless it begins again. No script that's accepted
+  has a step on a key after a `release` of it.
 - **Conflicts are real.** In every wait and abort, both transactions are live, and the waiter lacks the
   lock for its step. The holder has a lock on the named key, which the waiter still has a step for,
   and which a step of one of them would write. If that key is for a later step, taking the lock for
@@ -128,12 +163,12 @@ These hold for every script that's accepted. Most are claims on `Engine.advance`
   runner's way. The turn ends in time for the next arrival or drop, and before a wait in its chain
   should become an abort.
 - **Locks.** No two transactions hold a key that either of them writes. A live one has the locks for
-  all the steps that it has done, and none for steps that it has skipped or hasn't reached. There's
-  never a deadlock.
+  all the steps that it has done, apart from those that it has released, and none for steps that it
+  has skipped or hasn't reached. There's never a deadlock.
 - **Every run gets to its end.** The scheduler can't loop forever, or crash short of running out of
-  memory or of 2^48 live transactions. When the report is printed, it has counted each of the script's
-  transactions exactly once, as committed, missed or failed. Trouble with the disk or the output can
-  still stop a run.
+  memory or of 2^48 live transactions or locks. When the report is printed, it has counted each of the
+  script's transactions exactly once, as committed, missed or failed. Trouble with the disk or the
+  output can still stop a run.
 - **Saving.** A commit succeeds only after the log has accepted its changes, and then the records in
   memory have taken those and no others. If it fails, they're untouched. A run that commits tries to
   note the count as it ends, even if it stops for an error.
@@ -146,10 +181,10 @@ handing them to the store and putting the events into words are only tested.
 ## What's only tested
 
 - On generated scripts, the command's whole output and its saved records match a slow model's. The
-  scripts start from existing records, and include tests, nested blocks and adds that fail. That
-  covers what the proofs leave out:
-  - Readings and records are as if the commits had run one at a time, and an `add` fails just when it
-    should.
+  scripts start from existing records, and include tests, nested blocks, releases and adds that fail.
+  That covers what the proofs leave out:
+  - Readings and records are as if the commits had run one at a time, except that a reading of a
+    released key is as it was when it was read. An `add` fails just when it should.
   - Ties go by arrival and then by the script's order, and a writer meets the most urgent reader first.
   - The report names the right holder and key for each wait and abort, and the right runner for each
     stretch, and has the right gain from skipping. Each skip and false `expect` says what it found.
@@ -168,6 +203,8 @@ transactions took 6 s, most of it in syncs, and two transactions of a million st
 900 MB. An abort only takes time for the steps that it undoes, so a million steps and 1,000 early
 aborts took 3 s too. Nor does a skip take time for its block: skipping a million steps, and being
 aborted after that, 1,000 times over, took 1 s. Half a million guarded writes took under 2 s.
+Reading and releasing half a million keys, in either order, while a bulk edit of them all waited, took
+about 2 s.
 
 It's slow when hundreds have begun on the same keys and not ended, which takes a series of arrivals
 that each outrank the last. Time grows with the square of their number, or worse:
