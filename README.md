@@ -149,9 +149,9 @@ These hold for every script that's accepted. Most are claims on `Engine.advance`
   tested or changed since it last began, or has read and not released. When a transaction commits, no
   other has committed a change since its arrival to any key that it found unchanged.
 - **Releases.** A release is an event of the tick in which its step ends, before any other, and comes
-  just if the transaction holds the key and has only read it, or has no more steps. From then on it's
-  in no wait or abort over that key, on either side, unless it begins again. No script that's accepted
-  has a step on a key after a `release` of it.
+  just if the transaction holds the key, and either has only read it or has no more steps. From then
+  on it's in no wait or abort over that key, on either side, unless it begins again. No script that's
+  accepted has a step on a key after a `release` of it.
 - **Conflicts are real.** In every wait and abort, both transactions are live, and the waiter lacks the
   lock for its step. The holder has a lock on the named key, which the waiter still has a step for,
   and which a step of one of them would write. If that key is for a later step, taking the lock for
