@@ -137,46 +137,56 @@ since a crash by itself never loses a printed commit.
 
 These hold for every script that's accepted. Most are claims on `Engine.advance`, in
 [src/engine.stet](src/engine.stet). A transaction is *live* from exactly its arrival time until it ends.
+Its *remaining work* is the cost of all that it hasn't yet done or skipped. A *turn* is a stretch on
+the processor.
 
 - **Deadlines.** No transaction commits after its deadline, or with work left to do. One is dropped
-  only when it couldn't commit on time even with the processor to itself, and fails only at an `add` or
-  a false `expect`. Its remaining work is the cost of the steps that it hasn't done or skipped.
-- **Tests** are decided as their step ends, as the table above says, on the records that the engine is
-  given and the transaction's own changes. A false `expect` fails its transaction at once, and a false
-  `if` skips just its block. A step is only done if every `if` around it was true, and a commit only
-  changes keys that the steps which were done write.
+  only when its remaining work no longer fits before its deadline. That counts blocks which it would
+  have skipped, so a dropped transaction might have been on time. One fails only at an `add` or a false
+  `expect`.
+- **Tests** are decided as their step ends, as the table above says, and see the transaction's own
+  changes. A false `expect` fails its transaction at once, and a false `if` skips just its block. A
+  step is only done if every `if` around it was true, and a commit only changes keys that its
+  transaction wrote in steps that it did.
 - **A tested key stays as it was found.** No commit changes a key that another live transaction has
-  tested or changed since it last began, or has read and not released. When a transaction commits, no
-  other has committed a change since its arrival to any key that it found unchanged.
-- **Releases.** A release is an event of the tick in which its step ends, before any other, and comes
-  just if the transaction holds the key, and either has only read it or has no more steps. From then
-  on it's in no wait or abort over that key, on either side, unless it begins again. No script that's
-  accepted has a step on a key after a `release` of it.
+  tested or changed since it last began, or has read and not released. If a transaction found a key
+  unchanged and commits, no other has committed a change to that key since it arrived.
+- **Releases.** A `release` lets go as its step ends, before anything else in that tick. It always does
+  so for a key that the transaction has only read. For a key that it has tested or changed, it does so
+  only as the last step, and for one that it doesn't hold, never. Once it has let go, nobody waits for
+  it or aborts it over that key, nor does it wait or abort for that key, unless it begins again. A
+  script with a step on a key after a `release` of it is never accepted.
 - **Conflicts are real.** In every wait and abort, both transactions are live, and the waiter lacks the
-  lock for its step. The holder has a lock on the named key, which the waiter still has a step for,
-  and which a step of one of them would write. If that key is for a later step, taking the lock for
-  this step would have closed a circle, not counting skipped steps.
+  lock for its step. The holder has the named key locked, the waiter still has a step for that key, and
+  one of them has a step that writes it, even if a skipped one. A lock is only met early if going on
+  would leave transactions in a circle, each with a step left for a key that the next one holds.
 - **Aborts.** A holder is aborted only for a waiter with an earlier deadline, and only when its
   remaining work exceeds that waiter's spare time. A transaction never redoes work for any other reason.
-- **Lent urgency.** Each turn goes to the live transaction with the earliest deadline, or to the end of
-  a chain of real waits that starts there, none of which should have been an abort. No lock is in the
-  runner's way. The turn ends in time for the next arrival or drop, and before a wait in its chain
-  should become an abort.
+- **Lent urgency.** Each turn goes to the live transaction with the earliest deadline or, if that one
+  is waiting, to the holder that it waits on, directly or indirectly. None of those waits should have
+  been an abort, and no lock is in the runner's way. The turn ends in time for the next arrival or
+  drop, and before one of those waits should become an abort.
 - **Locks.** No two transactions hold a key that either of them writes. A live one has the locks for
   all the steps that it has done, apart from those that it has released, and none for steps that it
   has skipped or hasn't reached. There's never a deadlock.
-- **Every run gets to its end.** The scheduler can't loop forever, or crash short of running out of
-  memory or of 2^48 live transactions or locks. When the report is printed, it has counted each of the
-  script's transactions exactly once, as committed, missed or failed. Trouble with the disk or the
-  output can still stop a run.
-- **Saving.** A commit succeeds only after the log has accepted its changes, and then the records in
-  memory have taken those and no others. If it fails, they're untouched. A run that commits tries to
-  note the count as it ends, even if it stops for an error.
-- **The report's** account of a transaction counts each tick once, as progress or as a loss.
+- **The scheduler gets to its end.** It can't loop forever, or crash short of running out of memory or
+  of having 2^48 live transactions or locks. The report's three totals count each of the script's
+  transactions exactly once between them. Trouble with the disk or the output can still stop a run.
+- **Saving.** Saving a commit succeeds only after the log has accepted its changes, and then the
+  records in memory have taken those and no others. If it fails, they're untouched. A run that commits
+  tries to note the count as it ends, even if it stops for an error. That the count reaches the right
+  database isn't proved, and [REVIEWS.md](REVIEWS.md) has a case where it doesn't.
+- **The report** counts each tick of a transaction's time once, as progress or as a loss. Which of the
+  two it is, and the cause of a loss, are only tested.
 
-The proofs of the schedule stop at the engine's events. Reading a script comes before them, and
-that includes matching each `if` with its `endif`. Working out the values that a transaction writes,
-handing them to the store and putting the events into words are only tested.
+The proofs cover the scheduler's decisions and the saving of one commit. These jobs around them are
+only tested:
+
+- Reading a script, which includes matching each `if` with its `endif`.
+- Giving the scheduler the latest records, working out what a transaction reads and writes, and
+  handing all of its writes to the store.
+- Saving each commit before it's printed, and getting the records back from the files.
+- Putting the events into words, and each transaction into the right total.
 
 ## What's only tested
 
