@@ -57,7 +57,7 @@ hurt a user.
   and named the right runners, and no wait or abort was over a released key.
 - Keywords as keys and values, values that end in `cost`, CRLF, byte order marks, joiners and no-break
   spaces, signs and leading zeros, keys that look like options, and times and sums at 2^63.
-- About 2,700 flipped bits, cuts, zeroed stretches and lost files, before and after a checkpoint.
+- About 2,600 flipped bits, cuts, zeroed stretches and lost files, before and after a checkpoint.
   Each database was read in full, or was refused and left as it was.
 - Four runs at once, a limit on file size, full or closed output, `show` piped into `run`, one
   database inside another, linked files, and a folder removed or copied over during a run.
