@@ -1,7 +1,10 @@
 // These tests run the real main on a simulated machine.
+import file_details
+import io
+import sim
 import server/scenarios {
   CommandResult, check_all_or_nothing, check_concurrent, main_host, power_loss, run_command,
-  read_file_bytes, remove_file, set_disk_fault, start_command, write_file,
+  read_file_bytes, remove_file, set_disk_fault, start_command, wait, write_file,
 }
 import ./model
 import ./shorthand { Sample }
@@ -427,6 +430,184 @@ test "two commands at once act as if one ran after the other" with scenarios {
 
 test "two runs can both be the first" with scenarios {
   with_tool(() => check_concurrent("run db gates", "run db gates", reads: ["show db", "status db"]))
+}
+
+const one = "transaction one arrives 0 deadline 5\nset gate B22 cost 1\n"
+
+// The names and contents of the files in a folder.
+fn files_in(folder: Path) -> Map<Text, List<u8>> {
+  main_host().run_function(() => {
+    Map.of(io.list_names(folder), name => (copy name, io.read("{folder}/{name}")))
+  })
+}
+
+// What a folder has in it before a command. A run tidies a torn log, and refuses a cut one.
+table Past     | commit_count: Int {
+  nothing      | 0
+  one_commit   | 1
+  many_commits | 9
+  torn_log     | 8
+  cut_log      | 8
+}
+
+fn prepare(folder: Path, past: Past) {
+  main_host().run_function(() => io.make_folders(folder))
+  if past is :nothing { return }
+
+  source = if past is :one_commit { one } else { transfers(9) }
+  expect run_command("run {folder} -", input: source).exit_code == 0
+  log = read_file_bytes("{folder}/database.0") else panic("the first log is database.0")
+  if past is :torn_log | :cut_log {
+    end = log.find_bytes("t9") else panic("a commit holds its name")
+    write_file("{folder}/database.0", log[..end])
+  }
+
+  if past is :torn_log { write_file("{folder}/commit-count", "8\n") }
+}
+
+fn prepare_both(ours: Past, theirs: Past) {
+  prepare("ours", ours)
+  prepare("theirs", theirs)
+  main_host().run_function(() => file_details.make_symlink("ours", "today"))
+}
+
+// Ways to make a command's path lead to the folder `theirs`, when it led to `ours`.
+table Switch | path: Path | ours_after: Path | theirs_after: Path {
+  link       | "today"    | "ours"           | "theirs"
+  folder     | "ours"     | "moved"          | "ours"
+}
+
+fn Switch.make(self) {
+  main_host().run_function(() => match self {
+    :link => {
+      file_details.make_symlink("theirs", "next")
+      io.rename("next", "today")
+    }
+    :folder => {
+      io.rename("ours", "moved")
+      io.rename("theirs", "ours")
+    }
+  })
+}
+
+// Runs a command, and calls `meanwhile` just before one of its file operations. It's tried at each.
+// Also returns whether the command had locked `ours` by then.
+fn interrupt(command: Str, input: Str, meanwhile: concurrent fn()) -> (CommandResult, Bool) {
+  last = if command.starts_with("run") { 170 } else { 50 }
+  operation = each(1..=last)
+  (result, had_lock) = sim.pause_at_file_operation(
+    operation,
+    1m,
+    () => run_command(command, input: input),
+    _ => {
+      had_lock = main_host().run_function(() => is_locked("ours"))
+      meanwhile()
+      wait(1s)  // The log only looks for a move every few milliseconds.
+      had_lock
+    },
+  )
+
+  if operation == last { expect had_lock is none }  // So no operation was left out.
+  (result, had_lock == true)
+}
+
+fn is_locked(folder: Path) -> Bool {
+  _ = io.lock("{folder}/", 0s) catch io.Error { reason: :busy, .. } { return true }
+  false
+}
+
+// It has this many commits, and has noted that.
+fn has_commits(folder: Path, count: Int) -> Bool {
+  run_command("status {folder}").stdout.contains("commits: {count}\n")
+    and read_file_bytes("{folder}/commit-count") == "{count}\n".bytes
+}
+
+test "whenever its folder is replaced, a run changes only the database that it opened"
+    with scenarios {
+  set_time_limit(120s)
+  (ours, theirs) = each<(Past, Past)>(
+    (:nothing, :many_commits),
+    (:one_commit, :cut_log),
+    (:one_commit, :torn_log),
+    (:torn_log, :one_commit),
+    (:torn_log, :nothing),
+  )
+
+  switch = each(Switch.all)
+  with_tool(() => {
+    prepare_both(ours, theirs)
+    (our_files, their_files) = (files_in("ours"), files_in("theirs"))
+    (result, had_lock) = interrupt("run {switch.path} -", transfers(2), () => switch.make())
+    printed = result.stdout.count(" commits\n")
+    expect result.exit_code == if printed == 2 { 0 } else { 1 }
+
+    if files_in(switch.theirs_after) == their_files {
+      expect printed == 0 or has_commits(switch.ours_after, ours.commit_count + printed)
+    } else {
+      // The switch came first, so theirs is the one that it opened.
+      expect not had_lock and theirs is not :cut_log
+      expect files_in(switch.ours_after) == our_files
+      expect has_commits(switch.theirs_after, theirs.commit_count + 2)
+    }
+  })
+}
+
+test "whenever its folder is moved away, a run leaves nothing in the way of a backup"
+    with scenarios {
+  with_tool(() => {
+    prepare("ours", :one_commit)
+    (_, had_lock) = interrupt("run ours -", transfers(2), () => {
+      main_host().run_function(() => io.rename("ours", "moved"))
+    })
+
+    if had_lock { expect not main_host().run_function(() => io.exists("ours")) }
+  })
+}
+
+test "a run that's stopped by a backup's files doesn't put its count beside them" with scenarios {
+  with_tool(() => {
+    prepare_both(:one_commit, :many_commits)
+    is_moved = each(true, false)
+    (result, _) = interrupt("run ours -", transfers(3), () => {
+      for name, contents in files_in("theirs") {
+        if is_moved { remove_file("ours/{name}") }
+        write_file("ours/{name}", contents)
+      }
+    })
+
+    if result.exit_code != 0 and result.stdout.contains(" commits\n") {
+      expect read_file_bytes("ours/commit-count") == "9\n".bytes
+      expect result.stderr.contains("their count wasn't noted")
+    }
+  })
+}
+
+test "whenever its folder is replaced, a reader sees one database or the other" with scenarios {
+  switch = each(Switch.all)
+  with_tool(() => {
+    prepare_both(:one_commit, :many_commits)
+    answers = [run_command("show ours"), run_command("show theirs")]
+    expect answers.has(interrupt("show {switch.path}", "", () => switch.make()).0)
+  })
+}
+
+test "if a folder is replaced while they wait for it, a run stops and a reader follows"
+    with scenarios {
+  switch = each(Switch.all)
+  with_tool(() => {
+    prepare_both(:one_commit, :many_commits)
+    their_files = files_in("theirs")
+    write_file("one", one)
+    lock = main_host().run_function(() => io.lock("ours/"))
+    (run, show) = (start_command("run {switch.path} one"), start_command("show {switch.path} sold"))
+    wait(1s)
+    switch.make()
+    _ = take lock
+
+    expect run.wait_for_exit(1m) == 1 and run.stdout() == ""
+    expect show.wait_for_exit(1m) == 0 and show.stdout() == "sold = 9\n"
+    expect files_in(switch.theirs_after) == their_files and has_commits(switch.ours_after, 1)
+  })
 }
 
 // Times and costs at the ends of their range.
