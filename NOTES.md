@@ -23,6 +23,7 @@
    committed after this one arrived.
 10. Once the timeline says that a transaction has released a key, nobody waits for it or aborts it
     over that key, unless it begins again.
+11. A run never changes any database but the one that it opened.
 
 ## Other rules
 - A commit exactly at the deadline is on time.
@@ -83,4 +84,8 @@
   the end that takes only commits made since the count was last noted, which looks just like a crash.
 - A run that committed anything notes the number of commits as it ends, even if it stops early. If
   it can't, it says so on standard error, and its exit code stays the same.
-- While a run has a database, other commands on it wait.
+- A run opens its database before it waits for its turn. If the folder is moved or replaced from then
+  on, the run stops with exit code 1, unless it has done its commits, and notes its count in the
+  folder that it opened. It notes none if the log there no longer ends with its last commit.
+- While a run has a database, other commands on it wait. A `show` or `status` reads the database that
+  its path leads to when its turn comes.

@@ -133,6 +133,10 @@ disk that takes no more. Until a later run commits and notes it, that run's comm
 the end of the log unnoticed, since that looks like an earlier crash. It takes damage to the file,
 since a crash by itself never loses a printed commit.
 
+If a database's folder is moved or replaced during a run, or a link to it is pointed elsewhere, the run
+stops, and leaves the other database alone. So restore a backup by moving its folder into place. Files
+that are copied into the folder one by one can get mixed with a run's own, so end the run first.
+
 ## What's proved
 
 These hold for every script that's accepted. Most are claims on `Engine.advance`, in
@@ -175,7 +179,7 @@ the processor.
 - **Saving.** Saving a commit succeeds only after the log has accepted its changes, and then the
   records in memory have taken those and no others. If it fails, they're untouched. A run that commits
   tries to note the count as it ends, even if it stops for an error. That the count reaches the right
-  database isn't proved, and [REVIEWS.md](REVIEWS.md) has a case where it doesn't.
+  database is only tested.
 - **The report** counts each tick of a transaction's time once, as progress or as a loss. Which of the
   two it is, and the cause of a loss, are only tested.
 
@@ -200,6 +204,7 @@ only tested:
     stretch, and has the right gain from skipping. Each skip and false `expect` says what it found.
 - A printed commit survives a kill, a power cut or a failing disk, and no transaction is saved in
   part. Commands on one database take turns. The write-ahead log is Stet's own library.
+- A run changes only the database that it opened, whenever its folder is moved or replaced.
 - A damaged database is refused, within the limit under [Damage](#damage).
 - Reading scripts, and the wording of the output.
 

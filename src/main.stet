@@ -42,11 +42,11 @@ fn run(folder: Path, take plans: List<Transaction>) {
 
   var database = store.open(folder) catch e { fail database_failure("{e}") }
   closing_lines = schedule(edit database, plans) catch failure {
-    note_commit_count(database, folder)
+    note_commit_count(database)
     fail failure
   }
 
-  note_commit_count(database, folder)
+  note_commit_count(database)
   print(closing_lines)
 }
 
@@ -82,8 +82,8 @@ fn schedule(edit database: Store, take plans: List<Transaction>) -> Text {
   "{unprinted}\n{report.describe(engine.roster.jobs)}"
 }
 
-fn note_commit_count(database: Store, folder: Path) {
-  database.note_commit_count(folder) catch e {
+fn note_commit_count(database: Store) {
+  database.note_commit_count() catch e {
     io.print_error("deadlines: the printed commits are saved, but their count wasn't noted: {e}")
   }
 }

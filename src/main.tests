@@ -490,10 +490,10 @@ fn Switch.make(self) {
   })
 }
 
-// Runs a command, and calls `meanwhile` just before one of its file operations. It's tried at each.
-// Also returns whether the command had locked `ours` by then.
+// Runs a command, and calls `meanwhile` just before each of its file operations in turn, or after
+// the last. Also returns whether the command had locked `ours` by then.
 fn interrupt(command: Str, input: Str, meanwhile: concurrent fn()) -> (CommandResult, Bool) {
-  last = if command.starts_with("run") { 170 } else { 50 }
+  last = if command.starts_with("run") { 240 } else { 50 }
   operation = each(1..=last)
   (result, had_lock) = sim.pause_at_file_operation(
     operation,
@@ -508,6 +508,7 @@ fn interrupt(command: Str, input: Str, meanwhile: concurrent fn()) -> (CommandRe
   )
 
   if operation == last { expect had_lock is none }  // So no operation was left out.
+  if had_lock is none { meanwhile() }
   (result, had_lock == true)
 }
 

@@ -6,6 +6,7 @@ import bytes { Bytes }
 import error
 import io
 import server/wal
+import ./folder { Folder }
 
 const log_name = "database"
 const count_name = "commit-count"
@@ -41,29 +42,52 @@ Damage is Shown {
   }
 }
 
+// What another program did to the database while a run had it.
+pub type Replaced = folder | log
+
+Replaced is Shown {
+  fn text(self) -> LogLine {
+    match self {
+      :folder => "the database's folder was moved or replaced as the run began"
+      :log => "the log in its folder doesn't end with the last of them"
+    }
+  }
+}
+
 // A database that's open for writing. Other commands wait until it's dropped.
 pub unique type Store {
   pub readonly contents: Contents,
   has_committed: Bool = false,
   log: wal.BlockingLog,
+  folder: Folder,
   lock: io.Lock,
 }
 
 // Creates the database if it's missing, and says so on standard error.
-pub fn open(folder: Path) -> Store {
-  io.make_folders(folder)
-  lock = io.lock("{folder}/")
+pub fn open(path: Path) -> Store {
+  folder = Folder.open_or_create(path)
+  lock = folder.take_turn()
 
   // Opening a log tidies it, which mustn't happen to one that's going to be refused.
-  check_nothing_is_lost(folder, count_logged_commits(folder))
+  check_nothing_is_lost(folder, last_logged_position(folder)?.commit_count else 0)
   var contents = Contents {}
-  log = wal.open_blocking(folder, log_name, saved => contents.replay(saved))
-  Store { contents, log, lock }
+
+  // allow(bypassed-provider): Listing a folder changes nothing.
+  log = with Disk = folder {
+    wal.open_blocking(path, log_name, saved => contents.replay(saved))
+  }
+
+  // From here on, the log itself refuses commits if its path leads elsewhere.
+  if not folder.is_in_place() { fail Replaced.folder }
+  Store { contents, log, folder, lock }
 }
 
 // Reads a database without changing its files. Returns none if there isn't one.
-pub fn load(folder: Path) -> Contents? {
-  _lock = io.lock("{folder}/", shared: true) catch io.Error { reason: :missing, .. } { return none }
+pub fn load(path: Path) -> Contents? {
+  folder = Folder.open_to_read(path) catch io.Error { reason: :missing, .. } { return none }
+  _lock = folder.take_turn(shared: true)
+  if not folder.is_in_place() { return load(path) }  // It was replaced during the wait.
+
   var contents = Contents {}
   has_log = read_log(folder, saved => contents.replay(saved))
   check_nothing_is_lost(folder, contents.commit_count())
@@ -71,43 +95,50 @@ pub fn load(folder: Path) -> Contents? {
 }
 
 // Returns false if there's no log.
-fn read_log(folder: Path, replay: fn([u8]) -> Bool) -> Bool {
+fn read_log(folder: Folder, replay: fn([u8]) -> Bool) -> Bool {
   check_log_has_both_files(folder)
-  wal.read(folder, log_name, replay) catch error.Error { cause: :missing, .. } { return false }
+  with Disk = folder {
+    wal.read(folder.path, log_name, replay) catch error.Error { cause: :missing, .. } {
+      return false
+    }
+  }
+
   true
 }
 
 // `wal.read` takes half a log for none. Both files are created before either is written, so a crash
 // can only leave one alone if it's empty.
-fn check_log_has_both_files(folder: Path) {
-  files = [0, 1].map(number => io.stat("{folder}/{log_name}.{number}"))
-  missing = files.find_where(file => file is none) else return
-  if files.any(file => (file?.size else 0) > 0) { fail Damage.lost_file(missing) }
+fn check_log_has_both_files(folder: Folder) {
+  sizes = [0, 1].map(number => folder.file("{log_name}.{number}")?.size())
+  missing = sizes.find_where(size => size is none) else return
+  if sizes.any(size => (size else 0) > 0) { fail Damage.lost_file(missing) }
 }
 
 // Only the last entry is decoded, so this is much quicker than `load`.
-fn count_logged_commits(folder: Path) -> Size {
+fn last_logged_position(folder: Folder) -> Position? {
   var last = List<u8>()
   _ = read_log(folder, saved => {
     last = copy saved
     true
   })
 
-  bytes.try_decode<Entry>(last)?.position.commit_count else 0
+  bytes.try_decode<Entry>(last)?.position
 }
 
-fn check_nothing_is_lost(folder: Path, commit_count: Size) {
-  note = io.read("{folder}/{count_name}") catch io.Error { reason: :missing, .. } { return }
-  noted = note.trim().to_int() else fail Damage.unreadable_count
+fn check_nothing_is_lost(folder: Folder, commit_count: Size) {
+  note = folder.file(count_name) else return
+  noted = note.read_all().trim().to_int() else fail Damage.unreadable_count
   if commit_count < noted { fail Damage.lost_commits(commit_count, noted) }
 }
 
 // From now on, the database is refused if it has lost any of its commits so far. This does
 // nothing before a commit, since what was replayed after a crash may not be synced until then.
-pub fn Store.note_commit_count(self, folder: Path) {
-  if @has_committed {
-    io.save("{folder}/{count_name}", "{@contents.commit_count()}\n")
-  }
+pub fn Store.note_commit_count(self) {
+  if not @has_committed { return }
+
+  // Another database's files may have been moved or copied into the folder.
+  if last_logged_position(@folder) != @contents.position { fail Replaced.log }
+  @folder.save(count_name, "{@contents.commit_count()}\n")
 }
 
 // Returns once the changes are on disk.

@@ -11,6 +11,13 @@ END
 "$PROGRAM" run db - < script > /dev/null
 test "$("$PROGRAM" show db)" = 'seats = 4'
 
+# A file of the log may be a link to another in its folder.
+cp -R db linked
+mv linked/database.0 linked/log
+ln -s log linked/database.0
+"$PROGRAM" run linked script > /dev/null
+test "$("$PROGRAM" show linked)" = 'seats = 6'
+
 code=0
 "$PROGRAM" run db missing 2> err || code=$?
 test "$code" = 2
