@@ -491,30 +491,34 @@ fn Switch.make(self) {
 }
 
 // Runs a command, and calls `meanwhile` just before each of its file operations in turn, or after
-// the last. Also returns whether the command had locked `ours` by then.
-fn interrupt(command: Str, input: Str, meanwhile: concurrent fn()) -> (CommandResult, Bool) {
+// the last. Returns what they both did.
+fn interrupt<T>(command: Str, input: Str, meanwhile: concurrent fn() -> T) -> (CommandResult, T) {
   last = if command.starts_with("run") { 240 } else { 50 }
   operation = each(1..=last)
-  (result, had_lock) = sim.pause_at_file_operation(
+  (result, answer) = sim.pause_at_file_operation(
     operation,
     1m,
     () => run_command(command, input: input),
     _ => {
-      had_lock = main_host().run_function(() => is_locked("ours"))
-      meanwhile()
+      early_answer = meanwhile()
       wait(1s)  // The log only looks for a move every few milliseconds.
-      had_lock
+      early_answer
     },
   )
 
-  if operation == last { expect had_lock is none }  // So no operation was left out.
-  if had_lock is none { meanwhile() }
-  (result, had_lock == true)
+  if operation == last { expect answer is none }  // So no operation was left out.
+  (result, answer else meanwhile())
 }
 
-fn is_locked(folder: Path) -> Bool {
-  _ = io.lock("{folder}/", 0s) catch io.Error { reason: :busy, .. } { return true }
-  false
+// Moves something, and returns whether a command had locked `ours` by then.
+fn was_locked_before(move: fn()) -> Bool {
+  is_locked = main_host().run_function(() => {
+    _ = io.lock("ours/", 0s) catch io.Error { reason: :busy, .. } { return true }
+    false
+  })
+
+  move()
+  is_locked
 }
 
 // It has this many commits, and has noted that.
@@ -538,7 +542,8 @@ test "whenever its folder is replaced, a run changes only the database that it o
   with_tool(() => {
     prepare_both(ours, theirs)
     (our_files, their_files) = (files_in("ours"), files_in("theirs"))
-    (result, had_lock) = interrupt("run {switch.path} -", transfers(2), () => switch.make())
+    (result, had_lock) =
+      interrupt("run {switch.path} -", transfers(2), () => was_locked_before(() => switch.make()))
     printed = result.stdout.count(" commits\n")
     expect result.exit_code == if printed == 2 { 0 } else { 1 }
 
@@ -558,7 +563,7 @@ test "whenever its folder is moved away, a run leaves nothing in the way of a ba
   with_tool(() => {
     prepare("ours", :one_commit)
     (_, had_lock) = interrupt("run ours -", transfers(2), () => {
-      main_host().run_function(() => io.rename("ours", "moved"))
+      was_locked_before(() => main_host().run_function(() => io.rename("ours", "moved")))
     })
 
     if had_lock { expect not main_host().run_function(() => io.exists("ours")) }
@@ -608,6 +613,27 @@ test "if a folder is replaced while they wait for it, a run stops and a reader f
     expect run.wait_for_exit(1m) == 1 and run.stdout() == ""
     expect show.wait_for_exit(1m) == 0 and show.stdout() == "sold = 9\n"
     expect files_in(switch.theirs_after) == their_files and has_commits(switch.ours_after, 1)
+  })
+}
+
+test "wherever a reader has got to, others read beside it, but none overtakes a waiting run"
+    with scenarios {
+  (first, later) = (each("show ours", "status ours"), each("show ours", "status ours"))
+  run_count = each(1, 2)
+  with_tool(() => {
+    prepare("ours", each(Past.nothing, Past.one_commit, Past.torn_log))
+    write_file("script", transfers(1))
+    (files, answer) = (files_in("ours"), run_command(later))
+    (result, (runs, latecomer)) = interrupt(first, "", () => {
+      expect run_command(later) == answer and files_in("ours") == files
+      started = List.filled_by(run_count, _ => start_command("run ours script"))
+      wait(1s)
+      (started, start_command(later))
+    })
+
+    expect result.exit_code == 0 or result == answer
+    expect runs.all(run => run.wait_for_exit(1s) == 0)
+    expect latecomer.wait_for_exit(1s) == 0 and latecomer.stdout() != answer.stdout
   })
 }
 
