@@ -24,6 +24,7 @@
 10. Once the timeline says that a transaction has released a key, nobody waits for it or aborts it
     over that key, unless it begins again.
 11. A run never changes any database but the one that it opened.
+12. Readers that keep coming can't keep a waiting run out.
 
 ## Other rules
 - A commit exactly at the deadline is on time.
@@ -89,3 +90,5 @@
   folder that it opened. It notes none if the log there no longer ends with its last commit.
 - While a run has a database, other commands on it wait. A `show` or `status` reads the database that
   its path leads to when its turn comes.
+- A run that's waiting only for `show`s and `status`es goes ahead of any that begin after it. When a
+  run ends, the commands that waited for it go in no set order.

@@ -27,6 +27,9 @@ The example's run ends like this:
       3 ticks behind more urgent work
         from 16 to 19, gate-change ran
 
+Commands on one database take turns. `show` and `status` change no file and go side by side, but once
+a run is waiting for them, new ones wait for the run.
+
 The exit code is 0 even if deadlines were missed. It's 1 for trouble with the database, 2 for a
 mistake in the command or the script, in which case nothing runs, and 3 if output was lost.
 
@@ -204,6 +207,7 @@ only tested:
     stretch, and has the right gain from skipping. Each skip and false `expect` says what it found.
 - A printed commit survives a kill, a power cut or a failing disk, and no transaction is saved in
   part. Commands on one database take turns. The write-ahead log is Stet's own library.
+- Readers that keep coming can't keep a waiting run out.
 - A run changes only the database that it opened, whenever its folder is moved or replaced.
 - A damaged database is refused, within the limit under [Damage](#damage).
 - Reading scripts, and the wording of the output.

@@ -20,7 +20,7 @@ pub fn Folder.is_in_place(self) -> Bool {
   @opened.stat() is some(own) and own.is_same_file(found)
 }
 
-pub fn Folder.take_turn(self, shared: Bool = false) -> io.Lock { @opened.lock(shared: shared) }
+pub fn Folder.lock_whole(self, shared: Bool = false) -> io.Lock { @opened.lock(shared: shared) }
 
 // Returns none if there's no such file.
 pub fn Folder.file(self, name: Str) -> io.File? {

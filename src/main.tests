@@ -618,6 +618,7 @@ test "if a folder is replaced while they wait for it, a run stops and a reader f
 
 test "wherever a reader has got to, others read beside it, but none overtakes a waiting run"
     with scenarios {
+  set_time_limit(120s)
   (first, later) = (each("show ours", "status ours"), each("show ours", "status ours"))
   run_count = each(1, 2)
   with_tool(() => {

@@ -7,8 +7,10 @@ import error
 import io
 import server/wal
 import ./folder { Folder }
+import ./turns
 
 const log_name = "database"
+const first_log_file = "{log_name}.0"
 const count_name = "commit-count"
 const records_per_checkpoint_entry = 1000
 
@@ -66,7 +68,7 @@ pub unique type Store {
 // Creates the database if it's missing, and says so on standard error.
 pub fn open(path: Path) -> Store {
   folder = Folder.open_or_create(path)
-  lock = folder.take_turn()
+  lock = turns.wait_to_write(folder, first_log_file)
 
   // Opening a log tidies it, which mustn't happen to one that's going to be refused.
   check_nothing_is_lost(folder, last_logged_position(folder)?.commit_count else 0)
@@ -85,7 +87,13 @@ pub fn open(path: Path) -> Store {
 // Reads a database without changing its files. Returns none if there isn't one.
 pub fn load(path: Path) -> Contents? {
   folder = Folder.open_to_read(path) catch io.Error { reason: :missing, .. } { return none }
-  _lock = folder.take_turn(shared: true)
+
+  // With nothing to read, it takes no turn, since the first run has no file to raise its flag on.
+  if [first_log_file, "{log_name}.1", count_name].all(name => folder.file(name) is none) {
+    return none
+  }
+
+  _lock = turns.wait_to_read(folder, first_log_file)
   if not folder.is_in_place() { return load(path) }  // It was replaced during the wait.
 
   var contents = Contents {}

@@ -40,5 +40,10 @@ for reader in 'show db gate' 'status db'; do
   stop_loops
 done
 
+# Nor do runs that keep coming hold off a reader.
+start_loops run small one
+timeout 20 "$PROGRAM" show small > out
+stop_loops
+
 test ! -e failed
 test "$("$PROGRAM" show db gate)" = 'gate = B22'
