@@ -1,3 +1,4 @@
+import random
 import tasks
 
 const sample = """
@@ -117,6 +118,54 @@ test "a release doesn't rule out other keys, or its key in other transactions" {
   expect mistake_in("{header}release k cost 1\nset j k cost 1\nrelease j cost 1") is none
   expect mistake_in("{header}release k cost 1\ntransaction b arrives 0 deadline 9\nread k cost 1")
     is none
+}
+
+// Up to five of these words, with any blanks between them.
+fn draw_words(edit rng: random.Rng, words: [Text]) -> Text {
+  var text = ""
+  for _ in 0..rng.below(6) {
+    text.add(words[rng.below(words.size)])
+    text.add([" ", "  ", "\t"][rng.below(3)])
+  }
+
+  text
+}
+
+const steps_before_values: List<Text> = [
+  "set k", "set cost", "expect k =", "expect k !=", "if k =", "if k !=",
+]
+
+fn script_with(line: Str) -> Text {
+  "{header}{line}\nwork cost 1\n{if line.starts_with("if") { "endif" } else { "" }}"
+}
+
+test "a comment after a step never becomes part of the step" (seed: u64) {
+  var rng = random.new(seed)
+  words: List<Text> = ["cost", "3", "#", "#1", "was", "cost 2"]
+  other_step =
+    each("read k", "add k 1", "delete k", "release k", "work", "if k >= 1", "if k is missing")
+  for start in steps_before_values {
+    cost = ["1", "+1", "007", "9223372036854775806"][rng.below(4)]
+    ending = "cost{[" ", " \t"][rng.below(2)]}{cost}{["", " ", "\t "][rng.below(3)]}"
+    comment = "#{draw_words(edit rng, words)}{["", " cost 3"][rng.below(2)]}"
+    for step in ["{start} {draw_words(edit rng, words)}", "{other_step} "] {
+      expect mistake_in(script_with("{step}{ending}{comment}")) is some((2, _))
+    }
+  }
+}
+
+test "a value is kept as it's written if no cost in it comes just before a #" (seed: u64) {
+  var rng = random.new(seed)
+  words: List<Text> = [
+    "5", "#", "#5", "5#", "cost #", "cost 5 each", "cost 5x#", "cost 1.5 #", "cost - #", "cost5 #",
+    "Cost 5 #", "costs 5 #", "low-cost 5 #", "#cost 5 #",
+  ]
+
+  value = "{draw_words(edit rng, words)}{each("x", "cost", "cost 5")}"
+  action = parse(script_with("{each(steps_before_values)} {value} cost 1"))[0].steps[0].action
+  expect action is :set(_, kept) and kept == value
+    or action is :expectation(_, test) | :branch(_, test, _)
+      and (test == :equals(value) or test == :differs(value))
 }
 
 test "a damaged script is read or refused, and nothing worse" (position: u16, new_byte: u8?) {
