@@ -76,6 +76,8 @@
   of the `if`, and of several that aren't closed, the first.
 - A script is refused at any step on a key that's written after a `release` of it in the same
   transaction, even a second `release`, and even if a block might skip either.
+- In `cost NUMBER #`, which no value may have, `cost` is a word of the value by itself, in lower case,
+  and the number may have a sign and be of any size. A saved record that has it is kept, and can be read.
 - A transaction needs no `end` line.
 - Each run's clock starts at 0, and the records carry over.
 - A run that's cut short isn't resumed. Its printed commits are saved, and perhaps one more, which

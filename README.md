@@ -49,6 +49,10 @@ Times and costs are whole ticks, and a step costs at least 1. Names and keys are
 value may have spaces. `add` counts a missing key as 0, and `work` only takes time. Spare time is the
 deadline, less the time now, less the remaining work. [NOTES.md](NOTES.md) has the finer rules.
 
+**A value can't have the word `cost`, then a whole number, and then `#`,** with or without blanks before
+the `#`. That's how a comment after a step looks, as in `set gate B22 cost 1 # was cost 3`, so in a `set`
+or a test it's a mistake in the script. Any other value may have `#` or `cost` in it.
+
 **A script that's cut off between lines still runs,** as when the program that pipes it in dies.
 Nothing marks a transaction's end, so the last one commits with only the steps that came. Write a
 generated script to a file, and run it once you know that it's whole.

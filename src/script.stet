@@ -86,6 +86,7 @@ pub table Problem | message: Str {
   stray_step      | "a step has to come after a `transaction` line"
   bad_step        | "expected `read KEY`, `set KEY VALUE`, `add KEY AMOUNT`, `delete KEY`, `release KEY`, `work`, `expect TEST` or `if TEST`"
   bad_cost        | "a step has to end with `cost TICKS`, a whole number from 1 to 2^63 - 1"
+  inline_comment  | "a comment needs a line to itself, and a value can't have `cost NUMBER #` in it"
   bad_amount      | "an amount has to be a whole number that fits in 64 bits"
   bad_test        | "a test is a key, and then `= VALUE`, `!= VALUE`, `>= NUMBER`, `is missing`, `is present` or `is unchanged`"
   bad_number      | "`>=` needs a whole number that fits in 64 bits"
@@ -250,7 +251,7 @@ fn parse_action(text: Str) -> Action {
   // The third part is all the rest, so a value keeps its spaces.
   match text.words_n(3) {
     ["read", key] => :read(key)
-    ["set", key, value] => :set(key, value)
+    ["set", key, value] => :set(key, parse_value(value))
     ["add", key, amount] => :add(key, amount.to_int() else fail Problem.bad_amount)
     ["delete", key] => :delete(key)
     ["release", key] => :release(key)
@@ -269,12 +270,35 @@ fn parse_action(text: Str) -> Action {
 
 fn parse_test(text: Str) -> (Text, Test) {
   match text.words_n(3) {
-    [key, "=", value] => (key, :equals(value))
-    [key, "!=", value] => (key, :differs(value))
+    [key, "=", value] => (key, :equals(parse_value(value)))
+    [key, "!=", value] => (key, :differs(parse_value(value)))
     [key, ">=", number] => (key, :at_least(number.to_int() else fail Problem.bad_number))
     [key, "is", "missing"] => (key, :missing)
     [key, "is", "present"] => (key, :present)
     [key, "is", "unchanged"] => (key, :unchanged)
     else => fail Problem.bad_test
   }
+}
+
+// A value runs up to the line's last `cost`. So if a comment after the step ended in a cost too,
+// the real cost and the start of the comment would be taken for the end of the value.
+fn parse_value(text: Str) -> Text {
+  if not text.has('#') { return text }
+
+  words = text.words().list()
+  for at in 1..words.size {
+    (number, comment) = words[at].cut('#')
+    is_before_comment = comment is not none or words.get(at + 1)?.starts_with("#") == true
+    if words[at - 1] == "cost" and is_whole_number(number) and is_before_comment {
+      fail Problem.inline_comment
+    }
+  }
+
+  text
+}
+
+// It may have a sign, and be of any size.
+fn is_whole_number(word: Str) -> Bool {
+  digits = word.strip_prefix("+") else word.trim_prefix("-")
+  not digits.is_empty() and digits.bytes.all(byte => byte.is_digit())
 }

@@ -84,6 +84,10 @@ test mistake_in {
   "{header}cost 1"                             => (2, :bad_step)
   "{header}work"                               => (2, :bad_cost)
   "{header}work cost 0"                        => (2, :bad_cost)
+  "{header}set a b cost 1 # was cost 3"        => (2, :inline_comment)
+  "{header}set a cost 0 # cost 3"              => (2, :inline_comment)
+  "{header}expect a != cost -1# cost 3"        => (2, :inline_comment)
+  "{header}set a #1 cost 99999999999999999999 #2 cost 3" => (2, :inline_comment)
   "{header}add seats two cost 1"               => (2, :bad_amount)
   "{header}expect cost 1"                      => (2, :bad_test)
   "{header}expect a = cost 1"                  => (2, :bad_test)
