@@ -1169,3 +1169,70 @@ test "a wait that a release ended is traced like any other" with scenarios {
     """
   with_tool(() => expect_run(source, output))
 }
+
+test "a release that keeps its lock says so, which explains a later abort" with scenarios {
+  source = """
+    transaction briefing arrives 0 deadline 18
+      expect gate/UA17 is missing cost 1
+      release gate/UA17 cost 1
+      work cost 10
+    transaction gate-change arrives 8 deadline 12
+      set gate/UA17 B22 cost 2
+    """
+  output = """
+     0  briefing arrives with 12 ticks of work, due at 18
+     0  briefing runs
+     2  briefing keeps gate/UA17 locked, since it has tested or changed it
+     8  gate-change arrives with 2 ticks of work, due at 12
+     8  gate-change aborts briefing over gate/UA17: briefing has 4 ticks left and gate-change has 2 to spare
+     8  briefing is dropped: it can't commit by 18
+     8  gate-change runs
+    10  gate-change commits
+
+    1 committed, 1 missed, 0 failed
+
+    briefing missed its deadline of 18. It arrived at 0 with 6 ticks to spare, and lost 8:
+      8 ticks of work undone
+        at 8, gate-change aborted it over gate/UA17: briefing has 4 ticks left and gate-change has 2 to spare
+
+    """
+  with_tool(() => expect_run(source, output))
+}
+
+test "a kept lock is told again after an abort, and a last step still releases" with scenarios {
+  source = """
+    transaction tally arrives 0 deadline 40
+      add n 1 cost 1
+      release n cost 1
+      if storm is present cost 1
+        set gate C1 cost 1
+      endif
+      read gate cost 1
+      release gate cost 1
+      release crew cost 1
+      work cost 3
+      release storm cost 1
+    transaction urgent arrives 2 deadline 5
+      add n 10 cost 1
+    """
+  output = """
+     0  tally arrives with 11 ticks of work, due at 40
+     0  tally runs
+     2  tally keeps n locked, since it has tested or changed it
+     2  urgent arrives with 1 tick of work, due at 5
+     2  urgent aborts tally over n: tally has 9 ticks left and urgent has 2 to spare
+     2  urgent runs
+     3  urgent commits
+     3  tally runs
+     5  tally keeps n locked, since it has tested or changed it
+     8  tally releases gate
+    13  tally releases storm
+    13  tally commits
+          skipped 1 tick, since storm is missing
+          gate is missing
+
+    2 committed, 0 missed, 0 failed
+
+    """
+  with_tool(() => expect_run(source, output))
+}
