@@ -30,6 +30,7 @@ pub type Happening =
   | arrived
   | ran(Turn)
   | released(key: Text)
+  | kept(key: Text)    // A `release` has ended, but the job has tested or changed the key.
   | aborted(Conflict)  // It begins again from its first step.
   | committed(Draft)
   | missed  // It can no longer meet its deadline, so it's dropped.
@@ -142,8 +143,26 @@ pub fn Engine.advance(edit self, records: Records) -> List<Event> {
     }
   }
 
-  // No other is told. From then on the job has ended, or has released the key until it's aborted.
-  // No wait or abort is over such a key, since they're all real.
+  // If its key was held, it's told either way, and truly says whether the job still has the lock.
+  claim every event in result {
+    if event.what is :ran(turn) {
+      every key: Text {
+        was_held = ends_release(old @roster, old @locks, event.id, turn.ticks, key)
+        tells_keep(result, key) == (was_held and @locks.holds(event.id, key))
+          and tells_release(result, key) == (was_held and not @locks.holds(event.id, key))
+      }
+    }
+  }
+
+  // It's told just once, and no other is.
+  claim every at, event in result {
+    if event.what is :released(_) | :kept(_) {
+      at == 1 and result[0].what is :ran(_) and result[0].id == event.id and event.at == @now
+    }
+  }
+
+  // After a release, the job has ended, or has released the key until it's aborted. No wait or
+  // abort is over such a key, since they're all real.
   claim every event in result {
     if event.what is :released(key) {
       result[0].what is :ran(_)

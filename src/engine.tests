@@ -16,6 +16,7 @@ fn story(take transactions: List<Text>) -> Text {
         :ran(turn) if turn.waits.is_empty() => told.push("{name} {turn.ticks}")
         :ran(turn) => told.push("{name}/{names[turn.lender]} {turn.ticks}")
         :released(key) => told.push("{name} releases {key}@{event.at}")
+        :kept(key) => told.push("{name} keeps {key}@{event.at}")
         :aborted(conflict) => told.push("{names[conflict.waiter]} aborts {name}@{event.at}")
         :committed(_) => told.push("{name} commits@{event.at}")
         :missed => told.push("{name} misses@{event.at}")
@@ -123,14 +124,15 @@ test "a release ends a wait, and the urgency that it lent" {
 test "a key that's been changed or tested is kept, unless the release is the last step" {
   step = each("set x 1", "add x 1", "delete x", "expect x is missing", "expect x is unchanged")
   expect story(["b 0 99: {step} 1, release x 1, work 2", "a 3 20: add x 1 1"])
-    == "b 1, b 1, b 1, b/a 1, b commits@4, a 1, a commits@5"
+    == "b 1, b 1, b keeps x@2, b 1, b/a 1, b commits@4, a 1, a commits@5"
   expect story(["b 0 99: {step} 1, release x 1"]) == "b 1, b 1, b releases x@2, b commits@2"
 }
 
 test "a false if has tested its key, but a skipped step has changed and tested nothing" {
   step = each("set x 1", "expect x is missing")
   steps = "read x 1, if y is present 1, {step} 1, endif, release y 1, release x 1, work 1"
-  expect story(["b 0 99: {steps}"]) == "b 1, b 1, b 1, b 1, b releases x@4, b 1, b commits@5"
+  expect story(["b 0 99: {steps}"])
+    == "b 1, b 1, b 1, b keeps y@3, b 1, b releases x@4, b 1, b commits@5"
 }
 
 test "the clock moves by whole turns, up to its very end" {
@@ -179,6 +181,7 @@ fn is_same_deed(what: Happening, deed: model.Deed, jobs: [job.Job]) -> Bool {
       and waits.size == turn.waits.size
       and List.filled_by(waits.size, i => i).all(i => is_same_wait(turn.waits[i], waits[i], jobs))
     :released(key) => deed == :releases(key)
+    :kept(key) => deed == :keeps(key)
     :aborted(conflict) => deed is :is_aborted(wait) and is_same_wait(conflict, wait, jobs)
     :committed(draft) =>
       deed == :commits(draft.remarks.map(remark => timeline.describe_remark(remark, jobs)))

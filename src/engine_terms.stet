@@ -214,13 +214,17 @@ spec fn is_hold_up_trail(roster: Roster, table: Locks, trail: Trail, first: Id, 
     and every i in 1..trail.ids.size { is_held_up(roster, table, trail.ids[i - 1], trail.ids[i]) }
 }
 
-// These ticks end a `release` of the key, which the job holds. It has only read the key, or else it
-// has no more steps.
-spec fn lets_go(roster: Roster, table: Locks, id: Id, ticks: Int, key: Text) -> Bool {
+// These ticks end a `release` of the key, which the job holds.
+spec fn ends_release(roster: Roster, table: Locks, id: Id, ticks: Int, key: Text) -> Bool {
   id < roster.jobs.size
     and releases(roster.jobs[id].action(), key)
     and ticks == roster.jobs[id].step_remaining
     and table.holds(id, key)
+}
+
+// It ends such a `release`, and has only read the key, or else has no more steps.
+spec fn lets_go(roster: Roster, table: Locks, id: Id, ticks: Int, key: Text) -> Bool {
+  ends_release(roster, table, id, ticks, key)
     and (not roster.jobs[id].relies_on(key)
       or roster.jobs[id].step_index == roster.jobs[id].plan.steps.size - 1)
 }
@@ -228,6 +232,11 @@ spec fn lets_go(roster: Roster, table: Locks, id: Id, ticks: Int, key: Text) -> 
 // The first event after the turn is the release of this key.
 spec fn tells_release(events: [Event], key: Text) -> Bool {
   events.get(1) is some(event) and event.what is :released(named) and named == key
+}
+
+// The first event after the turn says that this key is kept.
+spec fn tells_keep(events: [Event], key: Text) -> Bool {
+  events.get(1) is some(event) and event.what is :kept(named) and named == key
 }
 
 // The job has written each of these keys. No other live job has tested or changed any of them, or

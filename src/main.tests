@@ -182,6 +182,7 @@ test "the runs that are compared with the model print every kind of line" with s
       " was changed by ",
       " by skipping, and lost ",
       " releases ",
+      " locked, since it has tested or changed it",
     ] {
       expect output.contains(words)
     }

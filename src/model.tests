@@ -33,6 +33,7 @@ pub type Deed =
   | arrives
   | runs(lender: Text, waits: List<Wait>)  // For one tick.
   | releases(key: Text)
+  | keeps(key: Text)
   | is_aborted(Wait)
   | commits(remarks: List<Text>)
   | misses(skipped: Int)
@@ -168,8 +169,9 @@ fn Model.wants(self, i: Int, key: Str) -> Bool {
 }
 
 // Does all of the finished steps at once, on the records as they are now, which is what the locks
-// should make it look like. That only has an effect if one fails or has just released a key, or if
-// there are no more. Only a reading of a key that's been released is from the records as they were.
+// should make it look like. That only has an effect if one fails or has just ended a `release`, or
+// if there are no more. Only a reading of a key that's been released is from the records as they
+// were.
 fn Model.try_to_end(edit self, i: Int) {
   var data = copy @data, remarks = List<Text>(), written = List<Text>(), tested = List<Text>()
   var total = 0, skip_until = 0
@@ -190,7 +192,12 @@ fn Model.try_to_end(edit self, i: Int) {
       }
       :release(key) => {
         commit_relies_on_it = written.has(key) or tested.has(key)
-        if has_just_ended and (at == steps.size - 1 or not commit_relies_on_it) { @release(i, key) }
+        if not has_just_ended or not @entries[i].held.has(key) { continue }
+        if commit_relies_on_it and at < steps.size - 1 {
+          @note(i, :keeps(key))
+        } else {
+          @release(i, key)
+        }
       }
       :set(key, value) => data[key] = value
       :add(key, amount) => {
@@ -218,7 +225,6 @@ fn Model.try_to_end(edit self, i: Int) {
 }
 
 fn Model.release(edit self, i: Int, key: Str) {
-  if not @entries[i].held.has(key) { return }
   @entries[i].held.retain(held => held != key)
   @entries[i].released.push(key)
   @note(i, :releases(key))

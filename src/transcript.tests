@@ -58,6 +58,8 @@ fn timeline(edit facts: List<Fact>, printed: [Str]) -> List<Line> {
         last_waits = waits.map(identity_of)
       }
       :releases(key) => lines.push(["{time}  {name} releases {key}"])
+      :keeps(key) =>
+        lines.push(["{time}  {name} keeps {key} locked, since it has tested or changed it"])
       :is_aborted(wait) => {
         start = "{time}  {wait.waiter.name} aborts {name} over"
         lines.push(wait.keys.map(key => "{start} {key}: {grounds(wait)}"))
