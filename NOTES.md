@@ -1,11 +1,7 @@
 # Notes
 
 ## Open questions about the spec
-1. Should `release` of a key that the transaction has changed or tested be a mistake in the script?
-   The ticket has `release` let go of any key, but for these that would break rules 5, 8 and 9: two
-   `add`s could lose one, and a tested key could change before the commit. The rules outrank the
-   ticket, so for now such a `release` only takes its time, prints nothing and keeps the lock. If it's
-   the last step, it does release, since the commit comes in the same tick.
+None.
 
 ## Rules that must always hold
 1. No transaction commits after its deadline.
@@ -25,6 +21,8 @@
     over that key, unless it begins again.
 11. A run never changes any database but the one that it opened.
 12. Readers that keep coming can't keep a waiting run out.
+13. Every `release` that ends while its key is held prints exactly one line, which truly says whether
+    the lock was let go.
 
 ## Other rules
 - A commit exactly at the deadline is on time.
@@ -43,9 +41,9 @@
   the transaction ends, is aborted or releases them.
 - A `release` takes no lock, and lets go as its step ends. Until then the key counts as held, in a
   conflict and in avoiding deadlocks, and a conflict goes by all of the holder's remaining work.
-- A `release` of a key that isn't held only takes its time, and prints nothing. So does one of a key
-  that the transaction has changed or tested, unless it's the last step. Skipped steps have changed
-  and tested nothing, and a false `if` has tested its key.
+- A `release` of a key that isn't held only takes its time, and prints nothing. One of a key that the
+  transaction has changed or tested keeps the lock, unless it's the last step, and says so each time
+  that it ends. Skipped steps have changed and tested nothing, and a false `if` has tested its key.
 - If a holder releases the key that a lock was met early over, and has another in the waiter's way,
   the timeline and the report show a new wait for that one.
 - A writer meets several readers one at a time, the most urgent first.

@@ -124,8 +124,10 @@ match what's read after the release. Any later step on the key is a mistake in t
 second `release`. A `release` of a key that isn't held only takes its time.
 
 **A key that the transaction has changed or tested stays locked until it commits.** Otherwise an
-update could be lost, or a test could stop being true. A `release` of such a key only takes its time
-and prints nothing, unless it's the last step, when the commit comes in the same tick.
+update could be lost, or a test could stop being true. A `release` of such a key only takes its time,
+unless it's the last step, when the commit comes in the same tick. The timeline says so as it ends:
+
+     2  briefing keeps gate/UA17 locked, since it has tested or changed it
 
 ## Damage
 
@@ -166,7 +168,9 @@ the processor.
   so for a key that the transaction has only read. For a key that it has tested or changed, it does so
   only as the last step, and for one that it doesn't hold, never. Once it has let go, nobody waits for
   it or aborts it over that key, nor does it wait or abort for that key, unless it begins again. A
-  script with a step on a key after a `release` of it is never accepted.
+  script with a step on a key after a `release` of it is never accepted. Each `release` that ends while
+  its key is held gives exactly one event, which truly says whether the lock was let go or kept, and no
+  other `release` gives one.
 - **Conflicts are real.** In every wait and abort, both transactions are live, and the waiter lacks the
   lock for its step. The holder has the named key locked, the waiter still has a step for that key, and
   one of them has a step that writes it, even if a skipped one. A lock is only met early if going on

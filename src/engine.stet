@@ -437,6 +437,16 @@ fn Engine.run(edit self, id: Id, take turn: Turn, records: Records) -> List<Even
       and (not (old @roster).jobs[id].has_released(key) or @roster.jobs[id].has_released(key))
   }
 
+  claim every key: Text {
+    was_held = ends_release(old @roster, old @locks, id, (old turn).ticks, key)
+    tells_keep(result, key) == (was_held and @locks.holds(id, key))
+      and tells_release(result, key) == (was_held and not @locks.holds(id, key))
+  }
+
+  claim every at, event in result {
+    if event.what is :released(_) | :kept(_) { at == 1 }
+  }
+
   claim every event in result {
     if event.what is :released(key) {
       tells_release(result, key) and (@roster.jobs[id].has_released(key) or not @roster.is_live(id))
@@ -448,7 +458,7 @@ fn Engine.run(edit self, id: Id, take turn: Turn, records: Records) -> List<Even
   claim every event in result[1..] {
     event.id == id
       and event.at == @now
-      and (event.what is :released(_) | :failed(_)
+      and (event.what is :released(_) | :kept(_) | :failed(_)
         or (event.what is :committed(_) and @roster.jobs[id].remaining == 0))
   }
 
@@ -456,13 +466,13 @@ fn Engine.run(edit self, id: Id, take turn: Turn, records: Records) -> List<Even
   var events: List<Event> = [Event { at: @now, id, what: :ran(turn) }]
   @now += ticks
 
-  released = work(edit @roster, edit @locks, id, ticks, records, @history) catch reason {
+  release = work(edit @roster, edit @locks, id, ticks, records, @history) catch reason {
     _ = retire(edit @roster, edit @locks, id)
     events.push(Event { at: @now, id, what: :failed(reason) })
     return events
   }
 
-  if take released is some(key) { events.push(Event { at: @now, id, what: :released(key) }) }
+  if take release is some(what) { events.push(Event { at: @now, id, what }) }
   if @roster.jobs[id].remaining > 0 { return events }
   proof changes_are_its_own(@roster, @locks, id)
   draft = retire(edit @roster, edit @locks, id)
@@ -473,8 +483,8 @@ fn Engine.run(edit self, id: Id, take turn: Turn, records: Records) -> List<Even
   events
 }
 
-// The lock table follows the job to its next step, past any that it skips. Returns the key that it
-// released, if it did.
+// The lock table follows the job to its next step, past any that it skips. If that ended a
+// `release` of a key that it held, this returns what became of the lock.
 fn work(
   edit roster: Roster,
   edit locks: Locks,
@@ -482,7 +492,7 @@ fn work(
   ticks: Ticks,
   records: Records,
   history: History,
-) -> Text? {
+) -> Happening? {
   proved require locks_fit(roster, locks) and roster.all_have_work() and roster.is_live(id)
   proved require locks.has_lock_for(id, roster.jobs[id].action())
   proved require 1 <= ticks <= roster.jobs[id].step_remaining
@@ -490,11 +500,19 @@ fn work(
   claim never panics except [sorted.SortedMap.count_one_more]
   claim locks_fit(roster, locks) and same_holders_but(id, locks, old locks)
   claim every key: Text {
-    (succeeds and result == key) == lets_go(old roster, old locks, id, ticks, key)
+    is_released = succeeds and result is some(:released(named)) and named == key
+    is_kept = succeeds and result is some(:kept(named)) and named == key
+    is_released == lets_go(old roster, old locks, id, ticks, key)
+      and (is_released or is_kept) == ends_release(old roster, old locks, id, ticks, key)
   }
 
-  claim if succeeds and result is some(key) {
-    roster.jobs[id].has_released(key) or roster.jobs[id].remaining == 0
+  claim if succeeds and result is some(what) {
+    job = roster.jobs[id]
+    match what {
+      :released(key) => (job.has_released(key) and not locks.holds(id, key)) or job.remaining == 0
+      :kept(key) => locks.holds(id, key) and job.remaining > 0
+      else => false
+    }
   }
 
   claim every key: Text {
@@ -517,9 +535,12 @@ fn work(
   if job.step_index == step_index { return none }
   :release(key) = job.plan.steps[step_index].action else return none
 
+  if not job.must_keep(key) {
+    return if locks.release(id, key) { :released(key) } else { none }
+  }
+
   // After its last step, even a key that it has to keep is let go in this tick, by its commit.
-  is_released = if job.must_keep(key) { job.remaining == 0 } else { locks.release(id, key) }
-  if is_released { key } else { none }
+  if job.remaining == 0 { :released(key) } else { :kept(key) }
 }
 
 fn abort(edit roster: Roster, edit locks: Locks, id: Id) {
