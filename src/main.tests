@@ -225,6 +225,17 @@ test "a folder of other files isn't a database" with scenarios {
   })
 }
 
+test "a path that ends in /. names its folder" with scenarios {
+  with_tool(() => {
+    output = "0  one arrives with 1 tick of work, due at 5\n0  one runs\n1  one commits\n\n1 committed, 0 missed, 0 failed\n"
+    result = run_command("run db/. -", input: one)
+    expect result.exit_code == 0 and result.stdout == output
+    expect run_command("status db/.")
+      == CommandResult { stdout: "records: 1\ncommits: 1\nlast commit: one\n" }
+    expect run_command("show db/.") == CommandResult { stdout: "gate = B22\n" }
+  })
+}
+
 test "a run stops when nobody reads what it commits" with scenarios {
   with_tool(() => {
     process = start_command("run db gates")
