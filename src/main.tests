@@ -236,6 +236,25 @@ test "a path that ends in /. names its folder" with scenarios {
   })
 }
 
+test "each command does the same however its folder is spelled" with scenarios {
+  joints: List<Text> = ["/", "//", "/./", "/././"]
+  ending = each("", "/", "//", "/.", "/./", "//.", "/./.", "/.//.")
+  (start, name) = (each("", "./", ".//"), each("db", ".db", "db."))
+  spelling = "{start}top{each(joints)}{name}{ending}"
+  with_tool(() => {
+    for command in ["status @", "run @ gates", "run @ gates", "show @", "status @"] {
+      (plain, result) =
+        (run_command(command.replace("@", "plain")), run_command(command.replace("@", spelling)))
+      expect (result.exit_code, result.stdout) == (plain.exit_code, plain.stdout)
+
+      // A message may spell it another way.
+      expect result.stderr.cut_text(" in ").0 == plain.stderr.cut_text(" in ").0
+    }
+
+    expect files_in("top/{name}") == files_in("plain")
+  })
+}
+
 test "a run stops when nobody reads what it commits" with scenarios {
   with_tool(() => {
     process = start_command("run db gates")
