@@ -77,6 +77,7 @@ None.
 - In `cost NUMBER #`, which no value may have, `cost` is a word of the value by itself, in lower case,
   and the number may have a sign and be of any size. A saved record that has it is kept, and can be read.
 - A transaction needs no `end` line.
+- A path that ends in `/.` names its folder, and messages spell it without the dot.
 - Each run's clock starts at 0, and the records carry over.
 - A run that's cut short isn't resumed. Its printed commits are saved, and perhaps one more, which
   `status` shows. Running the script again runs all of it again.

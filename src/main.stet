@@ -124,11 +124,18 @@ fn print(text: Str) {
   }
 }
 
+// In a Path, a final `/.` turns into a marker once a name is added to it. With a slash after it
+// here, it's dropped instead.
+fn folder_path(database: cli.File) -> Path {
+  given = database.setting()
+  if given.ends_with("/.") { "{given}/" } else { database.path() }
+}
+
 fn perform(command: Command) {
   match command {
-    :run(database, file) => run(database.path(), read_script(file))
-    :show(database, keys) => show(database.path(), keys)
-    :status(database) => status(database.path())
+    :run(database, file) => run(folder_path(database), read_script(file))
+    :show(database, keys) => show(folder_path(database), keys)
+    :status(database) => status(folder_path(database))
   }
 }
 
