@@ -51,7 +51,7 @@ Replaced is Shown {
   fn text(self) -> LogLine {
     match self {
       :folder => "the database's folder was moved or replaced as the run began"
-      :log => "the log in its folder doesn't end with the last of them"
+      :log => "the log in its folder doesn't end with this run's last commit"
     }
   }
 }

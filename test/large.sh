@@ -88,3 +88,18 @@ for backward in 0 1; do
   grep -q '^ 400000  replan runs$' out
   test "$("$PROGRAM" show released$backward log)" = 'log = 11'
 done
+
+# A bulk edit whose 200,000 releases all keep their locks, and one of whose values has 200,000 costs
+# and as many # signs.
+awk 'BEGIN {
+  n = 200000
+  print "transaction replan arrives 0 deadline 999999"
+  for (i = 0; i < n; i++) print "set gate" i " A1 cost 1\nrelease gate" i " cost 1"
+  printf "set fares"
+  for (i = 0; i < n; i++) printf " cost 5 each #%d", i
+  print " cost 1"
+}' > keeping
+timeout 60 "$PROGRAM" run kept keeping > out
+test "$(grep -c ' replan keeps gate[0-9]* locked' out)" = 200000
+"$PROGRAM" show kept fares > out
+grep -q ' cost 5 each #199999$' out
