@@ -532,7 +532,7 @@ fn interrupt<T>(command: Str, input: Str, meanwhile: concurrent fn() -> T) -> (C
     () => run_command(command, input: input),
     _ => {
       early_answer = meanwhile()
-      wait(1s)  // The log only looks for a move every few milliseconds.
+      wait(100ms)  // The log only looks for a move every few milliseconds.
       early_answer
     },
   )
@@ -659,7 +659,7 @@ test "wherever a reader has got to, others read beside it, but none overtakes a 
     (result, (runs, latecomer)) = interrupt(first, "", () => {
       expect run_command(later) == answer and files_in("ours") == files
       started = List.filled_by(run_count, _ => start_command("run ours script"))
-      wait(1s)
+      wait(100ms)
       (started, start_command(later))
     })
 
