@@ -25,71 +25,69 @@ None.
     the lock was let go.
 
 ## Other rules
-- A commit exactly at the deadline is on time.
+These are the rules that neither SPEC.md nor README.md gives.
+
+### The processor
+- There's one processor, and a more urgent arrival takes it even in the middle of a step.
+- Each run's clock starts at 0. Aborts and commits take no time, and a commit exactly at the deadline
+  is on time.
+- Within a tick, a release comes first, then a commit, then arrivals, then drops, and then lock
+  conflicts. Arrivals go most urgent first, and drops go least spare time first.
+- A transaction is dropped at the first tick at which its remaining work no longer fits.
+
+### Locks
+- Readers share a lock, and a test locks its key as `read` does. A key that any of a transaction's
+  steps would change, even a skipped one, is locked for writing at its first use.
 - Deadlocks are avoided, and never broken by an abort. If taking a free lock would make a deadlock
   certain, the transaction meets the lock that it would be stuck on now, not later. That counts every
   step that isn't yet done or skipped, even one in a block that may turn out to be skipped.
+- A conflict is settled when the waiter would get the processor, and again for as long as it waits, so
+  a wait can become an abort once the spare time has shrunk.
 - In a chain of waiters, each holder is compared with the transaction that waits directly on it, and
   is only aborted if that waiter's own deadline is earlier. A borrowed urgency gets a transaction the
   processor, but no right to abort others.
-- There's one processor, and a more urgent arrival takes it even in the middle of a step.
-- Equal deadlines go by arrival, and then by the script's order. Neither may abort the other.
-- Within a tick, a release comes first, then a commit, then arrivals, then drops, and then lock
-  conflicts. Arrivals go most urgent first, and drops go least spare time first.
-- Readers share a lock, and a test locks its key as `read` does. A key that any of a transaction's
-  steps would change, even a skipped one, is locked for writing at its first use. Locks are kept until
-  the transaction ends, is aborted or releases them.
-- A `release` takes no lock, and lets go as its step ends. Until then the key counts as held, in a
-  conflict and in avoiding deadlocks, and a conflict goes by all of the holder's remaining work.
-- A `release` of a key that isn't held only takes its time, and prints nothing. One of a key that the
-  transaction has changed or tested keeps the lock, unless it's the last step, and says so each time
-  that it ends. Skipped steps have changed and tested nothing, and a false `if` has tested its key.
+- An aborted transaction gives up its locks, and begins again with every step, even those that it had
+  skipped. It keeps its arrival and its deadline.
+
+### Steps
+- A transaction that skips all that it has left commits at once.
+- For `is unchanged`, a write is a change even if it left the same value. A commit in the tick of the
+  arrival came before the arrival.
+- An `add` fails its transaction if the value, or the sum, isn't a 64-bit whole number. A transaction
+  that fails, at an `add` or an `expect`, isn't tried again and doesn't count as a miss.
+- A `release` takes no lock. Until its step ends, the key counts as held, in a conflict and in avoiding
+  deadlocks, and a conflict goes by all of the holder's remaining work. In deciding whether the lock is
+  kept, a skipped step has changed and tested nothing, and a false `if` has tested its key.
+
+### Refused scripts
+- A script is refused for any of these:
+  - a repeated name, a deadline before its arrival, or a transaction with no steps
+  - an unknown test or a bad number
+  - a control character other than a tab, or a mark that changes the direction of text
+  - an `endif` that's stray or has more on its line
+  - an empty block, or an `if` that its transaction doesn't close. The message names the line of the
+    `if`, and of several that aren't closed, the first
+  - a step on a key after a `release` of it, even if a block might skip either
+- In the `cost NUMBER #` that no value may have, `cost` is a word by itself, in lower case, and the
+  number may have a sign and be of any size. The rule is only for scripts, so a saved record may have it.
+
+### The output
+- A transaction's readings and skips are printed when it commits, in step order, and not otherwise.
 - If a holder releases the key that a lock was met early over, and has another in the waiter's way,
   the timeline and the report show a new wait for that one.
-- A writer meets several readers one at a time, the most urgent first.
-- A conflict is settled when the waiter's turn comes, and again for as long as it waits, so a wait
-  can turn into an abort once the spare time has shrunk.
-- An aborted transaction begins again with every step, tests and locks afresh, and keeps its arrival
-  and its deadline. Aborts and commits take no time.
-- Remaining work is the cost of all that's not yet done or skipped. A transaction is dropped at the
-  first tick at which that no longer fits before its deadline, even if a later skip would have saved it.
-- A test sees its transaction's own changes, and is decided as its step ends. Skipped steps take no
-  time and no lock, and a transaction that skips all that it has left commits at once.
-- For `is unchanged`, any `set`, `add` or `delete` that another transaction committed is a change,
-  even if it left the same value. A commit in the tick of the arrival, or in an earlier run, came
-  before the arrival.
-- An `add` on a value that isn't a 64-bit whole number, or whose sum isn't, fails its transaction,
-  and so does a false `expect`. It changes nothing, isn't tried again, and doesn't count as a miss.
-- A transaction's readings and skips are printed when it commits, in step order, and not otherwise.
-  A reading is as it was when it was read, even if the key has been released and changed since.
 - In the report, undone work counts only ticks that really ran, and the gain from skipping counts only
   what was skipped since the transaction last began.
 - For each loss, the report names the first five stretches on the processor, and points to the
   timeline for the rest.
-- A script is refused if a name is repeated, a deadline is before its arrival, a transaction has no
-  steps, or a line has a control character other than a tab. Marks that change the direction of
-  text count as control characters.
-- A script is also refused for an unknown test, a bad number, an `endif` that's stray or has more on
-  its line, an empty block, or an `if` that its transaction doesn't close. The last two name the line
-  of the `if`, and of several that aren't closed, the first.
-- A script is refused at any step on a key that's written after a `release` of it in the same
-  transaction, even a second `release`, and even if a block might skip either.
-- In `cost NUMBER #`, which no value may have, `cost` is a word of the value by itself, in lower case,
-  and the number may have a sign and be of any size. A saved record that has it is kept, and can be read.
-- A transaction needs no `end` line.
+
+### The database
 - A path that ends in `/.` names its folder, and messages spell it without the dot.
-- Each run's clock starts at 0, and the records carry over.
 - A run that's cut short isn't resumed. Its printed commits are saved, and perhaps one more, which
   `status` shows. Running the script again runs all of it again.
-- A run stops if a commit can't be saved or its output can't be written.
-- A damaged database is refused, even if its log has only lost its end. The exception is a loss at
-  the end that takes only commits made since the count was last noted, which looks just like a crash.
-- A run that committed anything notes the number of commits as it ends, even if it stops early. If
-  it can't, it says so on standard error, and its exit code stays the same.
-- A run opens its database before it waits for its turn. If the folder is moved or replaced from then
-  on, the run stops with exit code 1, unless it has done its commits, and notes its count in the
-  folder that it opened. It notes none if the log there no longer ends with its last commit.
-- While a run has a database, other commands on it wait. A `show` or `status` reads the database that
-  its path leads to when its turn comes.
-- A run that's waiting only for `show`s and `status`es goes ahead of any that begin after it. When a
-  run ends, the commands that waited for it go in no set order.
+- A run only notes the commit count if it committed something, and the log still ends with its last
+  commit. If it committed and can't note the count, it says so on standard error, and its exit code
+  stays the same.
+- A run opens its folder before it waits for other commands. A move or a replacement from then on stops
+  it with exit code 1, unless it has done its commits, and it notes its count in the folder that it
+  opened. A `show` or `status` reads the database that its path leads to when its wait ends.
+- When a run ends, the commands that waited for it go in no set order.
