@@ -10,7 +10,7 @@ import ./model
 import ./shorthand { Sample }
 import ./transcript
 
-const gates = """
+pub const gates = """
   transaction bulk arrives 0 deadline 99
     set gate/UA17 A1 cost 2
     add seats 5 cost 6
@@ -22,8 +22,25 @@ const gates = """
     read bags cost 1
   """
 
-fn with_tool(scene: fn()) {
+pub const one = "transaction one arrives 0 deadline 5\nset gate B22 cost 1\n"
+
+// Each of these transactions, t1 and so on, moves one seat.
+pub fn transfers(count: Int) -> Text {
+  List
+    .filled_by(count, n => {
+      "transaction t{n + 1} arrives 0 deadline 99\nadd free -1 cost 1\nadd sold 1 cost 1\n"
+    })
+    .join("")
+}
+
+// Runs a scene on a new machine, which has `gates` in a file of that name.
+pub fn with_tool(scene: fn()) {
   scenarios.run(main, autostart: false, files: [("gates", gates)], scene)
+}
+
+pub fn expect_run(source: Str, output: Str) {
+  result = run_command("run db -", input: source)
+  expect result.exit_code == 0 and result.stdout == output
 }
 
 test "a run prints what happens, and later commands see its commits" with scenarios {
@@ -189,21 +206,6 @@ test "the runs that are compared with the model print every kind of line" with s
   })
 }
 
-test "a script with a mistake runs nothing" with scenarios {
-  with_tool(() => {
-    expect run_command("run db -", input: "{gates}\ntransaction t arrives 2 deadline 1")
-      == CommandResult {
-        exit_code: 2,
-        stderr: "deadlines: line 10: the deadline is before the arrival\n",
-      }
-
-    expect run_command("run db nowhere")
-      == CommandResult { exit_code: 2, stderr: "deadlines: \"nowhere\": no such file or folder\n" }
-    expect run_command("show db")
-      == CommandResult { exit_code: 1, stderr: "deadlines: there's no database in db\n" }
-  })
-}
-
 test "a damaged database is neither read nor built on" with scenarios {
   with_tool(() => {
     expect run_command("run db gates").exit_code == 0
@@ -262,15 +264,6 @@ test "a run stops when nobody reads what it commits" with scenarios {
     expect process.wait_for_exit(1m) == 3
     expect run_command("status db").stdout.contains("commits: 1\n")
   })
-}
-
-// Each of these transactions, t1 and so on, moves one seat.
-fn transfers(count: Int) -> Text {
-  List
-    .filled_by(count, n => {
-      "transaction t{n + 1} arrives 0 deadline 99\nadd free -1 cost 1\nadd sold 1 cost 1\n"
-    })
-    .join("")
 }
 
 // Runs 20 transfers, and returns the log.
@@ -462,8 +455,6 @@ test "two commands at once act as if one ran after the other" with scenarios {
 test "two runs can both be the first" with scenarios {
   with_tool(() => check_concurrent("run db gates", "run db gates", reads: ["show db", "status db"]))
 }
-
-const one = "transaction one arrives 0 deadline 5\nset gate B22 cost 1\n"
 
 // The names and contents of the files in a folder.
 fn files_in(folder: Path) -> Map<Text, List<u8>> {
@@ -690,11 +681,6 @@ test "no times or costs overflow" (plans: [(Extreme, Extreme, Extreme); 4]) with
   with_tool(() => expect run_command("run db -", input: source).exit_code == 0)
 }
 
-fn expect_run(source: Str, output: Str) {
-  result = run_command("run db -", input: source)
-  expect result.exit_code == 0 and result.stdout == output
-}
-
 test "a bulk edit leaves a newer change alone, and a later run tests what's there" with scenarios {
   source = """
     transaction replan arrives 0 deadline 40
@@ -911,83 +897,6 @@ test "an abort brings back the skipped steps" with scenarios {
 
     """
   with_tool(() => expect_run(source, output))
-}
-
-test "an if has to be closed in its own transaction" with scenarios {
-  source = """
-    transaction a arrives 0 deadline 9
-      if k is missing cost 1
-        set k 1 cost 1
-    transaction b arrives 0 deadline 9
-      work cost 1
-      endif
-    """
-  with_tool(() => {
-    message = "deadlines: line 2: this `if` has no `endif` in its transaction\n"
-    expect run_command("run db -", input: source) == CommandResult { exit_code: 2, stderr: message }
-    expect run_command("show db").exit_code == 1
-  })
-}
-
-test "a step on a key that's been released is a mistake" with scenarios {
-  source = """
-    transaction briefing arrives 0 deadline 40
-      read gate/UA17 cost 1
-      release gate/UA17 cost 1
-      work cost 5
-      read gate/UA17 cost 1
-    """
-  with_tool(() => {
-    message = "deadlines: line 5: this step comes after a `release` of its key\n"
-    expect run_command("run db -", input: source) == CommandResult { exit_code: 2, stderr: message }
-    expect run_command("show db").exit_code == 1
-  })
-}
-
-test "a comment after a step isn't taken for part of its value" with scenarios {
-  set = """
-    transaction first arrives 0 deadline 9
-      set stand C1 cost 1
-    transaction move arrives 1 deadline 9
-      set gate C1 cost 1 # was cost 3
-    """
-  branch = """
-    transaction move arrives 0 deadline 9
-      work cost 1
-      if gate = B22 cost 1#was cost 3
-        set gate C1 cost 1
-      endif
-    """
-  (source, line_number) = each((set, 4), (branch, 3))
-  with_tool(() => {
-    expect run_command("run db -", input: one).exit_code == 0
-    message = "deadlines: line {line_number}: a comment needs a line to itself, and a value can't have `cost NUMBER #` in it\n"
-    expect run_command("run db -", input: source) == CommandResult { exit_code: 2, stderr: message }
-    expect run_command("status db").stdout == "records: 1\ncommits: 1\nlast commit: one\n"
-  })
-}
-
-test "any other value may have # or cost in it" with scenarios {
-  source = """
-    transaction notices arrives 0 deadline 9
-      set door Use door # 4 cost 1
-      set fare Seats cost 5 each #promo cost 1
-      set cost 5 #1 cost 1
-      expect door = Use door # 4 cost 1
-    """
-  output = """
-    0  notices arrives with 4 ticks of work, due at 9
-    0  notices runs
-    4  notices commits
-
-    1 committed, 0 missed, 0 failed
-
-    """
-  with_tool(() => {
-    expect_run(source, output)
-    expect run_command("show db").stdout
-      == "cost = 5 #1\ndoor = Use door # 4\nfare = Seats cost 5 each #promo\n"
-  })
 }
 
 test "a released key can be changed, and its reading stays as it was" with scenarios {
