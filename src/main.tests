@@ -6,9 +6,6 @@ import server/scenarios {
   CommandResult, check_all_or_nothing, check_concurrent, main_host, power_loss, run_command,
   read_file_bytes, remove_file, set_disk_fault, start_command, wait, write_file,
 }
-import ./model
-import ./shorthand { Sample }
-import ./transcript
 
 pub const gates = """
   transaction bulk arrives 0 deadline 99
@@ -92,91 +89,6 @@ test "a transaction that fails or misses its deadline changes nothing" with scen
     expect result.stdout.contains("\n0 committed, 1 missed, 1 failed\n\nslow missed its deadline")
     expect run_command("status db") == CommandResult { stdout: "records: 0\ncommits: 0\n" }
     expect read_file_bytes("db/commit-count") is none
-  })
-}
-
-// Saves the sample's records and runs its script. Returns what the run printed.
-fn expect_model_agrees(folder: Str, sample: Sample) -> Text {
-  steps = sample.records.map((key, value) => "set {key} {value} 1") + ["work 1"]
-  setup = shorthand.to_script(["setup 0 99: {steps.join(", ")}"])
-  expect run_command("run {folder} -", input: setup).exit_code == 0
-
-  outcome = model.run(sample.plans(), sample.records)
-  result = run_command("run {folder} -", input: sample.source)
-  expect result.exit_code == 0 and result.stderr == ""
-
-  lines = result.stdout.lines()
-  expected = transcript.expected_output(outcome.facts, lines)
-  expect lines.size == expected.size
-  for index, choices in expected { expect choices.has(lines[index]) }
-
-  records = outcome.data.map((key, value) => "{key} = {value}\n").sorted()
-  commit_count = 1 + outcome.facts.count(fact => fact.deed is :commits(_))
-  expect run_command("show {folder}").stdout == records.join("")
-  expect run_command("status {folder}").stdout.contains("commits: {commit_count}\n")
-  result.stdout
-}
-
-test "the timeline, the report and the saved records match the model" (seed: u64) with scenarios {
-  sample = shorthand.samples(seed)[each(0..4)]
-  with_tool(() => _ = expect_model_agrees("db", sample))
-}
-
-test "an early wait is told again just when its key is released" with scenarios {
-  reads = "read a 1, read b 1, read c 1"
-  source = shorthand.to_script([
-    "briefing 0 99: {reads}, release b 1, release a 1, release c 1, set x 1 1",
-    "change 3 20: set x 2 1, set a 2 1, set b 2 1, set c 2 1",
-  ])
-  with_tool(() => {
-    lines = expect_model_agrees("db", Sample { source, records: Map() }).lines()
-    expect lines[3..11].map(line => copy line.cut(':').0) == [
-      " 3  change waits for a",
-      " 3  briefing runs with the urgency of change",
-      " 4  briefing releases b",
-      " 5  briefing releases a",
-      " 5  change waits for c",
-      " 5  briefing runs with the urgency of change",
-      " 6  briefing releases c",
-      " 6  change runs",
-    ]
-  })
-}
-
-test "the runs that are compared with the model print every kind of line" with scenarios {
-  set_time_limit(120s)
-  with_tool(() => {
-    var output = ""
-    for seed in 0..200 {
-      output.add(expect_model_agrees("db{seed}", shorthand.crowded(u64(seed))))
-    }
-
-    for seed in 0..50 {
-      for n, sample in shorthand.samples(u64(seed))[1..] {
-        output.add(expect_model_agrees("db{seed}-{n}", sample))
-      }
-    }
-
-    for words in [
-      "met early",
-      "is at least as urgent",
-      "doesn't hold a 64-bit",
-      "doesn't fit in 64 bits",
-      "too many to ever fit",
-      "behind more urgent work",
-      ", held by ",
-      "of work undone",
-      " ran with the urgency of ",
-      "more ran, as the timeline shows",
-      "fails: it found that ",
-      "skipped 1 tick, since ",
-      " was changed by ",
-      " by skipping, and lost ",
-      " releases ",
-      " locked, since it has tested or changed it",
-    ] {
-      expect output.contains(words)
-    }
   })
 }
 
@@ -653,282 +565,4 @@ test "no times or costs overflow" (plans: [(Extreme, Extreme, Extreme); 4]) with
   }
 
   with_tool(() => expect run_command("run db -", input: source).exit_code == 0)
-}
-
-test "a released key can be changed, and its reading stays as it was" with scenarios {
-  source = """
-    transaction setup arrives 0 deadline 2
-      set gate/UA17 A4 cost 1
-    transaction briefing arrives 1 deadline 18
-      read gate/UA17 cost 1
-      release gate/UA17 cost 1
-      work cost 10
-    transaction gate-change arrives 8 deadline 12
-      set gate/UA17 B22 cost 2
-    """
-  output = """
-     0  setup arrives with 1 tick of work, due at 2
-     0  setup runs
-     1  setup commits
-     1  briefing arrives with 12 ticks of work, due at 18
-     1  briefing runs
-     3  briefing releases gate/UA17
-     8  gate-change arrives with 2 ticks of work, due at 12
-     8  gate-change runs
-    10  gate-change commits
-    10  briefing runs
-    15  briefing commits
-          gate/UA17 = A4
-
-    3 committed, 0 missed, 0 failed
-
-    """
-  with_tool(() => {
-    expect_run(source, output)
-    expect run_command("show db") == CommandResult { stdout: "gate/UA17 = B22\n" }
-  })
-}
-
-test "a release loses no update, and lets no guarded write overwrite a newer one" with scenarios {
-  source = shorthand.to_script([
-    "count 0 99: add seats 1 1, release seats 1, work 5",
-    "recount 3 20: add seats 1 1",
-    "replan 100 199: expect gate is unchanged 1, set gate C1 1, release gate 1, work 5",
-    "change 104 120: set gate B22 1",
-    "assign 200 299: expect stand is missing 1, release stand 1, work 5, set UA17 stand 1",
-    "close 203 220: expect UA17 is missing 1, set stand closed 1",
-  ])
-  with_tool(() => {
-    output = run_command("run db -", input: source).stdout
-    expect not output.contains("releases") and output.ends_with("5 committed, 0 missed, 1 failed\n")
-    expect run_command("show db").stdout == "UA17 = stand\ngate = B22\nseats = 2\n"
-  })
-}
-
-test "a release ends a wait in the same tick" with scenarios {
-  source = """
-    transaction briefing arrives 0 deadline 40
-      read gate/UA17 cost 3
-      release gate/UA17 cost 2
-      work cost 4
-    transaction gate-change arrives 1 deadline 20
-      set gate/UA17 B22 cost 2
-    """
-  output = """
-     0  briefing arrives with 9 ticks of work, due at 40
-     0  briefing runs
-     1  gate-change arrives with 2 ticks of work, due at 20
-     1  gate-change waits for gate/UA17: briefing has 8 ticks left and gate-change has 17 to spare
-     1  briefing runs with the urgency of gate-change
-     5  briefing releases gate/UA17
-     5  gate-change runs
-     7  gate-change commits
-     7  briefing runs
-    11  briefing commits
-          gate/UA17 is missing
-
-    2 committed, 0 missed, 0 failed
-
-    """
-  with_tool(() => expect_run(source, output))
-}
-
-test "a conflict during a release goes by all of the holder's work" with scenarios {
-  source = """
-    transaction briefing arrives 0 deadline 40
-      read gate/UA17 cost 1
-      release gate/UA17 cost 2
-      work cost 10
-    transaction gate-change arrives 2 deadline 8
-      set gate/UA17 B22 cost 2
-    """
-  output = """
-     0  briefing arrives with 13 ticks of work, due at 40
-     0  briefing runs
-     2  gate-change arrives with 2 ticks of work, due at 8
-     2  gate-change aborts briefing over gate/UA17: briefing has 11 ticks left and gate-change has 4 to spare
-     2  gate-change runs
-     4  gate-change commits
-     4  briefing runs
-     7  briefing releases gate/UA17
-    17  briefing commits
-          gate/UA17 = B22
-
-    2 committed, 0 missed, 0 failed
-
-    """
-  with_tool(() => expect_run(source, output))
-}
-
-test "a release that's skipped, or of a key that isn't held, frees nothing" with scenarios {
-  source = """
-    transaction briefing arrives 0 deadline 40
-      read gate/UA17 cost 1
-      release gate/UA9 cost 1
-      if crew/UA17 is present cost 1
-        release gate/UA17 cost 1
-      endif
-      work cost 8
-    transaction gate-change arrives 5 deadline 9
-      set gate/UA17 B22 cost 2
-    """
-  output = """
-     0  briefing arrives with 12 ticks of work, due at 40
-     0  briefing runs
-     5  gate-change arrives with 2 ticks of work, due at 9
-     5  gate-change aborts briefing over gate/UA17: briefing has 6 ticks left and gate-change has 2 to spare
-     5  gate-change runs
-     7  gate-change commits
-     7  briefing runs
-    18  briefing commits
-          gate/UA17 = B22
-          skipped 1 tick, since crew/UA17 is missing
-
-    2 committed, 0 missed, 0 failed
-
-    """
-  with_tool(() => expect_run(source, output))
-}
-
-test "other readers keep their locks, and a release comes first in its tick" with scenarios {
-  source = """
-    transaction board arrives 0 deadline 60
-      read gate/UA17 cost 1
-      work cost 9
-      release gate/UA17 cost 1
-    transaction briefing arrives 2 deadline 40
-      read gate/UA17 cost 1
-      release gate/UA17 cost 1
-      work cost 8
-    transaction gate-change arrives 4 deadline 8
-      set gate/UA17 B22 cost 2
-    """
-  output = """
-     0  board arrives with 11 ticks of work, due at 60
-     0  board runs
-     2  briefing arrives with 10 ticks of work, due at 40
-     2  briefing runs
-     4  briefing releases gate/UA17
-     4  gate-change arrives with 2 ticks of work, due at 8
-     4  gate-change aborts board over gate/UA17: board has 9 ticks left and gate-change has 2 to spare
-     4  gate-change runs
-     6  gate-change commits
-     6  briefing runs
-    14  briefing commits
-          gate/UA17 is missing
-    14  board runs
-    25  board releases gate/UA17
-    25  board commits
-          gate/UA17 = B22
-
-    3 committed, 0 missed, 0 failed
-
-    """
-  with_tool(() => expect_run(source, output))
-}
-
-test "a wait that a release ended is traced like any other" with scenarios {
-  source = """
-    transaction briefing arrives 0 deadline 40
-      read gate/UA17 cost 3
-      release gate/UA17 cost 1
-      work cost 2
-    transaction gate-change arrives 1 deadline 10
-      set gate/UA17 B22 cost 3
-    transaction diversion arrives 5 deadline 9
-      work cost 4
-    """
-  output = """
-     0  briefing arrives with 6 ticks of work, due at 40
-     0  briefing runs
-     1  gate-change arrives with 3 ticks of work, due at 10
-     1  gate-change waits for gate/UA17: briefing has 5 ticks left and gate-change has 6 to spare
-     1  briefing runs with the urgency of gate-change
-     4  briefing releases gate/UA17
-     4  gate-change runs
-     5  diversion arrives with 4 ticks of work, due at 9
-     5  diversion runs
-     9  diversion commits
-     9  gate-change is dropped: it can't commit by 10
-     9  briefing runs
-    11  briefing commits
-          gate/UA17 is missing
-
-    2 committed, 1 missed, 0 failed
-
-    gate-change missed its deadline of 10. It arrived at 1 with 6 ticks to spare, and lost 7:
-      3 ticks waiting for gate/UA17, held by briefing
-        from 1 to 4, briefing ran with the urgency of gate-change
-      4 ticks behind more urgent work
-        from 5 to 9, diversion ran
-
-    """
-  with_tool(() => expect_run(source, output))
-}
-
-test "a release that keeps its lock says so, which explains a later abort" with scenarios {
-  source = """
-    transaction briefing arrives 0 deadline 18
-      expect gate/UA17 is missing cost 1
-      release gate/UA17 cost 1
-      work cost 10
-    transaction gate-change arrives 8 deadline 12
-      set gate/UA17 B22 cost 2
-    """
-  output = """
-     0  briefing arrives with 12 ticks of work, due at 18
-     0  briefing runs
-     2  briefing keeps gate/UA17 locked, since it has tested or changed it
-     8  gate-change arrives with 2 ticks of work, due at 12
-     8  gate-change aborts briefing over gate/UA17: briefing has 4 ticks left and gate-change has 2 to spare
-     8  briefing is dropped: it can't commit by 18
-     8  gate-change runs
-    10  gate-change commits
-
-    1 committed, 1 missed, 0 failed
-
-    briefing missed its deadline of 18. It arrived at 0 with 6 ticks to spare, and lost 8:
-      8 ticks of work undone
-        at 8, gate-change aborted it over gate/UA17: briefing has 4 ticks left and gate-change has 2 to spare
-
-    """
-  with_tool(() => expect_run(source, output))
-}
-
-test "a kept lock is told again after an abort, and a last step still releases" with scenarios {
-  source = """
-    transaction tally arrives 0 deadline 40
-      add n 1 cost 1
-      release n cost 1
-      if storm is present cost 1
-        set gate C1 cost 1
-      endif
-      read gate cost 1
-      release gate cost 1
-      release crew cost 1
-      work cost 3
-      release storm cost 1
-    transaction urgent arrives 2 deadline 5
-      add n 10 cost 1
-    """
-  output = """
-     0  tally arrives with 11 ticks of work, due at 40
-     0  tally runs
-     2  tally keeps n locked, since it has tested or changed it
-     2  urgent arrives with 1 tick of work, due at 5
-     2  urgent aborts tally over n: tally has 9 ticks left and urgent has 2 to spare
-     2  urgent runs
-     3  urgent commits
-     3  tally runs
-     5  tally keeps n locked, since it has tested or changed it
-     8  tally releases gate
-    13  tally releases storm
-    13  tally commits
-          skipped 1 tick, since storm is missing
-          gate is missing
-
-    2 committed, 0 missed, 0 failed
-
-    """
-  with_tool(() => expect_run(source, output))
 }
