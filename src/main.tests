@@ -3,9 +3,10 @@ import file_details
 import io
 import sim
 import server/scenarios {
-  CommandResult, check_all_or_nothing, check_concurrent, main_host, power_loss, run_command,
-  read_file_bytes, remove_file, set_disk_fault, start_command, wait, write_file,
+  CommandResult, check_concurrent, main_host, read_file_bytes, remove_file, run_command,
+  start_command, wait, write_file,
 }
+import ./scenes/databases { Past, files_in, prepare }
 
 pub const gates = """
   transaction bulk arrives 0 deadline 99
@@ -92,20 +93,6 @@ test "a transaction that fails or misses its deadline changes nothing" with scen
   })
 }
 
-test "a damaged database is neither read nor built on" with scenarios {
-  with_tool(() => {
-    expect run_command("run db gates").exit_code == 0
-    main_host().edit_disk(
-      (edit disk) => for _, edit contents in disk.files {
-        if contents.find_bytes("B 22") is some(at) { contents[at] = 'C' }
-      }
-    )
-
-    result = run_command(each("show db", "status db", "run db gates"))
-    expect result.exit_code == 1 and result.stdout == "" and result.stderr.contains("damaged")
-  })
-}
-
 test "a folder of other files isn't a database" with scenarios {
   with_tool(() => {
     expect run_command("status .")
@@ -152,184 +139,6 @@ test "a run stops when nobody reads what it commits" with scenarios {
   })
 }
 
-// Runs 20 transfers, and returns the log.
-fn log_of_transfers() -> List<u8> {
-  expect run_command("run db -", input: transfers(20)).exit_code == 0
-  read_file_bytes("db/database.0") else panic("the first log is database.0")
-}
-
-fn expect_refused(log: [u8]?, reason: Str) {
-  result = run_command(each("show db", "status db", "run db gates"))
-  expect result.exit_code == 1 and result.stdout == ""
-  expect result.stderr.ends_with("deadlines: the database is damaged: {reason}\n")
-  expect read_file_bytes("db/database.0") == log
-}
-
-test "a log that has lost its end is refused, and left as it is" with scenarios {
-  with_tool(() => {
-    log = log_of_transfers()
-    kept = each(1, 10, 19)
-    end = log.find_bytes("t{kept + 1}") else panic("a commit holds its name")
-    write_file("db/database.0", log[..end])
-    expect_refused(log[..end], "its log has only {kept} of 20 commits")
-
-    // The way to carry on with what's left.
-    remove_file("db/commit-count")
-    expect run_command("show db sold") == CommandResult { stdout: "sold = {kept}\n" }
-  })
-}
-
-test "a log that's cut short is refused after a run that stopped for lost output" with scenarios {
-  with_tool(() => {
-    log = log_of_transfers()
-    process = start_command("run db gates")
-    process.close_output()
-    expect process.wait_for_exit(1m) == 3
-    write_file("db/database.0", log)
-    expect_refused(log, "its log has only 20 of 21 commits")
-  })
-}
-
-test "a finished run's last commit isn't dropped when it looks torn" with scenarios {
-  with_tool(() => {
-    var log = log_of_transfers()
-    start = log.find_bytes("t20") else panic("a commit holds its name")
-    for edit byte in log[start..] { byte = 0 }
-    write_file("db/database.0", log)
-    expect_refused(log, "its log has only 19 of 20 commits")
-  })
-}
-
-test "a log that has gone isn't replaced by an empty one" with scenarios {
-  with_tool(() => {
-    _ = log_of_transfers()
-    remove_file("db/database.0")
-    if each(true, false) {
-      expect_refused(none, "database.0 is missing")
-    } else {
-      remove_file("db/database.1")
-      expect_refused(none, "its log has only 0 of 20 commits")
-    }
-  })
-}
-
-test "a log that has lost one of its two files is refused for that" with scenarios {
-  with_tool(() => {
-    log = log_of_transfers()
-    remove_file("db/database.1")
-    if each(false, true) { remove_file("db/commit-count") }
-    expect_refused(log, "database.1 is missing")
-
-    // That one held no commits.
-    write_file("db/database.1", "")
-    expect run_command("show db sold") == CommandResult { stdout: "sold = 20\n" }
-  })
-}
-
-test "a log from before the latest run is refused, and so is a damaged count" with scenarios {
-  with_tool(() => {
-    log = log_of_transfers()
-    expect run_command("run db -", input: transfers(1)).exit_code == 0
-    write_file("db/database.0", log)
-    if each(true, false) {
-      expect_refused(log, "its log has only 20 of 21 commits")
-    } else {
-      write_file("db/commit-count", "")
-      expect_refused(log, "commit-count doesn't hold a number")
-    }
-  })
-}
-
-type Harm = spared | removed | emptied | halved
-
-const database_files: List<Text> = ["db/database.0", "db/database.1", "db/commit-count"]
-
-fn database_contents() -> List<List<u8>?> { database_files.map(path => read_file_bytes(path)) }
-
-test "whichever files are lost or cut, what's left is read or refused" with scenarios {
-  with_tool(() => {
-    _ = log_of_transfers()
-    for path in database_files {
-      contents = read_file_bytes(path) else panic("a finished run leaves all three")
-      match each(Harm.all) {
-        :spared => {}
-        :removed => remove_file(path)
-        :emptied => write_file(path, "")
-        :halved => write_file(path, contents[..contents.size / 2])
-      }
-    }
-
-    left = database_contents()
-    shown = run_command("show db sold")
-    ran = run_command("run db -")
-    if shown.exit_code == 0 {
-      expect ran.exit_code == 0 and run_command("show db sold").stdout == shown.stdout
-      expect shown.stdout == "sold = 20\n" or left[2] != "20\n".bytes
-    } else if shown.stderr.contains("there's no database") {
-      expect left.all(contents => (contents?.size else 0) == 0)
-    } else {
-      expect shown.stderr.contains("damaged") and ran.stderr == shown.stderr
-      expect ran.exit_code == 1 and database_contents() == left
-    }
-  })
-}
-
-test "a run says truly what it saved before the disk stopped syncing" with scenarios {
-  with_tool(() => {
-    var messages = ""
-    for good_syncs in 0..12 {
-      folder = "db{good_syncs}"
-      expect run_command("run {folder} -", input: transfers(1)).exit_code == 0
-      set_disk_fault(:error_after(good_syncs), optional: true)
-      result = run_command("run {folder} -", input: transfers(2))
-      set_disk_fault(:ok)
-      power_loss()
-
-      // Failing to note the count doesn't fail the run.
-      printed = result.stdout.count(" commits\n")
-      expect result.exit_code == if printed == 2 { 0 } else { 1 }
-      sold = run_command("show {folder} sold").stdout
-      is_in_doubt = result.stderr.contains("t{printed + 1} may not have been saved")
-      expect sold == "sold = {1 + printed}\n" or (is_in_doubt and sold == "sold = {2 + printed}\n")
-      messages.add(result.stderr)
-    }
-
-    expect messages.contains("the run stopped, and t2 may not have been saved")
-    expect messages.contains("the printed commits are saved, but their count wasn't noted")
-  })
-}
-
-test "whatever fails, the reported commits are saved, and at most one more" with scenarios {
-  set_time_limit(120s)
-  with_tool(() => {
-    earlier = each(0, 1)
-    if earlier > 0 {
-      expect run_command("run db -", input: transfers(earlier)).exit_code == 0
-    }
-
-    result = simulate(() => run_command("run db -", input: transfers(3)))
-    reported = earlier + result.stdout.count(" commits\n")
-    expect result.exit_code != 0 or reported == earlier + 3
-
-    // The next run has to build on whatever was left, and last through a power cut.
-    expect run_command("run db -", input: transfers(1)).exit_code == 0
-    power_loss()
-    sold = run_command("show db sold").stdout.trim().trim_prefix("sold = ").to_int() else 0
-    expect reported + 1 <= sold <= reported + 2
-    expect not result.stderr.contains("wasn't saved") or sold == reported + 1
-    expect run_command("show db").stdout == "free = {-sold}\nsold = {sold}\n"
-    expect run_command("status db").stdout.contains("commits: {sold}\n")
-  })
-}
-
-test "whatever fails, a transaction is saved whole or not at all" with scenarios {
-  with_tool(() => {
-    expect run_command("run db gates").exit_code == 0
-    swap = "transaction swap arrives 0 deadline 9\nset gate/UA9 A1 cost 1\ndelete gate/UA17 cost 1"
-    check_all_or_nothing("run db -", input: swap, reads: ["show db"])
-  })
-}
-
 test "two commands at once act as if one ran after the other" with scenarios {
   with_tool(() => {
     expect run_command("run db gates").exit_code == 0
@@ -340,37 +149,6 @@ test "two commands at once act as if one ran after the other" with scenarios {
 
 test "two runs can both be the first" with scenarios {
   with_tool(() => check_concurrent("run db gates", "run db gates", reads: ["show db", "status db"]))
-}
-
-// The names and contents of the files in a folder.
-fn files_in(folder: Path) -> Map<Text, List<u8>> {
-  main_host().run_function(() => {
-    Map.of(io.list_names(folder), name => (copy name, io.read("{folder}/{name}")))
-  })
-}
-
-// What a folder has in it before a command. A run tidies a torn log, and refuses a cut one.
-table Past     | commit_count: Int {
-  nothing      | 0
-  one_commit   | 1
-  many_commits | 9
-  torn_log     | 8
-  cut_log      | 8
-}
-
-fn prepare(folder: Path, past: Past) {
-  main_host().run_function(() => io.make_folders(folder))
-  if past is :nothing { return }
-
-  source = if past is :one_commit { one } else { transfers(9) }
-  expect run_command("run {folder} -", input: source).exit_code == 0
-  log = read_file_bytes("{folder}/database.0") else panic("the first log is database.0")
-  if past is :torn_log | :cut_log {
-    end = log.find_bytes("t9") else panic("a commit holds its name")
-    write_file("{folder}/database.0", log[..end])
-  }
-
-  if past is :torn_log { write_file("{folder}/commit-count", "8\n") }
 }
 
 fn prepare_both(ours: Past, theirs: Past) {
