@@ -1,6 +1,7 @@
-// Helpers that set up a database's files and look at them. There are no tests here.
+// Helpers that set up a database's files, look at them, and interrupt a command that's using them.
 import io
-import server/scenarios { main_host, read_file_bytes, run_command, write_file }
+import sim
+import server/scenarios { CommandResult, main_host, read_file_bytes, run_command, wait, write_file }
 import ../main { one, transfers }
 
 // The names and contents of the files in a folder.
@@ -40,4 +41,28 @@ pub fn prepare(folder: Path, past: Past) {
   }
 
   if past is :torn_log { write_file("{folder}/commit-count", "8\n") }
+}
+
+// Runs a command, and calls `meanwhile` just before each of its file operations in turn, or after
+// the last. Returns what they both did.
+pub fn interrupt<T>(
+  command: Str,
+  input: Str,
+  meanwhile: concurrent fn() -> T,
+) -> (CommandResult, T) {
+  last = if command.starts_with("run") { 240 } else { 50 }
+  operation = each(1..=last)
+  (result, answer) = sim.pause_at_file_operation(
+    operation,
+    1m,
+    () => run_command(command, input: input),
+    _ => {
+      early_answer = meanwhile()
+      wait(100ms)  // The log only looks for a move every few milliseconds.
+      early_answer
+    },
+  )
+
+  if operation == last { expect answer is none }  // So no operation was left out.
+  (result, answer else meanwhile())
 }
