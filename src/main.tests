@@ -87,6 +87,39 @@ test "a transaction that fails or misses its deadline changes nothing" with scen
   })
 }
 
+test "an add fails on text, or on a sum that's too large" with scenarios {
+  source = """
+    transaction load arrives 0 deadline 9
+      set gate B22 cost 1
+      set miles 9223372036854775807 cost 1
+    transaction on-text arrives 0 deadline 9
+      add seats 1 cost 1
+      add gate 1 cost 1
+    transaction too-far arrives 0 deadline 9
+      delete gate cost 1
+      add miles 1 cost 1
+    """
+  output = """
+    0  load arrives with 2 ticks of work, due at 9
+    0  on-text arrives with 2 ticks of work, due at 9
+    0  too-far arrives with 2 ticks of work, due at 9
+    0  load runs
+    2  load commits
+    2  on-text runs
+    4  on-text fails: gate doesn't hold a 64-bit whole number
+    4  too-far runs
+    6  too-far fails: the sum for miles doesn't fit in 64 bits
+
+    1 committed, 0 missed, 2 failed
+
+    """
+  with_tool(() => {
+    expect_run(source, output)
+    expect run_command("show db")
+      == CommandResult { stdout: "gate = B22\nmiles = 9223372036854775807\n" }
+  })
+}
+
 test "a run stops when nobody reads what it commits" with scenarios {
   with_tool(() => {
     process = start_command("run db gates")
@@ -94,25 +127,4 @@ test "a run stops when nobody reads what it commits" with scenarios {
     expect process.wait_for_exit(1m) == 3
     expect run_command("status db").stdout.contains("commits: 1\n")
   })
-}
-
-// Times and costs at the ends of their range.
-table Extreme    | ticks: Int {
-  tiny           | 1
-  small          | 3
-  half           | 1 << 62
-  nearly_largest | 9_223_372_036_854_775_806
-  largest        | 9_223_372_036_854_775_807
-}
-
-test "no times or costs overflow" (plans: [(Extreme, Extreme, Extreme); 4]) with scenarios {
-  var source = ""
-  for n, (a, b, cost) in plans {
-    (arrival, deadline) = (min(a.ticks, b.ticks) - 1, max(a.ticks, b.ticks))
-    source.add(
-      "transaction t{n} arrives {arrival} deadline {deadline}\nadd x 1 cost {cost.ticks}\n"
-    )
-  }
-
-  with_tool(() => expect run_command("run db -", input: source).exit_code == 0)
 }

@@ -3,7 +3,7 @@ import server/scenarios {
   CommandResult, main_host, read_file_bytes, remove_file, run_command, start_command, write_file,
 }
 import ../main { transfers, with_tool }
-import ./databases { find_commit, log_after }
+import ./databases { files_in, find_commit, log_after, prepare }
 
 type Harm = spared | removed | emptied | halved
 
@@ -77,6 +77,15 @@ test "a log that has gone isn't replaced by an empty one" with scenarios {
       remove_file("db/database.1")
       expect_refused(none, "its log has only 0 of 20 commits")
     }
+  })
+}
+
+test "a folder that has only a count is refused, and gets no log" with scenarios {
+  with_tool(() => {
+    prepare("db", :nothing)
+    write_file("db/commit-count", "3\n")
+    expect_refused(none, "its log has only 0 of 3 commits")
+    expect files_in("db") == Map.of_pairs([("commit-count", copy "3\n".bytes)])
   })
 }
 
