@@ -576,7 +576,7 @@ fn retire(edit roster: Roster, edit locks: Locks, id: Id) -> Draft {
   claim never panics
   claim locks_fit(roster, locks)
 
-  locks.release_all(id)
+  locks.retire(id)
   roster.retire(id)
 }
 

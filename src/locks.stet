@@ -32,12 +32,13 @@ type Lock { mode: Mode = :reading, holders: Set<Id> = Set(), expected: Map<Id, M
 data Need { mode: Mode, last_step: Size }
 
 // A transaction that has asked for a lock. `needs` has every lock that its steps call for, and
-// `held` has those that it's got, even if it has released them. `behind` has each member that it
-// would be behind if it skipped nothing, and `step_index` tells which of them still count.
+// `granted` has those that it's been given since it last began, which it may have released since.
+// `behind` has each member that it would be behind if it skipped nothing, with the keys that are
+// the reasons, and `step_index` tells which of them still count.
 type Member {
   needs: Map<Text, Need>,
   step_index: Size,
-  held: List<Text> = [],
+  granted: List<Text> = [],
   behind: Map<Id, Reasons> = Map(),
 }
   claim every holder: Id {
@@ -144,7 +145,7 @@ pub fn Locks.release(edit self, id: Id, key: Str) -> Bool {
   proved require @is_sound() and @has_no_deadlock() and (@may_release(id) or not @is_member(id))
   claim never panics
   claim @has_no_deadlock() by { no_new_wait_no_deadlock(old self, self) }
-  claim @is_sound() and @same_members_but(-1, old self)
+  claim @is_sound() and @same_members(old self)
   claim result == (old self).holds(id, key)
   claim every other: Id, k: Text {
     @holds(other, k) == ((old self).holds(other, k) and not (other == id and k == key))
@@ -155,9 +156,9 @@ pub fn Locks.release(edit self, id: Id, key: Str) -> Bool {
   if not lock.holders.has(id) { return false }
   mode = lock.mode
   _ = @lock(key).leave(id)
-  @excuse(id, @lock(key).expected_against(mode), key)
+  @drop_one_reason(id, @lock(key).expected_against(mode), key)
   @lock(key).expect_later(id, mode)
-  proof retained_is_behind(self)
+  proof lasting_reason_is_behind(self)
 
   // The locks and the members still agree.
   prove every other: Id, k: Text { @agrees(other, k) }
@@ -170,8 +171,10 @@ pub fn Locks.release(edit self, id: Id, key: Str) -> Bool {
 
   // So the reasons that are left are real, and none is missing.
   prove every other: Id, holder: Id, k: Text {
-    (if @names(other, holder, k) { @keeps_out(holder, other, k) })
-      and if @keeps_out(holder, other, k) and @may_release(holder) { @retains(other, holder, k) }
+    (if @has_reason(other, holder, k) { @keeps_out(holder, other, k) })
+      and if @keeps_out(holder, other, k) and @may_release(holder) {
+        @has_lasting_reason(other, holder, k)
+      }
   }
 
   true
@@ -191,13 +194,13 @@ pub fn Locks.start_over(edit self, id: Id) {
 
   if not @members.has(id) { return }
   @member(id).step_index = 0
-  held = replace(edit @member(id).held, [])
-  for at, key in held {
+  granted = replace(edit @member(id).granted, [])
+  for at, key in granted {
     invariant @same_members_but(id, old self) and @same_needs(id, old self) and @is_at(id, 0)
     invariant every k: Text { @mode_of(k) == (old self).mode_of(k) }
     invariant every other: Id, k: Text { @agrees(other, k) }
     invariant every other: Id, k: Text {
-      @holds(other, k) == ((old self).holds(other, k) and (other != id or not held[..at].has(k)))
+      @holds(other, k) == ((old self).holds(other, k) and (other != id or not granted[..at].has(k)))
     }
 
     invariant every other: Id, holder: Id {
@@ -207,21 +210,26 @@ pub fn Locks.start_over(edit self, id: Id) {
     }
 
     invariant every other: Id, holder: Id, k: Text {
-      if @names(other, holder, k) { (old self).names(other, holder, k) and @holds(holder, k) }
+      if @has_reason(other, holder, k) {
+        (old self).has_reason(other, holder, k) and @holds(holder, k)
+      }
     }
 
     invariant every other: Id, holder: Id, k: Text {
       if holder != id {
-        @retains(other, holder, k) == (old self).retains(other, holder, k)
+        @has_lasting_reason(other, holder, k) == (old self).has_lasting_reason(other, holder, k)
       }
     }
 
-    prove (old self).listed(id).has(key)
+    prove (old self).granted_keys(id).has(key)
     if @lock(key).holders.has(id) { @take_back(id, key) }
   }
 
   prove every key: Text { not @holds(id, key) }
-  prove every other: Id { not @is_behind(other, id) } by { unnamed_is_not_behind(self, other, id) }
+  prove every other: Id { not @is_behind(other, id) } by {
+    no_reason_is_not_behind(self, other, id)
+  }
+
   prove every other: Id, holder: Id, key: Text {
     @keeps_out(holder, other, key) == (holder != id and (old self).keeps_out(holder, other, key))
   } by {
@@ -229,7 +237,7 @@ pub fn Locks.start_over(edit self, id: Id) {
   }
 }
 
-// The key's rivals forget all their reasons to be behind `id`, since its other locks are going too.
+// The key's rivals drop all their reasons to be behind `id`, since its other locks are going too.
 fn Locks.take_back(edit self, id: Id, key: Str) {
   proved require @holds(id, key) and every other: Id, k: Text { @agrees(other, k) }
   claim never panics
@@ -245,26 +253,27 @@ fn Locks.take_back(edit self, id: Id, key: Str) {
   }
 
   claim every other: Id, holder: Id, k: Text {
-    holder == id or @retains(other, holder, k) == (old self).retains(other, holder, k)
+    holder == id
+      or @has_lasting_reason(other, holder, k) == (old self).has_lasting_reason(other, holder, k)
   }
 
   claim every other: Id, holder: Id, k: Text {
-    if @names(other, holder, k) { (old self).names(other, holder, k) }
+    if @has_reason(other, holder, k) { (old self).has_reason(other, holder, k) }
   }
 
   claim every other: Id {
-    if (old self).keeps_out(id, other, key) { not @names(other, id, key) }
+    if (old self).keeps_out(id, other, key) { not @has_reason(other, id, key) }
   }
 
   prove @agrees(id, key)
   mode = @lock(key).mode
   _ = @lock(key).leave(id)
-  @take_from_behind(id, @lock(key).expected_against(mode))
+  @drop_all_reasons(id, @lock(key).expected_against(mode))
   @lock(key).expect_later(id, mode)
 }
 
-// Forgets a transaction that has ended.
-pub fn Locks.release_all(edit self, id: Id) {
+// Forgets a transaction that has ended, and frees any locks that it still has.
+pub fn Locks.retire(edit self, id: Id) {
   proved require @is_sound() and @has_no_deadlock()
   claim never panics
   claim @has_no_deadlock() by { no_new_holder_no_deadlock(old self, self, id) }
@@ -288,8 +297,8 @@ pub fn Locks.release_all(edit self, id: Id) {
     }
 
     invariant every other: Id, holder: Id, k: Text {
-      if @names(other, holder, k) {
-        (old self).names(other, holder, k) and (holder != id or _rest.has(k))
+      if @has_reason(other, holder, k) {
+        (old self).has_reason(other, holder, k) and (holder != id or _rest.has(k))
       }
     }
 
@@ -301,16 +310,18 @@ pub fn Locks.release_all(edit self, id: Id) {
 
     invariant every other: Id, holder: Id, k: Text {
       if other != id and holder != id {
-        @retains(other, holder, k) == (old self).retains(other, holder, k)
+        @has_lasting_reason(other, holder, k) == (old self).has_lasting_reason(other, holder, k)
       }
     }
 
     if @lock(key).leave(id) {
-      @take_from_behind(id, @lock(key).expected_against(need.mode))
+      @drop_all_reasons(id, @lock(key).expected_against(need.mode))
     }
   }
 
-  prove every other: Id { not @is_behind(other, id) } by { unnamed_is_not_behind(self, other, id) }
+  prove every other: Id { not @is_behind(other, id) } by {
+    no_reason_is_not_behind(self, other, id)
+  }
 }
 
 fn Locks.enlist(edit self, id: Id, steps: [Step], step_index: Size) {
@@ -339,7 +350,7 @@ fn Locks.enlist(edit self, id: Id, steps: [Step], step_index: Size) {
 
     invariant identical(member.needs, needs) and member.step_index == step_index
     invariant every holder: Id, k: Text {
-      if member.names(holder, k) {
+      if member.has_reason(holder, k) {
         (old self).holds(holder, k) and needs.has(k) and clash((old @by_key)[k].mode, needs[k].mode)
       }
     }
@@ -350,7 +361,7 @@ fn Locks.enlist(edit self, id: Id, steps: [Step], step_index: Size) {
           and (old self).holds(holder, k)
           and clash((old @by_key)[k].mode, needs[k].mode) {
         needs[k].last_step <= member.behind_until(holder)
-          and (not @may_release(holder) or member.retains(holder, k))
+          and (not @may_release(holder) or member.has_lasting_reason(holder, k))
       }
     }
 
@@ -385,29 +396,29 @@ fn Locks.grant(edit self, id: Id, key: Str, mode: Mode) {
   }
 
   @lock(key).join(id, mode)
-  @member(id).held.push(key)
+  @member(id).granted.push(key)
   prove every other: Id, k: Text {
     @holds(other, k) == ((old self).holds(other, k) or (other == id and k == key))
   }
 
   prove every a: Id, b: Id, k: Text {
-    @names(a, b, k) == (old self).names(a, b, k)
-      and @retains(a, b, k) == (old self).retains(a, b, k)
+    @has_reason(a, b, k) == (old self).has_reason(a, b, k)
+      and @has_lasting_reason(a, b, k) == (old self).has_lasting_reason(a, b, k)
   }
 
   prove every other: Id, k: Text { @agrees(other, k) }
   @put_behind(id, @lock(key).expected_against(mode), key)
   prove every other: Id, k: Text { @agrees(other, k) }
   prove every other: Id, k: Text {
-    if @holds(other, k) { @listed(other).has(k) }
+    if @holds(other, k) { @granted_keys(other).has(k) }
   }
 
   prove every a: Id, b: Id, k: Text {
-    if @names(a, b, k) { @keeps_out(b, a, k) }
+    if @has_reason(a, b, k) { @keeps_out(b, a, k) }
   }
 
   prove every a: Id, b: Id, k: Text {
-    if @keeps_out(b, a, k) and @may_release(b) { @retains(a, b, k) }
+    if @keeps_out(b, a, k) and @may_release(b) { @has_lasting_reason(a, b, k) }
   }
 
   prove every a: Id, b: Id, k: Text {
@@ -429,34 +440,36 @@ fn Locks.put_behind(edit self, holder: Id, rivals: [Id], key: Str) {
   }
 }
 
-// The rivals are no longer behind the holder over this key, but may be over others.
-fn Locks.excuse(edit self, holder: Id, rivals: [Id], key: Str) {
+// For a holder that releases one key. The rivals may still be behind it over others.
+fn Locks.drop_one_reason(edit self, holder: Id, rivals: [Id], key: Str) {
   proved require every rival in rivals { @need(rival, key) is not none }
   proved require every id: Id, k: Text {
-    if @names(id, holder, k) { @retains(id, holder, k) }
+    if @has_reason(id, holder, k) { @has_lasting_reason(id, holder, k) }
   }
 
   claim never panics
   claim identical(@by_key, old @by_key) and @same_members(old self)
-  claim @has_excused(holder, rivals, key, old self)
+  claim @has_dropped_one_reason(holder, rivals, key, old self)
 
   for at, rival in rivals {
-    invariant @same_members(old self) and @has_excused(holder, rivals[..at], key, old self)
+    invariant @same_members(old self)
+      and @has_dropped_one_reason(holder, rivals[..at], key, old self)
 
-    @member(rival).forget_key(holder, key)
+    @member(rival).drop_one_reason(holder, key)
   }
 }
 
-fn Locks.take_from_behind(edit self, holder: Id, rivals: [Id]) {
+// For a holder that's losing all of its locks. The rivals are no longer behind it.
+fn Locks.drop_all_reasons(edit self, holder: Id, rivals: [Id]) {
   proved require every rival in rivals { @is_member(rival) }
   claim never panics
   claim identical(@by_key, old @by_key) and @same_members(old self)
-  claim @has_taken_from_behind(holder, rivals, old self)
+  claim @has_dropped_all_reasons(holder, rivals, old self)
 
   for at, rival in rivals {
-    invariant @same_members(old self) and @has_taken_from_behind(holder, rivals[..at], old self)
+    invariant @same_members(old self) and @has_dropped_all_reasons(holder, rivals[..at], old self)
 
-    @member(rival).forget(holder)
+    @member(rival).drop_all_reasons(holder)
   }
 }
 
@@ -467,7 +480,7 @@ fn Locks.deadlock_obstacle(self, id: Id, steps: [Step], key: Str, mode: Mode) ->
   claim never panics
   claim if result is some(obstacle) {
     obstacle.is_early
-      and @names(id, obstacle.holder, obstacle.key)
+      and @has_reason(id, obstacle.holder, obstacle.key)
       and @still_needs(id, obstacle.key)
   }
 
@@ -547,9 +560,11 @@ fn Member.fall_behind(edit self, holder: Id, key: Str, holder_releases: Bool) {
   proved require @needs.has(key)
   claim never panics except [sorted.SortedMap.count_one_more]
   claim @has_fallen_behind([holder], key, old self)
-  claim if holder_releases { @retains(holder, key) }
+  claim if holder_releases { @has_lasting_reason(holder, key) }
   claim every id: Id, k: Text {
-    if (old self).retains(id, k) and (id != holder or holder_releases) { @retains(id, k) }
+    if (old self).has_lasting_reason(id, k) and (id != holder or holder_releases) {
+      @has_lasting_reason(id, k)
+    }
   }
 
   reason = Reason { last_step: @need(key).last_step, key: proof_only(key) }
@@ -560,7 +575,7 @@ fn Member.fall_behind_all(edit self, holders: [Id], key: Str, releasers: Set<Id>
   proved require @needs.has(key)
   claim never panics except [sorted.SortedMap.count_one_more]
   claim @has_fallen_behind(holders, key, old self)
-  claim @has_retained(holders, key, releasers, old self)
+  claim @has_kept_lasting_reasons(holders, key, releasers, old self)
 
   for at, holder in holders {
     invariant @has_fallen_behind(holders[..at], key, old self)
@@ -569,20 +584,22 @@ fn Member.fall_behind_all(edit self, holders: [Id], key: Str, releasers: Set<Id>
   }
 }
 
-fn Member.forget(edit self, holder: Id) { _ = @behind.swap_remove(holder) }
+fn Member.drop_all_reasons(edit self, holder: Id) { _ = @behind.swap_remove(holder) }
 
-fn Member.forget_key(edit self, holder: Id, key: Str) {
+fn Member.drop_one_reason(edit self, holder: Id, key: Str) {
   proved require @needs.has(key)
   proved require every k: Text {
-    if @names(holder, k) { @retains(holder, k) }
+    if @has_reason(holder, k) { @has_lasting_reason(holder, k) }
   }
 
   claim never panics
-  claim identical(@needs, old @needs) and @step_index == old @step_index and @held == old @held
+  claim identical(@needs, old @needs)
+    and @step_index == old @step_index
+    and @granted == old @granted
   claim every id: Id, k: Text {
-    is_forgotten = id == holder and k == key
-    @names(id, k) == ((old self).names(id, k) and not is_forgotten)
-      and @retains(id, k) == ((old self).retains(id, k) and not is_forgotten)
+    is_dropped = id == holder and k == key
+    @has_reason(id, k) == ((old self).has_reason(id, k) and not is_dropped)
+      and @has_lasting_reason(id, k) == ((old self).has_lasting_reason(id, k) and not is_dropped)
   }
 
   claim every id: Id {
@@ -593,12 +610,12 @@ fn Member.forget_key(edit self, holder: Id, key: Str) {
   last_step = @need(key).last_step
   edit reasons = @behind.get(holder) else return
   spec before = reasons
-  prove (old self).names(holder, reasons.first.key)
+  prove (old self).has_reason(holder, reasons.first.key)
   prove every k: Text {
     if before.get(last_step) is some(reason) and reason.key == k { k == key }
   }
 
-  if not reasons.remove(last_step) { return @forget(holder) }
+  if not reasons.remove(last_step) { return @drop_all_reasons(holder) }
   prove identical(before.get(reasons.first.last_step), some(reasons.first))
   prove identical(before.get(reasons.last.last_step), some(reasons.last))
 }
@@ -607,7 +624,7 @@ fn Member.forget_key(edit self, holder: Id, key: Str) {
 fn Locks.key_held_by(self, holder: Id, id: Id, steps: [Step]) -> Text {
   proved require @knows(id, steps) and @is_behind(id, holder)
   claim never panics
-  claim @names(id, holder, result) and @still_needs(id, result)
+  claim @has_reason(id, holder, result) and @still_needs(id, result)
 
   member = @member(id)
   reason = member.behind.get(holder)?.at(member.step_index) else panic("it's behind this holder")

@@ -18,7 +18,7 @@ test "a writer keeps everyone else out until it lets go" {
   var t = Table { plans: [each("a", "A"), "A A"] }
   expect t.ask(1, 0) is none and t.ask(1, 1) is none
   expect t.ask(0, 0) == Obstacle { holder: 1, key: "a" }
-  t.locks.release_all(1)
+  t.locks.retire(1)
   expect t.ask(0, 0) is none
   expect t.ask(1, 0) == Obstacle { holder: 0, key: "a" }
 }
@@ -27,7 +27,7 @@ test "readers share a key, and a writer meets the most urgent of them first" {
   var t = Table { plans: ["A", "a", "a"] }
   expect t.ask(2, 0) is none and t.ask(1, 0) is none
   expect t.ask(0, 0) == Obstacle { holder: 1, key: "a" }
-  t.locks.release_all(1)
+  t.locks.retire(1)
   expect t.ask(0, 0) == Obstacle { holder: 2, key: "a" }
 }
 
@@ -48,7 +48,7 @@ test "a free lock is refused if taking it would end in a deadlock" {
   expect t.ask(1, 0) is none
   expect t.ask(0, 0) == Obstacle { holder: 1, key: "a", is_early: true }
   expect t.ask(1, 1) is none
-  t.locks.release_all(1)
+  t.locks.retire(1)
   expect t.ask(0, 0) is none and t.ask(0, 1) is none
 }
 
@@ -144,7 +144,7 @@ test "after any moves, everyone can still finish" (uses: [[Use; 3]; 4], moves: L
         done[id] = 0
       }
       :leave(id) => {
-        t.locks.release_all(id)
+        t.locks.retire(id)
         done[id] = 0
       }
     }
@@ -153,11 +153,7 @@ test "after any moves, everyone can still finish" (uses: [[Use; 3]; 4], moves: L
   // Unless they're stuck, each round takes at least one of the 12 steps or 4 commits.
   for _ in 0..16 {
     for id in 0..4 {
-      if done[id] == 3 {
-        t.locks.release_all(id)
-      } else if t.ask(id, done[id]) is none {
-        done[id] += 1
-      }
+      if done[id] == 3 { t.locks.retire(id) } else if t.ask(id, done[id]) is none { done[id] += 1 }
     }
   }
 

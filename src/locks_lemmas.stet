@@ -29,7 +29,7 @@ spec fn Locks.is_searched(self, seen: Set<Id>, pending: [Id], key: Text, mode: M
 spec fn Member.has_fallen_behind(self, holders: [Id], key: Text, before: Member) -> Bool {
   identical(@needs, before.needs)
     and @step_index == before.step_index
-    and @held == before.held
+    and @granted == before.granted
     and (every id: Id {
       @behind_until(id)
         == if holders.has(id) {
@@ -39,12 +39,13 @@ spec fn Member.has_fallen_behind(self, holders: [Id], key: Text, before: Member)
         }
     })
     and every id: Id, k: Text {
-      if @names(id, k) { before.names(id, k) or (holders.has(id) and k == key) }
+      if @has_reason(id, k) { before.has_reason(id, k) or (holders.has(id) and k == key) }
     }
 }
 
-// For each of the releasers, it retains what it did `before`, and this key too if that's a holder.
-spec fn Member.has_retained(
+// For each of the releasers, it has the lasting reasons that it had `before`, and this key too if
+// that's a holder.
+spec fn Member.has_kept_lasting_reasons(
   self,
   holders: [Id],
   key: Text,
@@ -52,8 +53,8 @@ spec fn Member.has_retained(
   before: Member,
 ) -> Bool {
   every id: Id, k: Text {
-    if releasers.has(id) and (before.retains(id, k) or (holders.has(id) and k == key)) {
-      @retains(id, k)
+    if releasers.has(id) and (before.has_lasting_reason(id, k) or (holders.has(id) and k == key)) {
+      @has_lasting_reason(id, k)
     }
   }
 }
@@ -61,8 +62,9 @@ spec fn Member.has_retained(
 spec fn Locks.has_put_behind(self, holder: Id, rivals: [Id], key: Text, before: Locks) -> Bool {
   (every id: Id, other: Id, k: Text {
     if before.may_release(other)
-        and (before.retains(id, other, k) or (other == holder and rivals.has(id) and k == key)) {
-      @retains(id, other, k)
+        and (before.has_lasting_reason(id, other, k)
+          or (other == holder and rivals.has(id) and k == key)) {
+      @has_lasting_reason(id, other, k)
     }
   })
     and (every id: Id, other: Id {
@@ -74,18 +76,25 @@ spec fn Locks.has_put_behind(self, holder: Id, rivals: [Id], key: Text, before: 
         }
     })
     and every id: Id, other: Id, k: Text {
-      if @names(id, other, k) {
-        before.names(id, other, k) or (other == holder and rivals.has(id) and k == key)
+      if @has_reason(id, other, k) {
+        before.has_reason(id, other, k) or (other == holder and rivals.has(id) and k == key)
       }
     }
 }
 
-// The rivals have forgotten this one reason to be behind the holder, and no other.
-spec fn Locks.has_excused(self, holder: Id, rivals: [Id], key: Text, before: Locks) -> Bool {
+// The rivals have dropped this one reason to be behind the holder, and no other.
+spec fn Locks.has_dropped_one_reason(
+  self,
+  holder: Id,
+  rivals: [Id],
+  key: Text,
+  before: Locks,
+) -> Bool {
   (every id: Id, other: Id, k: Text {
-    is_excused = other == holder and rivals.has(id) and k == key
-    @names(id, other, k) == (before.names(id, other, k) and not is_excused)
-      and @retains(id, other, k) == (before.retains(id, other, k) and not is_excused)
+    is_dropped = other == holder and rivals.has(id) and k == key
+    @has_reason(id, other, k) == (before.has_reason(id, other, k) and not is_dropped)
+      and @has_lasting_reason(id, other, k)
+        == (before.has_lasting_reason(id, other, k) and not is_dropped)
   })
     and every id: Id, other: Id {
       @behind_until(id, other) <= before.behind_until(id, other)
@@ -93,17 +102,20 @@ spec fn Locks.has_excused(self, holder: Id, rivals: [Id], key: Text, before: Loc
     }
 }
 
-spec fn Locks.has_taken_from_behind(self, holder: Id, rivals: [Id], before: Locks) -> Bool {
+// The rivals have dropped every reason to be behind the holder, and none for anyone else.
+spec fn Locks.has_dropped_all_reasons(self, holder: Id, rivals: [Id], before: Locks) -> Bool {
   (every id: Id, other: Id, k: Text {
-    if other != holder { @retains(id, other, k) == before.retains(id, other, k) }
+    if other != holder {
+      @has_lasting_reason(id, other, k) == before.has_lasting_reason(id, other, k)
+    }
   })
     and (every id: Id, other: Id {
       @behind_until(id, other)
         == if other == holder and rivals.has(id) { -1 } else { before.behind_until(id, other) }
     })
     and every id: Id, other: Id, k: Text {
-      if @names(id, other, k) {
-        before.names(id, other, k) and not (other == holder and rivals.has(id))
+      if @has_reason(id, other, k) {
+        before.has_reason(id, other, k) and not (other == holder and rivals.has(id))
       }
     }
 }
@@ -116,14 +128,16 @@ proof fn no_new_wait_no_deadlock(before: Locks, after: Locks) {
   claim after.has_no_deadlock()
 }
 
-proof fn retained_is_behind(locks: Locks) {
+proof fn lasting_reason_is_behind(locks: Locks) {
   claim every id: Id, holder: Id, key: Text {
-    if locks.retains(id, holder, key) { locks.last_step(id, key) <= locks.behind_until(id, holder) }
+    if locks.has_lasting_reason(id, holder, key) {
+      locks.last_step(id, key) <= locks.behind_until(id, holder)
+    }
   }
 }
 
-proof fn unnamed_is_not_behind(locks: Locks, id: Id, holder: Id) {
-  require every key: Text { not locks.names(id, holder, key) }
+proof fn no_reason_is_not_behind(locks: Locks, id: Id, holder: Id) {
+  require every key: Text { not locks.has_reason(id, holder, key) }
   claim not locks.is_behind(id, holder)
 }
 

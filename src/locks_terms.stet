@@ -71,13 +71,18 @@ pub spec fn Locks.keeps_out(self, holder: Id, id: Id, key: Text) -> Bool {
 }
 
 // Apart from `id`, both have the same members, with the same needs and at the same steps.
-pub spec fn Locks.same_members_but(self, id: Int, before: Locks) -> Bool {
-  every other: Id {
-    other == id
-      or (@same_needs(other, before)
-        and @step_of(other) == before.step_of(other)
-        and @listed(other) == before.listed(other))
-  }
+pub spec fn Locks.same_members_but(self, id: Id, before: Locks) -> Bool {
+  every other: Id { other == id or @same_member(other, before) }
+}
+
+pub spec fn Locks.same_members(self, before: Locks) -> Bool {
+  every id: Id { @same_member(id, before) }
+}
+
+spec fn Locks.same_member(self, id: Id, before: Locks) -> Bool {
+  @same_needs(id, before)
+    and @step_of(id) == before.step_of(id)
+    and @granted_keys(id) == before.granted_keys(id)
 }
 
 pub spec fn Locks.same_needs(self, id: Id, before: Locks) -> Bool {
@@ -88,23 +93,23 @@ pub spec fn Locks.same_needs(self, id: Id, before: Locks) -> Bool {
     }
 }
 
-spec fn Locks.listed(self, id: Id) -> [Text] {
-  if @members.get(id) is some(member) { member.held } else { [] }
+// The keys that it's been given since it last began, even those that it has released.
+spec fn Locks.granted_keys(self, id: Id) -> [Text] {
+  if @members.get(id) is some(member) { member.granted } else { [] }
 }
-
-spec fn Locks.same_members(self, before: Locks) -> Bool { @same_members_but(-1, before) }
 
 spec fn Locks.mode_of(self, key: Text) -> Mode? { (try @by_key.get(key)).mode }
 
 spec fn Locks.expected(self, id: Id, key: Text) -> Mode? { (try @by_key.get(key)).expected.get(id) }
 
 // The key is on record as a reason why it's behind the holder, or would be if it skipped nothing.
-spec fn Member.names(self, holder: Id, key: Text) -> Bool {
-  @behind.get(holder) is some(reasons) and (reasons.first.key == key or @retains(holder, key))
+spec fn Member.has_reason(self, holder: Id, key: Text) -> Bool {
+  @behind.get(holder) is some(reasons)
+    and (reasons.first.key == key or @has_lasting_reason(holder, key))
 }
 
-// It's on record in a way that outlasts the release of any other key.
-spec fn Member.retains(self, holder: Id, key: Text) -> Bool {
+// It has that reason, and would still have it if the holder released any other key.
+spec fn Member.has_lasting_reason(self, holder: Id, key: Text) -> Bool {
   @behind.get(holder) is some(reasons)
     and reasons.get(last_step_in(@needs, key)) is some(reason)
     and reason.key == key
@@ -126,12 +131,12 @@ spec fn have_distinct_steps(needs: Map<Text, Need>) -> Bool {
   }
 }
 
-spec fn Locks.retains(self, id: Id, holder: Id, key: Text) -> Bool {
-  @members.get(id) is some(member) and member.retains(holder, key)
+spec fn Locks.has_lasting_reason(self, id: Id, holder: Id, key: Text) -> Bool {
+  @members.get(id) is some(member) and member.has_lasting_reason(holder, key)
 }
 
-spec fn Locks.names(self, id: Id, holder: Id, key: Text) -> Bool {
-  @members.get(id) is some(member) and member.names(holder, key)
+spec fn Locks.has_reason(self, id: Id, holder: Id, key: Text) -> Bool {
+  @members.get(id) is some(member) and member.has_reason(holder, key)
 }
 
 spec fn Locks.behind_until(self, id: Id, holder: Id) -> Int {
@@ -154,19 +159,21 @@ pub spec fn Locks.is_sound(self) -> Bool {
     every key: Text { @agrees(id, key) }
   })
     and (every id: Id, key: Text {
-      if @holds(id, key) { @listed(id).has(key) }
+      if @holds(id, key) { @granted_keys(id).has(key) }
     })
     and (every id: Id, key: Text {
-      if @listed(id).has(key) { @need(id, key) is not none }
+      if @granted_keys(id).has(key) { @need(id, key) is not none }
     })
     and (every id: Id {
       if @may_release(id) { @is_member(id) }
     })
     and (every id: Id, holder: Id, key: Text {
-      if @keeps_out(holder, id, key) and @may_release(holder) { @retains(id, holder, key) }
+      if @keeps_out(holder, id, key) and @may_release(holder) {
+        @has_lasting_reason(id, holder, key)
+      }
     })
     and (every id: Id, holder: Id, key: Text {
-      if @names(id, holder, key) { @keeps_out(holder, id, key) }
+      if @has_reason(id, holder, key) { @keeps_out(holder, id, key) }
     })
     and every id: Id, holder: Id, key: Text {
       if @keeps_out(holder, id, key) { @last_step(id, key) <= @behind_until(id, holder) }
