@@ -535,7 +535,9 @@ fn work(
   if job.step_index == step_index { return none }
   :release(key) = job.plan.steps[step_index].action else return none
 
-  if not job.must_keep(key) {
+  // A key that it relies on stays locked until it commits. Otherwise another could change the key
+  // in between, and one of them would commit on stale data.
+  if not job.relied_on.has(key) {
     return if locks.release(id, key) { :released(key) } else { none }
   }
 

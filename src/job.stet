@@ -10,7 +10,10 @@ pub type Id = Size
 
 // `remaining` is the work that's not yet done or skipped, and `step_remaining` is the part of it in
 // the current step. `false_ifs` has the index of each `if` that it has found false since it began.
-// `pinned` has the keys that it has tested or changed since then, but only if `has_release`.
+//
+// It *relies on* a key once it has tested or changed it, and `relied_on` has those keys. Only a
+// `release` asks, so the set is only filled if `has_release`. That saves any other bulk edit from
+// copying and hashing each of its keys once more.
 pub type Job {
   pub readonly plan: Transaction,
   pub readonly draft: Draft = Draft {},
@@ -19,7 +22,7 @@ pub type Job {
   pub readonly remaining: Ticks,
   pub readonly false_ifs: ProofOnly<List<Int>> = proof_only([]),
   has_release: Bool,
-  pinned: Set<Text> = Set(),
+  pub readonly relied_on: Set<Text> = Set(),
 }
   // The remaining work is what the rest of the script's steps cost.
   claim @step_index <= @plan.steps.size and @plan.steps.size > 0
@@ -31,7 +34,7 @@ pub type Job {
   claim every key, _ in @draft.changes { @has_written(key) }
 
   claim @has_release == releases_any(@plan.steps)
-  claim every key: Text { @pinned.has(key) == (@has_release and @relies_on(key)) }
+  claim every key: Text { @relied_on.has(key) == (@has_release and @relies_on(key)) }
 
 spec fn Job.step_progress(self) -> Int {
   if @plan.steps.get(@step_index) is some(step) { step.cost - @step_remaining } else { 0 }
@@ -141,15 +144,6 @@ pub fn Job.latest_start(self) -> Int { @plan.deadline - @remaining }
 // How long it can go without the processor. Below 0, it can no longer meet its deadline.
 pub fn Job.spare(self, now: Ticks) -> Int { @plan.deadline - now - @remaining }
 
-// A key that it has tested or changed stays locked until it commits, even if it has a `release` for
-// it. Otherwise another could change the key in between, and one of them would commit on stale
-// data.
-pub fn Job.must_keep(self, key: Str) -> Bool {
-  claim if releases_any(@plan.steps) { result == @relies_on(key) }
-
-  @pinned.has(key)
-}
-
 // Gives the current step some of the ticks that it needs. It takes effect with its last tick.
 pub fn Job.work(edit self, ticks: Ticks, records: Records, history: History) {
   require 1 <= ticks <= @step_remaining and @step_index < @plan.steps.size
@@ -190,7 +184,7 @@ pub fn Job.work(edit self, ticks: Ticks, records: Records, history: History) {
 
   action = @plan.steps[@step_index].action
   if @has_release and action is not :read(_) | :release(_) and action.key() is some(key) {
-    _ = @pinned.add(key)
+    _ = @relied_on.add(key)
   }
 
   @step_index += 1
@@ -207,7 +201,7 @@ pub fn Job.work(edit self, ticks: Ticks, records: Records, history: History) {
 pub fn Job.restart(edit self) {
   @draft = Draft {}
   @false_ifs = proof_only([])
-  @pinned = Set()
+  @relied_on = Set()
   @step_index = 0
   @step_remaining = @plan.steps[0].cost
   @remaining = @plan.cost
