@@ -26,11 +26,15 @@ pub data Conflict { waiter: Id, obstacle: Obstacle, waiter_spare: Int, holder_re
 // If it's empty, they're the same.
 pub data Turn { ticks: Ticks, lender: Id, waits: List<Conflict> }
 
+// What a `release` did with a key that its job held.
+pub type Release =
+  | released(key: Text)
+  | kept(key: Text)  // The job has tested or changed the key.
+
 pub type Happening =
   | arrived
   | ran(Turn)
-  | released(key: Text)
-  | kept(key: Text)    // A `release` has ended, but the job has tested or changed the key.
+  | ended_release(Release)
   | aborted(Conflict)  // It begins again from its first step.
   | committed(Draft)
   | missed  // It can no longer meet its deadline, so it's dropped.
@@ -134,45 +138,26 @@ pub fn Engine.advance(edit self, records: Records) -> List<Event> {
     }
   }
 
-  // A `release` is told straight after the turn that ends it, just if it lets go of its key.
+  // A turn that ends a `release` of a held key tells what the rule says to do with that key.
   claim every event in result {
     if event.what is :ran(turn) {
-      every key: Text {
-        tells_release(result, key) == lets_go(old @roster, old @locks, event.id, turn.ticks, key)
-      }
+      release_told(result) == release_due(old @roster, old @locks, event.id, turn.ticks)
     }
   }
 
-  // If its key was held, it's told either way, and truly says whether the job still has the lock.
-  claim every event in result {
-    if event.what is :ran(turn) {
-      every key: Text {
-        was_held = ends_release(old @roster, old @locks, event.id, turn.ticks, key)
-        tells_keep(result, key) == (was_held and @locks.holds(event.id, key))
-          and tells_release(result, key) == (was_held and not @locks.holds(event.id, key))
-      }
-    }
-  }
-
-  // It's told just once, and no other is.
+  // That's told just once, straight after the turn, and it's true. No other release is told.
   claim every at, event in result {
-    if event.what is :released(_) | :kept(_) {
-      at == 1 and result[0].what is :ran(_) and result[0].id == event.id and event.at == @now
-    }
-  }
-
-  // After a release, the job has ended, or has released the key until it's aborted. No wait or
-  // abort is over such a key, since they're all real.
-  claim every event in result {
-    if event.what is :released(key) {
-      result[0].what is :ran(_)
+    if event.what is :ended_release(release) {
+      at == 1
+        and result[0].what is :ran(_)
         and result[0].id == event.id
-        and tells_release(result, key)
         and event.at == @now
-        and (@roster.jobs[event.id].has_released(key) or not @roster.is_live(event.id))
+        and @has_carried_out(event.id, release)
     }
   }
 
+  // A key stays released until its job is aborted. No wait or abort is over such a key, since
+  // they're all real.
   claim every id in 0..(old @roster).jobs.size, key: Text {
     if (old @roster).jobs[id].has_released(key) and not @roster.jobs[id].has_released(key) {
       result.size == 1 and result[0].id == id and result[0].what is :aborted(_)
@@ -432,25 +417,13 @@ fn Engine.run(edit self, id: Id, take turn: Turn, records: Records) -> List<Even
   claim @roster.jobs[id].has_worked((old turn).ticks, (old @roster).jobs[id])
   claim @is_nearer_done_than(old self)
     and every other: Id { @reports_stage(other, old self, result) }
-  claim every key: Text {
-    tells_release(result, key) == lets_go(old @roster, old @locks, id, (old turn).ticks, key)
-      and (not (old @roster).jobs[id].has_released(key) or @roster.jobs[id].has_released(key))
-  }
-
-  claim every key: Text {
-    was_held = ends_release(old @roster, old @locks, id, (old turn).ticks, key)
-    tells_keep(result, key) == (was_held and @locks.holds(id, key))
-      and tells_release(result, key) == (was_held and not @locks.holds(id, key))
-  }
-
+  claim release_told(result) == release_due(old @roster, old @locks, id, (old turn).ticks)
   claim every at, event in result {
-    if event.what is :released(_) | :kept(_) { at == 1 }
+    if event.what is :ended_release(release) { at == 1 and @has_carried_out(id, release) }
   }
 
-  claim every event in result {
-    if event.what is :released(key) {
-      tells_release(result, key) and (@roster.jobs[id].has_released(key) or not @roster.is_live(id))
-    }
+  claim every key: Text {
+    if (old @roster).jobs[id].has_released(key) { @roster.jobs[id].has_released(key) }
   }
 
   claim 1 <= result.size <= 3 and result[0].id == id and result[0].at == old @now
@@ -458,7 +431,7 @@ fn Engine.run(edit self, id: Id, take turn: Turn, records: Records) -> List<Even
   claim every event in result[1..] {
     event.id == id
       and event.at == @now
-      and (event.what is :released(_) | :kept(_) | :failed(_)
+      and (event.what is :ended_release(_) | :failed(_)
         or (event.what is :committed(_) and @roster.jobs[id].remaining == 0))
   }
 
@@ -472,7 +445,10 @@ fn Engine.run(edit self, id: Id, take turn: Turn, records: Records) -> List<Even
     return events
   }
 
-  if take release is some(what) { events.push(Event { at: @now, id, what }) }
+  if take release is some(ended) {
+    events.push(Event { at: @now, id, what: :ended_release(ended) })
+  }
+
   if @roster.jobs[id].remaining > 0 { return events }
   proof changes_are_its_own(@roster, @locks, id)
   draft = retire(edit @roster, edit @locks, id)
@@ -492,26 +468,19 @@ fn work(
   ticks: Ticks,
   records: Records,
   history: History,
-) -> Happening? {
+) -> Release? {
   proved require locks_fit(roster, locks) and roster.all_have_work() and roster.is_live(id)
   proved require locks.has_lock_for(id, roster.jobs[id].action())
   proved require 1 <= ticks <= roster.jobs[id].step_remaining
   proved require guards_hold(history, roster)
   claim never panics except [sorted.SortedMap.count_one_more]
   claim locks_fit(roster, locks) and same_holders_but(id, locks, old locks)
-  claim every key: Text {
-    is_released = succeeds and result is some(:released(named)) and named == key
-    is_kept = succeeds and result is some(:kept(named)) and named == key
-    is_released == lets_go(old roster, old locks, id, ticks, key)
-      and (is_released or is_kept) == ends_release(old roster, old locks, id, ticks, key)
-  }
-
-  claim if succeeds and result is some(what) {
+  claim (if succeeds { result } else { none }) == release_due(old roster, old locks, id, ticks)
+  claim if succeeds and result is some(release) {
     job = roster.jobs[id]
-    match what {
+    match release {
       :released(key) => (job.has_released(key) and not locks.holds(id, key)) or job.remaining == 0
       :kept(key) => locks.holds(id, key) and job.remaining > 0
-      else => false
     }
   }
 
@@ -540,6 +509,11 @@ fn work(
   if not job.relied_on.has(key) {
     return if locks.release(id, key) { :released(key) } else { none }
   }
+
+  // It has used the key, and hasn't released it, so it holds it.
+  prove job.relies_on(key) and (old roster).jobs[id].relies_on(key)
+  prove (old roster).jobs[id].has_used(key) and not (old roster).jobs[id].has_released(key)
+  prove (old locks).holds(id, key)
 
   // After its last step, even a key that it has to keep is let go in this tick, by its commit.
   if job.remaining == 0 { :released(key) } else { :kept(key) }

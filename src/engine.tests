@@ -15,8 +15,8 @@ fn story(take transactions: List<Text>) -> Text {
         :arrived => {}
         :ran(turn) if turn.waits.is_empty() => told.push("{name} {turn.ticks}")
         :ran(turn) => told.push("{name}/{names[turn.lender]} {turn.ticks}")
-        :released(key) => told.push("{name} releases {key}@{event.at}")
-        :kept(key) => told.push("{name} keeps {key}@{event.at}")
+        :ended_release(:released(key)) => told.push("{name} releases {key}@{event.at}")
+        :ended_release(:kept(key)) => told.push("{name} keeps {key}@{event.at}")
         :aborted(conflict) => told.push("{names[conflict.waiter]} aborts {name}@{event.at}")
         :committed(_) => told.push("{name} commits@{event.at}")
         :missed => told.push("{name} misses@{event.at}")
@@ -180,8 +180,8 @@ fn is_same_deed(what: Happening, deed: model.Deed, jobs: [job.Job]) -> Bool {
       and lender == jobs[turn.lender].plan.name
       and waits.size == turn.waits.size
       and List.filled_by(waits.size, i => i).all(i => is_same_wait(turn.waits[i], waits[i], jobs))
-    :released(key) => deed == :releases(key)
-    :kept(key) => deed == :keeps(key)
+    :ended_release(:released(key)) => deed == :releases(key)
+    :ended_release(:kept(key)) => deed == :keeps(key)
     :aborted(conflict) => deed is :is_aborted(wait) and is_same_wait(conflict, wait, jobs)
     :committed(draft) =>
       deed == :commits(draft.remarks.map(remark => timeline.describe_remark(remark, jobs)))
@@ -250,7 +250,8 @@ test "the scripts with releases that are compared with the model reach the hard 
   for seed in 0..600 {
     events = expect_model_agrees(shorthand.briefed(u64(seed)))
     for at in 1..events.size - 1 {
-      (:ran(turn), :released(key)) = (events[at - 1].what, events[at].what) else continue
+      (:ran(turn), :ended_release(:released(key))) =
+        (events[at - 1].what, events[at].what) else continue
       if events[at..].any(event => event.id == events[at].id and event.what is :aborted(_)) {
         undone_count += 1
       }

@@ -214,29 +214,35 @@ spec fn is_hold_up_trail(roster: Roster, table: Locks, trail: Trail, first: Id, 
     and every i in 1..trail.ids.size { is_held_up(roster, table, trail.ids[i - 1], trail.ids[i]) }
 }
 
-// These ticks end a `release` of the key, which the job holds.
-spec fn ends_release(roster: Roster, table: Locks, id: Id, ticks: Int, key: Text) -> Bool {
-  id < roster.jobs.size
-    and releases(roster.jobs[id].action(), key)
-    and ticks == roster.jobs[id].step_remaining
-    and table.holds(id, key)
+// What has to become of the key, if these ticks end a `release` of one that the job holds. It lets
+// go if it has only read the key, or else has no more steps.
+spec fn release_due(roster: Roster, table: Locks, id: Id, ticks: Int) -> Release? {
+  job = try roster.jobs.get(id)
+  :release(key) = job.action() else return none
+  if ticks != job.step_remaining or not table.holds(id, key) { return none }
+  if not job.relies_on(key) or job.step_index == job.plan.steps.size - 1 {
+    :released(key)
+  } else {
+    :kept(key)
+  }
 }
 
-// It ends such a `release`, and has only read the key, or else has no more steps.
-spec fn lets_go(roster: Roster, table: Locks, id: Id, ticks: Int, key: Text) -> Bool {
-  ends_release(roster, table, id, ticks, key)
-    and (not roster.jobs[id].relies_on(key)
-      or roster.jobs[id].step_index == roster.jobs[id].plan.steps.size - 1)
+// The release that the first event after the turn tells of, if any.
+spec fn release_told(events: [Event]) -> Release? {
+  if events.get(1) is some(event) and event.what is :ended_release(release) {
+    release
+  } else {
+    none
+  }
 }
 
-// The first event after the turn is the release of this key.
-spec fn tells_release(events: [Event], key: Text) -> Bool {
-  events.get(1) is some(event) and event.what is :released(named) and named == key
-}
-
-// The first event after the turn says that this key is kept.
-spec fn tells_keep(events: [Event], key: Text) -> Bool {
-  events.get(1) is some(event) and event.what is :kept(named) and named == key
+// A kept key is still locked. A released one isn't, and the job is done with it or has ended.
+spec fn Engine.has_carried_out(self, id: Id, release: Release) -> Bool {
+  id < @roster.jobs.size and match release {
+    :released(key) =>
+      not @locks.holds(id, key) and (@roster.jobs[id].has_released(key) or not @roster.is_live(id))
+    :kept(key) => @locks.holds(id, key)
+  }
 }
 
 // The job has written each of these keys. No other live job has tested or changed any of them, or

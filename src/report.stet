@@ -33,7 +33,7 @@ pub fn Report.note(edit self, event: Event) {
   match event.what {
     :arrived => @accounts[event.id] = Account(event.at)
     :ran(turn) => @note_turn(event.at, event.id, turn)
-    :released(_) | :kept(_) => {}
+    :ended_release(_) => {}
     :aborted(conflict) => @account(event.id).aborted(event.at, conflict)
     :committed(_) => {
       _ = @close(event)

@@ -24,8 +24,9 @@ pub fn Timeline.describe(edit self, event: Event, jobs: [Job]) -> Text {
     :arrived =>
       "{start}{plan.name} arrives with {ticks(plan.cost)} of work, due at {plan.deadline}\n"
     :ran(turn) => @describe_turn(start, event.id, turn, jobs)
-    :released(key) => "{start}{plan.name} releases {key}\n"
-    :kept(key) => "{start}{plan.name} keeps {key} locked, since it has tested or changed it\n"
+    :ended_release(:released(key)) => "{start}{plan.name} releases {key}\n"
+    :ended_release(:kept(key)) =>
+      "{start}{plan.name} keeps {key} locked, since it has tested or changed it\n"
     :aborted(conflict) => {
       waiter = jobs[conflict.waiter].plan.name
       "{start}{waiter} aborts {plan.name} over {conflict.obstacle.key}: {grounds(conflict, jobs)}\n"
