@@ -106,12 +106,109 @@ pub fn Engine.is_done(self) -> Bool {
 
 // Moves on a little, and returns what happened, if anything. `records` has to include every commit
 // that an earlier call returned.
+//
+// The claims are under the headings that README.md has in "What's proved".
 pub fn Engine.advance(edit self, records: Records) -> List<Event> {
+  // --- Deadlines ---
+
   // No transaction commits after its deadline, or with work left to do.
   claim every event in result {
     if event.what is :committed(_) {
       event.at == @now <= (old @roster).jobs[event.id].plan.deadline
         and @roster.jobs[event.id].remaining == 0
+    }
+  }
+
+  // A transaction is only dropped if it couldn't commit on time even with the processor to itself.
+  claim every event in result {
+    if event.what is :missed {
+      @now + (old @roster).jobs[event.id].remaining > (old @roster).jobs[event.id].plan.deadline
+    }
+  }
+
+  // It only fails at an `add` or an `expect`. So one that does all of its work commits.
+  claim every event in result {
+    if event.what is :failed(_) {
+      (old @roster).jobs[event.id].action() is :add(_, _) | :expectation(_, _)
+    }
+  }
+
+  // --- Aborts ---
+
+  // A holder is aborted only for a more urgent waiter whose spare time its work exceeds.
+  claim every event in result {
+    if event.what is :aborted(conflict) {
+      conflict.obstacle.holder == event.id
+        and is_real(old @roster, old @locks, conflict, old @now)
+        and may_abort(old @roster, conflict.waiter, event.id, old @now)
+    }
+  }
+
+  // Nobody loses work in any other way.
+  claim every id in 0..(old @roster).jobs.size {
+    if @roster.jobs[id].remaining > (old @roster).jobs[id].remaining {
+      result.size == 1 and result[0].id == id and result[0].what is :aborted(_)
+    }
+  }
+
+  // --- Lent urgency ---
+
+  // Each turn goes to the most urgent live transaction, or down a chain of waits that starts there.
+  claim every event in result {
+    if event.what is :ran(turn) {
+      (old @roster).is_most_urgent(turn.lender) and is_chain(turn.waits, turn.lender, event.id)
+    }
+  }
+
+  // Each of those waits is real and couldn't have been an abort, and no lock is in the runner's
+  // way.
+  claim every event in result {
+    if event.what is :ran(turn) {
+      must_all_wait(old @roster, old @locks, turn.waits, old @now)
+        and is_unblocked(old @roster, old @locks, event.id)
+    }
+  }
+
+  // A turn ends before one of its waits should become an abort, or another job should be dropped.
+  claim every event in result {
+    if event.what is :ran(turn) {
+      can_wait_until(old @roster, turn.waits, event.at + turn.ticks - 1)
+        and (old @roster).others_have_time(event.id, event.at + turn.ticks - 1)
+    }
+  }
+
+  // --- Locks ---
+
+  // No two transactions hold the same key if either of them writes it.
+  claim every a: Id, b: Id, key: Text {
+    if a != b and @locks.holds(a, key) and @locks.holds(b, key) {
+      not are_rivals(@roster, a, b, key)
+    }
+  } by {
+    rivals_never_share(@roster, @locks)
+  }
+
+  // There's never a group of transactions in which each needs a lock that another holds.
+  claim every group: List<Id> { not is_deadlock(@roster, @locks, group) } by {
+    never_deadlocked(@roster, @locks, group)
+  }
+
+  // A lock for a later step is only met early if the lock for this one would close a circle.
+  claim every event in result {
+    (if event.what is :aborted(conflict) { is_early_for_cause(old @roster, old @locks, conflict) })
+      and if event.what is :ran(turn) {
+        every wait in turn.waits { is_early_for_cause(old @roster, old @locks, wait) }
+      }
+  }
+
+  // --- Tests ---
+
+  // A false `expect` fails its transaction in the turn that ends it.
+  claim every event in result {
+    if event.what is :ran(turn) and (old @roster).jobs[event.id].action() is :expectation(_, _) {
+      job = (old @roster).jobs[event.id]
+      (result.size == 2 and result[1].what is :failed(_))
+        == (turn.ticks == job.step_remaining and job.is_at_false_test(records, old @history))
     }
   }
 
@@ -129,14 +226,7 @@ pub fn Engine.advance(edit self, records: Records) -> List<Event> {
   // That goes by a history which has the latest commit of every key that's tested in this way.
   claim @has_noted(result, old self)
 
-  // A false `expect` fails its transaction in the turn that ends it.
-  claim every event in result {
-    if event.what is :ran(turn) and (old @roster).jobs[event.id].action() is :expectation(_, _) {
-      job = (old @roster).jobs[event.id]
-      (result.size == 2 and result[1].what is :failed(_))
-        == (turn.ticks == job.step_remaining and job.is_at_false_test(records, old @history))
-    }
-  }
+  // --- Releases ---
 
   // A turn that ends a `release` of a held key tells what the rule says to do with that key.
   claim every event in result {
@@ -164,81 +254,7 @@ pub fn Engine.advance(edit self, records: Records) -> List<Event> {
     }
   }
 
-  // A holder is aborted only for a more urgent waiter whose spare time its work exceeds.
-  claim every event in result {
-    if event.what is :aborted(conflict) {
-      conflict.obstacle.holder == event.id
-        and is_real(old @roster, old @locks, conflict, old @now)
-        and may_abort(old @roster, conflict.waiter, event.id, old @now)
-    }
-  }
-
-  // Nobody loses work in any other way.
-  claim every id in 0..(old @roster).jobs.size {
-    if @roster.jobs[id].remaining > (old @roster).jobs[id].remaining {
-      result.size == 1 and result[0].id == id and result[0].what is :aborted(_)
-    }
-  }
-
-  // Each turn goes to the most urgent live transaction, or down a chain of waits that starts there.
-  claim every event in result {
-    if event.what is :ran(turn) {
-      (old @roster).is_most_urgent(turn.lender) and is_chain(turn.waits, turn.lender, event.id)
-    }
-  }
-
-  // Each of those waits is real and couldn't have been an abort, and no lock is in the runner's
-  // way.
-  claim every event in result {
-    if event.what is :ran(turn) {
-      must_all_wait(old @roster, old @locks, turn.waits, old @now)
-        and is_unblocked(old @roster, old @locks, event.id)
-    }
-  }
-
-  // A lock for a later step is only met early if the lock for this one would close a circle.
-  claim every event in result {
-    (if event.what is :aborted(conflict) { is_early_for_cause(old @roster, old @locks, conflict) })
-      and if event.what is :ran(turn) {
-        every wait in turn.waits { is_early_for_cause(old @roster, old @locks, wait) }
-      }
-  }
-
-  // A turn ends before one of its waits should become an abort, or another job should be dropped.
-  claim every event in result {
-    if event.what is :ran(turn) {
-      can_wait_until(old @roster, turn.waits, event.at + turn.ticks - 1)
-        and (old @roster).others_have_time(event.id, event.at + turn.ticks - 1)
-    }
-  }
-
-  // No two transactions hold the same key if either of them writes it.
-  claim every a: Id, b: Id, key: Text {
-    if a != b and @locks.holds(a, key) and @locks.holds(b, key) {
-      not are_rivals(@roster, a, b, key)
-    }
-  } by {
-    rivals_never_share(@roster, @locks)
-  }
-
-  // There's never a group of transactions in which each needs a lock that another holds.
-  claim every group: List<Id> { not is_deadlock(@roster, @locks, group) } by {
-    never_deadlocked(@roster, @locks, group)
-  }
-
-  // A transaction is only dropped if it couldn't commit on time even with the processor to itself.
-  claim every event in result {
-    if event.what is :missed {
-      @now + (old @roster).jobs[event.id].remaining > (old @roster).jobs[event.id].plan.deadline
-    }
-  }
-
-  // It only fails at an `add` or an `expect`. So one that does all of its work commits.
-  claim every event in result {
-    if event.what is :failed(_) {
-      (old @roster).jobs[event.id].action() is :add(_, _) | :expectation(_, _)
-    }
-  }
+  // --- The clock ---
 
   // A job becomes live exactly at its arrival time, and before anything else is decided then.
   claim every event in result {
@@ -259,6 +275,12 @@ pub fn Engine.advance(edit self, records: Records) -> List<Event> {
     @now == old @now or every id: Id { not (old @roster).is_live(id) }
   }
 
+  // The deadlines never move, and the clock never goes back.
+  claim @roster.jobs.size == (old @roster).jobs.size and @now >= old @now
+  claim every id, job in @roster.jobs { job.plan == (old @roster).jobs[id].plan }
+
+  // --- Getting to the end ---
+
   // A job's stage only moves on, and there's one event each time that it arrives or ends.
   claim every id: Id { @reports_stage(id, old self, result) }
 
@@ -266,10 +288,6 @@ pub fn Engine.advance(edit self, records: Records) -> List<Event> {
   claim terminates
   claim never panics except [sorted.SortedMap.count_one_more]
   claim (old self).have_all_ended() or @is_nearer_done_than(old self)
-
-  // The deadlines never move, and the clock never goes back.
-  claim @roster.jobs.size == (old @roster).jobs.size and @now >= old @now
-  claim every id, job in @roster.jobs { job.plan == (old @roster).jobs[id].plan }
 
   if @next_arrival() is some(time) and (time <= @now or @roster.most_urgent() is none) {
     return [@admit_next()]
