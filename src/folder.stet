@@ -1,8 +1,21 @@
 // A database's folder, held open. Its path may come to lead to another database at any moment, as
 // when a backup is moved in, so its files are only reached through the open folder.
+import cli
 import file_details
 import io
 import system
+
+// The files of a database. The log library adds the numbers to the name that it's given.
+pub const log_name = "database"
+pub const log_files: List<Text> = ["{log_name}.0", "{log_name}.1"]
+pub const count_file = "commit-count"
+
+// In a Path, a final `/.` turns into a marker once a name is added to it. With a slash after it
+// here, it's dropped instead.
+pub fn folder_path(database: cli.File) -> Path {
+  given = database.setting()
+  if given.ends_with("/.") { "{given}/" } else { database.path() }
+}
 
 pub type Folder { pub readonly path: Path, opened: io.Folder }
 
@@ -27,9 +40,15 @@ pub fn Folder.file(self, name: Str) -> io.File? {
   @opened.open(@follow(name)) catch io.Error { reason: :missing, .. } { return none }
 }
 
+pub fn Folder.has_no_database_files(self) -> Bool {
+  log_files.all(name => @file(name) is none) and @file(count_file) is none
+}
+
 pub fn Folder.save(self, name: Str, contents: [u8]) { @opened.save(name, contents) }
 
-// An open folder follows no links, but a file may be a link to another one below the folder.
+// An open folder follows no links, so this returns the target if `name` is one. That only works for
+// a plain relative name, such as `log` or `old/log`. Opening fails if the target is absolute, has
+// `.` or `..` in it, or goes through another link.
 fn Folder.follow(self, name: Str) -> Text {
   target = file_details.link_target_in(@opened, name) catch _ { return name }
   system.decode_file_name(target)

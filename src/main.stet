@@ -3,6 +3,7 @@ import cli
 import io
 import system
 import ./engine { Engine, ending_count }
+import ./folder { folder_path }
 import ./job { Id }
 import ./report { Report }
 import ./script { Transaction }
@@ -122,13 +123,6 @@ fn print(text: Str) {
   io.write_stdout(text) catch e {
     fail Failure { trouble: :lost_output, message: "stopped, since output was lost: {e}" }
   }
-}
-
-// In a Path, a final `/.` turns into a marker once a name is added to it. With a slash after it
-// here, it's dropped instead.
-fn folder_path(database: cli.File) -> Path {
-  given = database.setting()
-  if given.ends_with("/.") { "{given}/" } else { database.path() }
 }
 
 fn perform(command: Command) {

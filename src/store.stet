@@ -6,12 +6,9 @@ import bytes { Bytes }
 import error
 import io
 import server/wal
-import ./folder { Folder }
-import ./turns
+import ./folder { Folder, count_file, log_files, log_name }
+import ./sharing
 
-const log_name = "database"
-const first_log_file = "{log_name}.0"
-const count_name = "commit-count"
 const records_per_checkpoint_entry = 1000
 
 pub type Records = Map<Text, Text>
@@ -31,15 +28,15 @@ data Entry { position: Position, changes: Changes }
 Entry is Bytes { is_saved = true }
 
 // Damage that the log can't see for itself.
-pub type Damage = lost_commits(left: Int, noted: Int) | lost_file(number: Int) | unreadable_count
+pub type Damage = lost_commits(left: Int, noted: Int) | lost_file(name: Text) | unreadable_count
 
 Damage is Shown {
   fn text(self) -> LogLine {
     match self {
       :lost_commits(left, noted) =>
         "the database is damaged: its log has only {left} of {noted} commits"
-      :lost_file(number) => "the database is damaged: {log_name}.{number} is missing"
-      :unreadable_count => "the database is damaged: {count_name} doesn't hold a number"
+      :lost_file(name) => "the database is damaged: {name} is missing"
+      :unreadable_count => "the database is damaged: {count_file} doesn't hold a number"
     }
   }
 }
@@ -68,7 +65,7 @@ pub unique type Store {
 // Creates the database if it's missing, and says so on standard error.
 pub fn open(path: Path) -> Store {
   folder = Folder.open_or_create(path)
-  lock = turns.wait_to_write(folder, first_log_file)
+  lock = sharing.lock_to_write(folder)
 
   // Opening a log tidies it, which mustn't happen to one that's going to be refused.
   check_nothing_is_lost(folder, last_logged_position(folder)?.commit_count else 0)
@@ -88,12 +85,10 @@ pub fn open(path: Path) -> Store {
 pub fn load(path: Path) -> Contents? {
   folder = Folder.open_to_read(path) catch io.Error { reason: :missing, .. } { return none }
 
-  // With nothing to read, it takes no turn, since the first run has no file to raise its flag on.
-  if [first_log_file, "{log_name}.1", count_name].all(name => folder.file(name) is none) {
-    return none
-  }
+  // With nothing to read, it takes no lock, since the first run has no file to raise its flag on.
+  if folder.has_no_database_files() { return none }
 
-  _lock = turns.wait_to_read(folder, first_log_file)
+  _lock = sharing.lock_to_read(folder)
   if not folder.is_in_place() { return load(path) }  // It was replaced during the wait.
 
   var contents = Contents {}
@@ -117,9 +112,9 @@ fn read_log(folder: Folder, replay: fn([u8]) -> Bool) -> Bool {
 // `wal.read` takes half a log for none. Both files are created before either is written, so a crash
 // can only leave one alone if it's empty.
 fn check_log_has_both_files(folder: Folder) {
-  sizes = [0, 1].map(number => folder.file("{log_name}.{number}")?.size())
+  sizes = log_files.map(name => folder.file(name)?.size())
   missing = sizes.find_where(size => size is none) else return
-  if sizes.any(size => (size else 0) > 0) { fail Damage.lost_file(missing) }
+  if sizes.any(size => (size else 0) > 0) { fail Damage.lost_file(log_files[missing]) }
 }
 
 // Only the last entry is decoded, so this is much quicker than `load`.
@@ -134,7 +129,7 @@ fn last_logged_position(folder: Folder) -> Position? {
 }
 
 fn check_nothing_is_lost(folder: Folder, commit_count: Size) {
-  note = folder.file(count_name) else return
+  note = folder.file(count_file) else return
   noted = note.read_all().trim().to_int() else fail Damage.unreadable_count
   if commit_count < noted { fail Damage.lost_commits(commit_count, noted) }
 }
@@ -146,7 +141,7 @@ pub fn Store.note_commit_count(self) {
 
   // Another database's files may have been moved or copied into the folder.
   if last_logged_position(@folder) != @contents.position { fail Replaced.log }
-  @folder.save(count_name, "{@contents.commit_count()}\n")
+  @folder.save(count_file, "{@contents.commit_count()}\n")
 }
 
 // Returns once the changes are on disk.

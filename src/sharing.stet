@@ -1,4 +1,4 @@
-// Commands take turns by locking the database's folder: one run, or any number of readers.
+// Commands share a database by locking its folder, for one run or for any number of readers.
 //
 // By itself, that would let readers that overlap keep a run out. So a run raises a flag while it
 // waits, and new readers hold back until it's down. The flag is a shared lock on one byte of a
@@ -6,18 +6,17 @@
 // killed.
 import io
 import tasks
-import ./folder { Folder }
+import ./folder { Folder, log_files }
 
 // It's far past the end of the file, so that it's clear of the log's own locks.
 const flag_byte = 1 << 61
 
-// The flag is on the file with this name, if there is one.
-pub fn wait_to_write(folder: Folder, flag_file: Str) -> io.Lock {
+// Waits until the run has the database to itself.
+pub fn lock_to_write(folder: Folder) -> io.Lock {
   // A run that's behind another raises no flag yet, or a queue of runs would keep readers out.
-  behind_runs = folder.lock_whole(shared: true)
-  _ = take behind_runs
+  wait_until_no_run_has(folder)
 
-  flag = folder.file(flag_file)
+  flag = flag_file(folder)
   if flag is some(file) and Disk.lock(file.handle, flag_byte, 1, :shared) is :failed(reason) {
     fail file.error(reason)
   }
@@ -25,8 +24,9 @@ pub fn wait_to_write(folder: Folder, flag_file: Str) -> io.Lock {
   folder.lock_whole()
 }
 
-pub fn wait_to_read(folder: Folder, flag_file: Str) -> io.Lock {
-  if folder.file(flag_file) is some(file) {
+// Waits until no run has the database, or is waiting for its readers.
+pub fn lock_to_read(folder: Folder) -> io.Lock {
+  if flag_file(folder) is some(file) {
     while is_raised(file) {
       if tasks.sleep(10ms) is not :woke { fail file.error(:canceled) }
     }
@@ -34,6 +34,12 @@ pub fn wait_to_read(folder: Folder, flag_file: Str) -> io.Lock {
 
   folder.lock_whole(shared: true)
 }
+
+// Only a run keeps a shared lock out, so getting one is the wait. It's dropped on returning.
+fn wait_until_no_run_has(folder: Folder) { _lock = folder.lock_whole(shared: true) }
+
+// There's no such file until the first run has made the log.
+fn flag_file(folder: Folder) -> io.File? { folder.file(log_files[0]) }
 
 fn is_raised(flag: io.File) -> Bool {
   match Disk.is_locked(flag.handle, flag_byte, 1) {
