@@ -12,6 +12,8 @@ const stints_named_per_loss = 5
 // Consecutive turns of one job with the same urgency.
 data Stint { start: Ticks, end: Ticks, runner: Id, lender: Id }
 
+type Ending = committed | missed | failed
+
 data Miss { id: Id, account: Account }
 
 // `accounts` has the live jobs, and `ended` has those that the summary counts.
@@ -35,21 +37,9 @@ pub fn Report.note(edit self, event: Event) {
     :ran(turn) => @note_turn(event.at, event.id, turn)
     :ended_release(_) => {}
     :aborted(conflict) => @account(event.id).aborted(event.at, conflict)
-    :committed(_) => {
-      _ = @close(event)
-      @commit_count += 1
-      @ended = proof_only(@ended + [event.id])
-    }
-    :failed(_) => {
-      _ = @close(event)
-      @failure_count += 1
-      @ended = proof_only(@ended + [event.id])
-    }
-    :missed => {
-      account = @close(event)
-      @misses.push(Miss { id: event.id, account })
-      @ended = proof_only(@ended + [event.id])
-    }
+    :committed(_) => @note_ending(event.at, event.id, :committed)
+    :missed => @note_ending(event.at, event.id, :missed)
+    :failed(_) => @note_ending(event.at, event.id, :failed)
   }
 }
 
@@ -67,14 +57,19 @@ fn Report.note_turn(edit self, start: Ticks, runner: Id, turn: Turn) {
   }
 }
 
-fn Report.account(self, id: Id) -> edit Account {
-  @accounts.get(id) else panic("only a live job has events")
+fn Report.note_ending(edit self, at: Ticks, id: Id, ending: Ending) {
+  var account = @accounts.swap_remove(id) else panic("a job ends only once")
+  account.catch_up(at)
+  @ended = proof_only(@ended + [id])
+  match ending {
+    :committed => @commit_count += 1
+    :missed => @misses.push(Miss { id, account })
+    :failed => @failure_count += 1
+  }
 }
 
-fn Report.close(edit self, last_event: Event) -> Account {
-  var account = @accounts.swap_remove(last_event.id) else panic("a job ends only once")
-  account.catch_up(last_event.at)
-  account
+fn Report.account(self, id: Id) -> edit Account {
+  @accounts.get(id) else panic("only a live job has events")
 }
 
 pub fn Report.describe(self, jobs: [Job]) -> Text {
