@@ -4,24 +4,30 @@ import ./model
 import ./shorthand { Sample }
 import ./timeline
 
+// Runs transactions in shorthand with no records. Returns the events, and the jobs as they ended.
+pub fn run_to_end(transactions: [Text]) -> (List<Event>, List<Job>) {
+  var engine = Engine(shorthand.parse(transactions)), events = List<Event>()
+  while not engine.is_done() { events.append(engine.advance(Map())) }
+  (events, engine.roster.jobs)
+}
+
 // Returns what happened, apart from arrivals. "b/a 3" is 3 ticks of b with a's urgency.
 fn story(take transactions: List<Text>) -> Text {
-  var engine = Engine(shorthand.parse(transactions)), told = List<Text>()
-  names = engine.roster.jobs.map(job => copy job.plan.name)
-  while not engine.is_done() {
-    for event in engine.advance(Map()) {
-      name = names[event.id]
-      match event.what {
-        :arrived => {}
-        :ran(turn) if turn.waits.is_empty() => told.push("{name} {turn.ticks}")
-        :ran(turn) => told.push("{name}/{names[turn.lender]} {turn.ticks}")
-        :ended_release(:released(key)) => told.push("{name} releases {key}@{event.at}")
-        :ended_release(:kept(key)) => told.push("{name} keeps {key}@{event.at}")
-        :aborted(conflict) => told.push("{names[conflict.waiter]} aborts {name}@{event.at}")
-        :committed(_) => told.push("{name} commits@{event.at}")
-        :missed => told.push("{name} misses@{event.at}")
-        :failed(_) => told.push("{name} fails@{event.at}")
-      }
+  (events, jobs) = run_to_end(transactions)
+  names = jobs.map(job => copy job.plan.name)
+  var told = List<Text>()
+  for event in events {
+    name = names[event.id]
+    match event.what {
+      :arrived => {}
+      :ran(turn) if turn.waits.is_empty() => told.push("{name} {turn.ticks}")
+      :ran(turn) => told.push("{name}/{names[turn.lender]} {turn.ticks}")
+      :ended_release(:released(key)) => told.push("{name} releases {key}@{event.at}")
+      :ended_release(:kept(key)) => told.push("{name} keeps {key}@{event.at}")
+      :aborted(conflict) => told.push("{names[conflict.waiter]} aborts {name}@{event.at}")
+      :committed(_) => told.push("{name} commits@{event.at}")
+      :missed => told.push("{name} misses@{event.at}")
+      :failed(_) => told.push("{name} fails@{event.at}")
     }
   }
 
@@ -200,7 +206,7 @@ fn is_same_wait(conflict: Conflict, wait: model.Wait, jobs: [job.Job]) -> Bool {
 }
 
 test "every tick, abort, reading and record matches the model" (seed: u64) {
-  _ = expect_model_agrees(shorthand.samples(seed)[each(0..4)])
+  _ = expect_model_agrees(each(shorthand.samples(seed)))
 }
 
 test "the scripts that are compared with the model reach the hard cases" {

@@ -1,13 +1,11 @@
-import ./engine { Engine }
+import ./engine { Engine, run_to_end }
 import ./shorthand
 
 fn report_on(take transactions: List<Text>) -> Text {
-  var engine = Engine(shorthand.parse(transactions)), report = Report()
-  while not engine.is_done() {
-    for event in engine.advance(Map()) { report.note(event) }
-  }
-
-  report.describe(engine.roster.jobs)
+  (events, jobs) = run_to_end(transactions)
+  var report = Report()
+  for event in events { report.note(event) }
+  report.describe(jobs)
 }
 
 test "work that could never fit is its own cause" {
@@ -89,7 +87,7 @@ test "a long loss names its first stints and points to the rest" {
 }
 
 test "a miss's causes add up to just more than its spare time" (seed: u64) {
-  sample = shorthand.samples(seed)[each(0..4)]
+  sample = each(shorthand.samples(seed))
   var engine = Engine(sample.plans()), report = Report()
   var runners = Map<Int, (Id, Id)>()
 

@@ -1,14 +1,11 @@
-import ./engine { Engine }
-import ./shorthand
+import ./engine { run_to_end }
 
 // Leaves out the arrivals.
 fn lines_of(take transactions: List<Text>) -> List<Text> {
-  var engine = Engine(shorthand.parse(transactions)), timeline = Timeline(engine.roster.jobs)
-  var text = ""
-  while not engine.is_done() {
-    for event in engine.advance(Map()) {
-      if event.what is not :arrived { text.add(timeline.describe(event, engine.roster.jobs)) }
-    }
+  (events, jobs) = run_to_end(transactions)
+  var timeline = Timeline(jobs), text = ""
+  for event in events {
+    if event.what is not :arrived { text.add(timeline.describe(event, jobs)) }
   }
 
   text.lines().map(line => copy line.trim())

@@ -28,7 +28,7 @@ pub fn expect_model_agrees(folder: Str, sample: Sample) -> Text {
 }
 
 test "the timeline, the report and the saved records match the model" (seed: u64) with scenarios {
-  sample = shorthand.samples(seed)[each(0..4)]
+  sample = each(shorthand.samples(seed))
   with_tool(() => _ = expect_model_agrees("db", sample))
 }
 
