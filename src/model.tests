@@ -89,7 +89,7 @@ fn Model.tick(edit self) {
   @note(runner, :runs(@entries[lender[runner]].plan.name, chain))
   @entries[runner].done += 1
   @now += 1
-  @try_to_end(runner)
+  @carry_out_finished_steps(runner)
 }
 
 // Follows the most urgent job's waits, and returns true if that led to an abort or to a new lock.
@@ -169,10 +169,10 @@ fn Model.wants(self, i: Int, key: Str) -> Bool {
 }
 
 // Does all of the finished steps at once, on the records as they are now, which is what the locks
-// should make it look like. That only has an effect if one fails or has just ended a `release`, or
-// if there are no more. Only a reading of a key that's been released is from the records as they
-// were.
-fn Model.try_to_end(edit self, i: Int) {
+// should make it look like. That fails the job if a step fails, releases or keeps a lock if a
+// `release` has just ended, and commits if there are no more steps. Only a reading of a key that's
+// been released is from the records as they were.
+fn Model.carry_out_finished_steps(edit self, i: Int) {
   var data = copy @data, remarks = List<Text>(), written = List<Text>(), tested = List<Text>()
   var total = 0, skip_until = 0
   steps = @entries[i].plan.steps
@@ -190,14 +190,9 @@ fn Model.try_to_end(edit self, i: Int) {
         if has_just_ended { entry.seen[at] = reading(key, data) }
         remarks.push(if entry.released.has(key) { copy entry.seen[at] } else { reading(key, data) })
       }
-      :release(key) => {
+      :release(key) => if has_just_ended and @entries[i].held.has(key) {
         commit_relies_on_it = written.has(key) or tested.has(key)
-        if not has_just_ended or not @entries[i].held.has(key) { continue }
-        if commit_relies_on_it and at < steps.size - 1 {
-          @note(i, :keeps(key))
-        } else {
-          @release(i, key)
-        }
+        @release_or_keep(i, key, must_keep: commit_relies_on_it and at < steps.size - 1)
       }
       :set(key, value) => data[key] = value
       :add(key, amount) => {
@@ -224,7 +219,8 @@ fn Model.try_to_end(edit self, i: Int) {
   @end(i, :commits(remarks))
 }
 
-fn Model.release(edit self, i: Int, key: Str) {
+fn Model.release_or_keep(edit self, i: Int, key: Str, must_keep: Bool) {
+  if must_keep { return @note(i, :keeps(key)) }
   @entries[i].held.retain(held => held != key)
   @entries[i].released.push(key)
   @note(i, :releases(key))
