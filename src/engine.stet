@@ -201,7 +201,7 @@ pub fn Engine.advance(edit self, records: Records) -> List<Event> {
       }
   }
 
-  // --- Tests ---
+  // --- Tests in scripts ---
 
   // A false `expect` fails its transaction in the turn that ends it.
   claim every event in result {
